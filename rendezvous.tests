@@ -1,0 +1,114 @@
+// Returns an engine with this many parties. Each has one step, which has the party's own number.
+fn engine_of(party_count: Size) -> Engine<Int> {
+  var engine = Engine<Int>.new()
+  for _ in 0..party_count { _ = engine.add_step(engine.add_party()) }
+  engine
+}
+
+fn steps_of(numbers: [u32]) -> List<Step> { numbers.map(number => Step(number)) }
+
+// Each of these parties offers its one step.
+fn Engine.arrive<T: Owned + Copy>(edit self, numbers: [u32], readings: T) {
+  for number in numbers { @offer(Party(number), [Step(number)], readings) }
+}
+
+fn Engine.fired(edit self) -> List<Interaction> { @commit_all().map(commit => commit.interaction) }
+
+test "an interaction waits for its last party, and then exchanges everyone's readings" {
+  var engine = engine_of(3)
+  all_three = engine.add_interaction(steps_of([2, 0, 1]))
+  engine.arrive([0], 10)
+  engine.arrive([1], 11)
+  expect engine.commit_next() is none and not engine.is_enabled(all_three)
+  expect engine.has_offer(Party(0)) and engine.has_offer(Party(1))
+
+  engine.arrive([2], 12)
+  expect engine.is_enabled(all_three)
+  commit = engine.commit_next() else panic("it's enabled")
+  expect commit.interaction == all_three
+  expect commit.participants.map(each => each.readings) == [12, 10, 11]
+  expect commit.participant(Party(1))?.step == Step(1) and commit.participant(Party(7)) is none
+  expect engine.commit_next() is none and not engine.has_offer(Party(0))
+}
+
+test "an offer of several steps is used for only one of them" {
+  var engine = engine_of(3)
+  other_step = engine.add_step(Party(0))
+  first = engine.add_interaction(steps_of([0, 1]))
+  _ = engine.add_interaction([other_step, Step(2)])
+  engine.offer(Party(0), [Step(0), other_step, other_step], 0)
+  engine.arrive([1, 2], 0)
+  expect engine.fired() == [first] and engine.has_offer(Party(2))
+}
+
+test "a withdrawn or replaced offer isn't used" {
+  var engine = engine_of(2)
+  pair = engine.add_interaction(steps_of([0, 1]))
+  engine.arrive([0, 1], 5)
+  expect engine.withdraw(Party(0)) == 5 and engine.withdraw(Party(0)) is none
+  expect engine.fired() == []
+  engine.arrive([0], 6)
+  engine.offer(Party(1), [], 7)
+  expect engine.fired() == []
+  engine.arrive([1], 8)
+  expect engine.fired() == [pair]
+}
+
+test "higher priority beats age, and what doesn't conflict with the winner still fires" {
+  var engine = engine_of(4)
+  low = engine.add_interaction(steps_of([2, 3]), priority: Int.min_value())
+  _ = engine.add_interaction(steps_of([1, 2]))
+  high = engine.add_interaction(steps_of([0, 1]), priority: Int.max_value())
+  engine.arrive([3, 2, 1, 0], 0)
+  expect engine.fired() == [high, low]
+}
+
+test "equal priorities go to the longest enabled, and not to the oldest offer" {
+  var engine = engine_of(4)
+  _ = engine.add_interaction(steps_of([0, 1, 2]))
+  longest = engine.add_interaction(steps_of([0, 3]))
+  engine.arrive([1, 0, 3, 2], 0)
+  expect engine.fired() == [longest]
+}
+
+test "fresh readings keep an interaction's age, but a withdrawal loses it" {
+  withdraws = each(false, true)
+  var engine = engine_of(3)
+  older = engine.add_interaction(steps_of([0, 1]))
+  newer = engine.add_interaction(steps_of([0, 2]))
+  engine.arrive([0, 1, 2], 0)
+  if withdraws { _ = engine.withdraw(Party(1)) }
+  engine.arrive([1], 1)
+  expect engine.fired() == [if withdraws { newer } else { older }]
+}
+
+test "equals that one offer enables take turns" {
+  var engine = engine_of(4)
+  rivals = [u32(1), 2, 3].map(other => engine.add_interaction(steps_of([0, other])))
+  for round in 0..9 {
+    engine.arrive([1, 2, 3, 0], 0)
+    expect engine.fired() == [rivals[round % 3]]
+  }
+}
+
+test "an interaction that's declared late is matched against the waiting offers" {
+  var engine = engine_of(2)
+  engine.arrive([0, 1], 0)
+  pair = engine.add_interaction(steps_of([0, 1]))
+  expect engine.fired() == [pair]
+}
+
+test "bad declarations and offers are refused, and leave the earlier offer standing" {
+  var engine = engine_of(2)
+  second_step = engine.add_step(Party(0))
+  engine.arrive([0], 4)
+  expect engine.add_step(Party(2)) fails :unknown_party(Party(2))
+  expect engine.add_interaction([]) fails :no_required_party
+  expect engine.add_interaction(steps_of([0, 3])) fails :unknown_step(Step(3))
+  expect engine.add_interaction([Step(0), second_step]) fails :party_named_twice(Party(0))
+  expect engine.offer(Party(2), [], 0) fails :unknown_party(Party(2))
+  expect engine.offer(Party(0), steps_of([0, 3]), 0) fails :unknown_step(Step(3))
+  expect engine.offer(Party(0), steps_of([0, 1]), 0) fails :step_of_another_party(Step(1))
+  expect engine.withdraw(Party(2)) is none and not engine.is_enabled(Interaction(0))
+  expect engine.withdraw(Party(0)) == 4
+}
