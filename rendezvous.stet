@@ -1,5 +1,6 @@
 // A multiway rendezvous engine. Parties offer the steps that they can take, and an interaction
-// fires when all of its required steps are on offer. The engine never waits and uses no port.
+// is enabled when all of its required steps are on offer and its condition holds. The engine never
+// waits and uses no port.
 //
 // Matching works like a SAT solver's watched literals. An interaction that lacks a step *watches*
 // one step that it lacks, and isn't looked at until that one is offered. One that lacks none is
@@ -48,12 +49,36 @@ pub fn Commit.participant(self, party: Party) -> read Participant<T>? {
   @participants.first_where(participant => participant.party == party)
 }
 
+// What a condition sees: the required parties' readings, in the order of their declaration for the
+// interaction. It borrows them from the offers, so testing a condition copies nothing.
+pub type Readings<T: Owned> { parties: [PartyState<T>], seats: [Seat] }
+
+pub fn Readings.count(self) -> Size { @seats.size }
+
+pub fn Readings.at(self, position: Int) -> read T {
+  require 0 <= position < @count()
+
+  @parties[Int(@seats[position].party)].readings else panic("a required party has an offer")
+}
+
+pub fn Readings.all(self, holds: fn(T) -> Bool) -> Bool {
+  for position in 0..@count() {
+    if not holds(@at(position)) { return false }
+  }
+
+  true
+}
+
+// A named function, or a call of one with `_` for the readings, as in `is_hotter_than(_, 60)`.
+pub type Condition<T: Owned> = fn(Readings<T>) -> Bool
+
 // T is the type of the readings that come with an offer.
 pub type Engine<T: Owned> {
   parties: List<PartyState<T>> = [],
   steps: List<StepState> = [],
   is_offered: List<Bool> = [],  // By step. It's apart from `steps` because matching scans it.
   interactions: List<InteractionState> = [],
+  conditions: List<Condition<T>?> = [],  // By interaction.
   seats: List<Seat> = [],
   ready: ReadyQueue = ReadyQueue.new(),
   clock: Int = 0,  // Ticks at each offer, commit and new interaction.
@@ -94,8 +119,15 @@ pub fn Engine.add_step(edit self, party: Party) -> Step fails Refusal {
 
 // Declares steps of different parties that are taken together. A larger priority goes first. An
 // interaction may be added at any time, and is matched against the offers that are already there.
-pub fn Engine.add_interaction(edit self, required: [Step], priority: Int = 0) -> Interaction
-    fails Refusal {
+//
+// The condition is tested only when all the required steps are on offer, and then again each time
+// that one of those offers is replaced.
+pub fn Engine.add_interaction(
+  edit self,
+  required: [Step],
+  priority: Int = 0,
+  take condition: Condition<T>? = none,
+) -> Interaction fails Refusal {
   if required.is_empty() { fail :no_required_party }
   @check_parties_differ(required)
   end_seat = u32.of(@seats.size + required.size) else fail :out_of_ids
@@ -108,6 +140,7 @@ pub fn Engine.add_interaction(edit self, required: [Step], priority: Int = 0) ->
   }
 
   @interactions.push(InteractionState { first_seat, end_seat, priority })
+  @conditions.push(condition)
   @ready.grow()
   @clock += 1
   @advance_watch(first_seat)
@@ -221,7 +254,7 @@ fn Engine.advance_watch(edit self, from_seat: u32) {
     complete.push(u32(index))
   }
 
-  @enable(interaction)
+  @test_condition(interaction)
 }
 
 inline fn Engine.first_lacking(self, start: u32, end: u32) -> u32? {
@@ -234,9 +267,15 @@ inline fn Engine.first_lacking(self, start: u32, end: u32) -> u32? {
 
 inline fn Engine.watch(edit self, seat: u32) { @steps[Int(@seats[seat].step)].watchers.push(seat) }
 
-inline fn Engine.enable(edit self, interaction: u32) {
-  InteractionState { priority, fired_at, .. } = @interactions[interaction]
-  @ready.add(Entry { priority, enabled_at: @clock, fired_at, interaction })
+// Enables or disables a complete interaction.
+inline fn Engine.test_condition(edit self, interaction: u32) {
+  InteractionState { first_seat, end_seat, priority, fired_at } = @interactions[interaction]
+  readings = Readings { parties: @parties, seats: @seats[first_seat..end_seat] }
+  if @conditions[interaction] is some(condition) and not condition(readings) {
+    @ready.remove(interaction)
+  } else {
+    @ready.add(Entry { priority, enabled_at: @clock, fired_at, interaction })
+  }
 }
 
 // Brings a party's complete interactions up to date, after its offer has changed or gone.
@@ -245,7 +284,9 @@ fn Engine.recheck_complete(edit self, party: Party) {
   for position in reverse 0..@parties[Int(party)].complete.size {
     index = @parties[Int(party)].complete[position]
     Seat { step, interaction, .. } = @seats[index]
-    if not @is_offered[Int(step)] {
+    if @is_offered[Int(step)] {
+      @test_condition(interaction)
+    } else {
       @make_incomplete(interaction)
       @watch(index)
     }

@@ -112,3 +112,53 @@ test "bad declarations and offers are refused, and leave the earlier offer stand
   expect engine.withdraw(Party(2)) is none and not engine.is_enabled(Interaction(0))
   expect engine.withdraw(Party(0)) == 4
 }
+
+fn is_rising(readings: Readings<Int>) -> Bool { readings.at(0) < readings.at(1) }
+
+fn are_all_above(readings: Readings<Int>, floor: Int) -> Bool { readings.all(each => each > floor) }
+
+test "a condition sees the readings in declared order, and is tested again on fresh ones" {
+  var engine = engine_of(2)
+  pair = engine.add_interaction(steps_of([1, 0]), condition: is_rising)
+  engine.arrive([0], 1)
+  engine.arrive([1], 2)
+  expect not engine.is_enabled(pair)
+  engine.arrive([0], 3)
+  expect engine.is_enabled(pair)
+  engine.arrive([1], 3)
+  expect engine.fired() == []
+  engine.arrive([1], 2)
+  expect engine.fired() == [pair]
+}
+
+test "a higher priority whose condition is false holds nothing up" {
+  var engine = engine_of(2)
+  _ = engine.add_interaction(steps_of([0, 1]), priority: 9, condition: are_all_above(_, 60))
+  low = engine.add_interaction(steps_of([0]))
+  engine.arrive([0], 61)
+  engine.arrive([1], 60)
+  expect engine.fired() == [low]
+}
+
+test "age counts from when the condition last became true" {
+  var engine = engine_of(3)
+  _ = engine.add_interaction(steps_of([0, 1]), condition: are_all_above(_, 0))
+  steady = engine.add_interaction(steps_of([0, 2]))
+  engine.arrive([0, 1, 2], 1)
+  engine.arrive([1], 0)
+  engine.arrive([1], 1)
+  expect engine.fired() == [steady]
+}
+
+fn never_tested(_readings: Readings<Int>) -> Bool { panic("this interaction wasn't touched") }
+
+test "an offer tests no condition of an interaction that it doesn't touch or complete" {
+  var engine = engine_of(4)
+  untouched = engine.add_interaction(steps_of([0, 1]), condition: is_rising)
+  _ = engine.add_interaction(steps_of([2, 3]), condition: never_tested)
+  pair = engine.add_interaction(steps_of([2]))
+  engine.arrive([0, 1], 0)
+  engine.conditions[Int(untouched)] = never_tested
+  engine.arrive([2], 0)
+  expect engine.fired() == [pair]
+}
