@@ -41,7 +41,8 @@ Refusal is Shown {
 // One party's share in a commit: the step that it takes, and the readings that it offered.
 pub data Participant<T: Owned> { party: Party, step: Step, readings: T }
 
-// An interaction that fired, with its parties in the order in which they were declared for it.
+// An interaction that fired. Its participants are the required parties and then the listeners that
+// joined, each in the order of their declaration for it.
 pub data Commit<T: Owned> { interaction: Interaction, participants: List<Participant<T>> }
 
 // Returns none if the party took no part.
@@ -93,8 +94,15 @@ type PartyState<T: Owned> {
 // A step has watching seats only while it isn't offered.
 type StepState { party: Party, watchers: List<u32> = [] }
 
-// An interaction's seats are `first_seat..end_seat`.
-type InteractionState { first_seat: u32, end_seat: u32, priority: Int, fired_at: Int = 0 }
+// An interaction's required seats are `first_seat..end_required`, and its listeners' seats go on to
+// `end_seat`. Matching ignores the listeners, which are only looked at when it fires.
+type InteractionState {
+  first_seat: u32,
+  end_required: u32,
+  end_seat: u32,
+  priority: Int,
+  fired_at: Int = 0,
+}
 
 // One party's place in one interaction. While the interaction is complete, `position` says where
 // the seat is in the party's `complete`.
@@ -120,26 +128,30 @@ pub fn Engine.add_step(edit self, party: Party) -> Step fails Refusal {
 // Declares steps of different parties that are taken together. A larger priority goes first. An
 // interaction may be added at any time, and is matched against the offers that are already there.
 //
-// The condition is tested only when all the required steps are on offer, and then again each time
-// that one of those offers is replaced.
+// A listener joins in if it's offering its step when the interaction fires, and is never waited
+// for. The condition is tested only when all the required steps are on offer, and then again each
+// time that one of those offers is replaced.
 pub fn Engine.add_interaction(
   edit self,
   required: [Step],
+  listeners: [Step] = [],
   priority: Int = 0,
   take condition: Condition<T>? = none,
 ) -> Interaction fails Refusal {
   if required.is_empty() { fail :no_required_party }
-  @check_parties_differ(required)
-  end_seat = u32.of(@seats.size + required.size) else fail :out_of_ids
+  steps = required + listeners
+  @check_parties_differ(steps)
+  end_seat = u32.of(@seats.size + steps.size) else fail :out_of_ids
 
   // Every interaction has a seat, so these fit too.
   interaction = u32(@interactions.size)
   first_seat = u32(@seats.size)
-  for step in required {
+  end_required = u32(first_seat + required.size)
+  for step in steps {
     @seats.push(Seat { step, party: @steps[Int(step)].party, interaction })
   }
 
-  @interactions.push(InteractionState { first_seat, end_seat, priority })
+  @interactions.push(InteractionState { first_seat, end_required, end_seat, priority })
   @conditions.push(condition)
   @ready.grow()
   @clock += 1
@@ -200,7 +212,7 @@ pub fn Engine.is_enabled(self, interaction: Interaction) -> Bool {
 }
 
 // Fires the enabled interaction of highest priority, or among equals the longest enabled, and uses
-// up its parties' offers. Returns none if nothing is enabled.
+// up its participants' offers. Returns none if nothing is enabled.
 pub fn Engine.commit_next(edit self) -> Commit<T>? {
   interaction = try @ready.first()
   @clock += 1
@@ -208,9 +220,10 @@ pub fn Engine.commit_next(edit self) -> Commit<T>? {
   state = @interactions[interaction]
 
   var participants = List<Participant<T>>()
-  participants.reserve(state.end_seat - state.first_seat)
+  participants.reserve(state.end_required - state.first_seat)
   for index in state.first_seat..state.end_seat {
     Seat { party, step, .. } = @seats[index]
+    if index >= state.end_required and not @is_offered[Int(step)] { continue }
     readings = @withdraw(party) else panic("a party whose step is offered has an offer")
     participants.push(Participant { party, step, readings })
   }
@@ -240,14 +253,14 @@ inline fn Engine.set_offered(edit self, party: Party, steps: [Step]) {
 // round from this seat, so that gathering n parties takes about n steps and not n squared.
 fn Engine.advance_watch(edit self, from_seat: u32) {
   interaction = @seats[from_seat].interaction
-  InteractionState { first_seat, end_seat, .. } = @interactions[interaction]
-  lacking = @first_lacking(from_seat, end_seat) else @first_lacking(first_seat, from_seat)
+  InteractionState { first_seat, end_required, .. } = @interactions[interaction]
+  lacking = @first_lacking(from_seat, end_required) else @first_lacking(first_seat, from_seat)
   if lacking is some(seat) {
     @watch(seat)
     return
   }
 
-  for index in first_seat..end_seat {
+  for index in first_seat..end_required {
     edit seat = @seats[index]
     edit complete = @parties[Int(seat.party)].complete
     seat.position = u32(complete.size)
@@ -269,8 +282,8 @@ inline fn Engine.watch(edit self, seat: u32) { @steps[Int(@seats[seat].step)].wa
 
 // Enables or disables a complete interaction.
 inline fn Engine.test_condition(edit self, interaction: u32) {
-  InteractionState { first_seat, end_seat, priority, fired_at } = @interactions[interaction]
-  readings = Readings { parties: @parties, seats: @seats[first_seat..end_seat] }
+  InteractionState { first_seat, end_required, priority, fired_at, .. } = @interactions[interaction]
+  readings = Readings { parties: @parties, seats: @seats[first_seat..end_required] }
   if @conditions[interaction] is some(condition) and not condition(readings) {
     @ready.remove(interaction)
   } else {
@@ -295,8 +308,8 @@ fn Engine.recheck_complete(edit self, party: Party) {
 
 inline fn Engine.make_incomplete(edit self, interaction: u32) {
   @ready.remove(interaction)
-  InteractionState { first_seat, end_seat, .. } = @interactions[interaction]
-  for index in first_seat..end_seat {
+  InteractionState { first_seat, end_required, .. } = @interactions[interaction]
+  for index in first_seat..end_required {
     Seat { party, position, .. } = @seats[index]
     edit complete = @parties[Int(party)].complete
     last = complete.pop() else panic("a complete interaction is listed with each of its parties")

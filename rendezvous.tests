@@ -162,3 +162,34 @@ test "an offer tests no condition of an interaction that it doesn't touch or com
   engine.arrive([2], 0)
   expect engine.fired() == [pair]
 }
+
+fn Commit.parties(self) -> List<Int> { @participants.map(each => Int(each.party)) }
+
+fn is_one_reading(readings: Readings<Int>) -> Bool { readings.count() == 1 }
+
+test "listeners join if they're offering their step, and aren't waited for or shown to the condition" {
+  var engine = engine_of(4)
+  other_step = engine.add_step(Party(2))
+  _ = engine.add_interaction(steps_of([0]), steps_of([1, 2, 3]), condition: is_one_reading)
+  engine.offer(Party(2), [other_step], 0)
+  engine.arrive([0, 3], 0)
+  expect engine.commit_all().map(commit => commit.parties()) == [[0, 3]]
+  expect engine.has_offer(Party(2)) and not engine.has_offer(Party(3))
+}
+
+test "a listener that a rival requires goes to the higher priority" {
+  rival_priority = each(-1, 1)
+  var engine = engine_of(2)
+  _ = engine.add_interaction(steps_of([0]), listeners: steps_of([1]))
+  _ = engine.add_interaction(steps_of([1]), priority: rival_priority)
+  engine.arrive([0, 1], 0)
+  groups = engine.commit_all().map(commit => commit.parties())
+  if rival_priority > 0 { expect groups == [[1], [0]] } else { expect groups == [[0, 1]] }
+}
+
+test "listeners alone aren't an interaction, and nobody is both required and listening" {
+  var engine = engine_of(2)
+  expect engine.add_interaction([], steps_of([0])) fails :no_required_party
+  expect engine.add_interaction(steps_of([0]), steps_of([0])) fails :party_named_twice(Party(0))
+  expect engine.add_interaction(steps_of([0]), steps_of([2])) fails :unknown_step(Step(2))
+}
