@@ -206,6 +206,10 @@ pub fn Engine.has_offer(self, party: Party) -> Bool {
   @parties.get(Int(party)) is some(state) and state.readings is not none
 }
 
+pub fn Engine.has_any_offer(self) -> Bool { @parties.any(state => state.readings is not none) }
+
+pub fn Engine.party_count(self) -> Size { @parties.size }
+
 // Whether an interaction could fire now, if no rival went first.
 pub fn Engine.is_enabled(self, interaction: Interaction) -> Bool {
   Int(interaction) < @interactions.size and @ready.has(u32(interaction))

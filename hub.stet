@@ -1,0 +1,141 @@
+// Lets threads or tasks meet at one engine. Each offers its steps and sleeps until it takes part in
+// an interaction.
+//
+//     locked port District = hub.Hub<Reading>     // `shared` is enough for the tasks of one thread
+//
+//     with District = hub.new(engine) {
+//       cores.each(4, n => { commit = hub.meet(District, parties[n], steps[n], reading(n), 1s) … })
+//     }
+
+pub module
+
+import tasks
+import ./rendezvous { Commit, Engine, Party, Refusal, Step }
+
+// When interactions fire.
+// - `at_once`: on the offer that enables them. Priority decides among those that one offer enables.
+// - `on_commit`: when some thread calls `commit`, as at each tick of a simulation. Priority and age
+//   decide among all that were enabled since, and listeners have until then to arrive.
+pub type Pace = at_once | on_commit
+
+// Why `meet` returned without an interaction. In each case its offer is gone, and was never used.
+// `party_is_busy` means that another call of `meet` for the same party hasn't returned yet.
+pub type Missed = timed_out | canceled | closed | party_is_busy
+
+Missed is Shown {
+  fn text(self) -> Text {
+    match self {
+      :timed_out => "no interaction took the offer in time"
+      :canceled => "the wait for an interaction was canceled"
+      :closed => "the hub is closed"
+      :party_is_busy => "the party is already waiting for an interaction"
+    }
+  }
+}
+
+pub port type Hub<T: Owned> {
+  engine: Engine<T>,
+  pace: Pace,
+  mailboxes: List<Mailbox<T>>,  // By party.
+  is_closed: Bool = false,
+}
+
+// Each party has its own `wake`, so that a commit wakes only its participants.
+type Mailbox<T: Owned> {
+  wake: tasks.Notify,
+  is_in_use: Bool = false,
+  commit: Frozen<Commit<T>>? = none,
+}
+
+// What an offer led to: an interaction at once, or a key to wait on.
+internal type Posted<T: Owned> = committed(Frozen<Commit<T>>) | waiting(tasks.Notify)
+
+// Takes over an engine whose parties and interactions have all been declared. It mustn't have any
+// offers, since no thread would be waiting to take their steps.
+pub fn new<T: Owned>(take engine: Engine<T>, pace: Pace = :at_once) -> Hub<T> uses tasks {
+  require not engine.has_any_offer()
+
+  mailboxes = List.filled_by(engine.party_count(), _ => Mailbox<T> { wake: tasks.Notify.new() })
+  Hub { engine, pace, mailboxes }
+}
+
+// Offers to take any one of `steps`, and waits until an interaction uses the offer. All of its
+// participants get the same commit, and each is then bound to take its step.
+//
+// Giving up and committing exclude each other. So if the interaction fires just as the timeout, a
+// cancel or `close` arrives, this still returns the commit.
+pub fn meet<T: Owned>(
+  hub: port Hub<T>,
+  party: Party,
+  steps: [Step],
+  take readings: T,
+  timeout: Duration = forever,
+) -> Frozen<Commit<T>> fails Refusal | Missed uses tasks {
+  if not tasks.may_wait() { fail interruption() }
+  match hub.post(party, steps, readings) {
+    :committed(commit) => commit
+    :waiting(wake) => {
+      is_answered = wake.wait_until(timeout, () => hub.is_answered(party))
+      hub.leave(party) else fail if is_answered { Missed.closed } else { interruption() }
+    }
+  }
+}
+
+fn interruption() -> Missed {
+  if tasks.cancel_reason() is none | some(:timed_out) { :timed_out } else { :canceled }
+}
+
+// Fires interactions until none is enabled, wakes their participants, and returns how many fired.
+pub fn Hub.commit(edit self) -> Int uses tasks { @deliver_commits(caller: none) }
+
+// Withdraws every offer. The calls of `meet` that are waiting, and all later ones, fail as
+// `closed`.
+pub fn Hub.close(edit self) uses tasks {
+  @is_closed = true
+  for party, mailbox in @mailboxes {
+    if @engine.withdraw(Party(u32(party))) is not none { mailbox.wake.wake_all() }
+  }
+}
+
+// Whether a party is waiting with an offer, which a coordinator may ask before it commits.
+pub fn Hub.has_offer(self, party: Party) -> Bool { @engine.has_offer(party) }
+
+internal fn Hub.post(edit self, party: Party, steps: [Step], take readings: T) -> Posted<T>
+    fails Refusal | Missed uses tasks {
+  if @is_closed { fail Missed.closed }
+  if @mailboxes.get(Int(party)) is some(other) and other.is_in_use { fail Missed.party_is_busy }
+  @engine.offer(party, steps, readings)
+  if @pace is :at_once { _ = @deliver_commits(caller: party) }
+
+  edit mailbox = @mailboxes[Int(party)]
+  if mailbox.commit.take() is some(commit) { return :committed(commit) }
+  mailbox.is_in_use = true
+  :waiting(mailbox.wake)
+}
+
+internal fn Hub.is_answered(self, party: Party) -> Bool { not @engine.has_offer(party) }
+
+// Ends a wait, in one step under the lock: either the offer was used, or now it never will be.
+internal fn Hub.leave(edit self, party: Party) -> Frozen<Commit<T>>? {
+  _ = @engine.withdraw(party)
+  edit mailbox = @mailboxes[Int(party)]
+  mailbox.is_in_use = false
+  mailbox.commit.take()
+}
+
+// The caller is the party whose offer led to this, and which isn't asleep.
+fn Hub.deliver_commits(edit self, caller: Party?) -> Int {
+  var count = 0
+  while @engine.commit_next() is some(fired) {
+    commit = Frozen.of(fired)
+    for participant in commit.participants {
+      edit mailbox = @mailboxes[Int(participant.party)]
+      mailbox.commit = commit
+      if caller != participant.party { mailbox.wake.wake_all() }
+    }
+
+    count += 1
+  }
+
+  count
+}

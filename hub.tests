@@ -1,0 +1,131 @@
+import cores
+import sim
+import ./rendezvous { Interaction }
+
+locked port Meeting = Hub<Int>
+
+// Each party has one step, which has the party's own number. Each group is an interaction.
+fn engine_of(party_count: Size, groups: List<List<u32>>) -> Engine<Int> {
+  var engine = Engine<Int>.new()
+  for _ in 0..party_count { _ = engine.add_step(engine.add_party()) }
+  for group in groups {
+    _ = engine.add_interaction(group.map(number => Step(number)))
+  }
+
+  engine
+}
+
+type Outcome = met(Interaction, List<Int>) | missed(Missed) | refused(Refusal)
+
+fn attend(party: Int, readings: Int, timeout: Duration = forever) -> Outcome {
+  commit = meet(Meeting, Party(u32(party)), [Step(u32(party))], readings, timeout) catch e {
+    return match e {
+      Missed(why) => :missed(why)
+      Refusal(why) => :refused(why)
+    }
+  }
+
+  :met(commit.interaction, commit.participants.map(each => each.readings))
+}
+
+fn after(delay: Duration, f: fn() -> Outcome) -> Outcome {
+  _ = tasks.sleep(delay)
+  f()
+}
+
+test "threads that meet all get everyone's readings" with Meeting = new(engine_of(3, [[0, 1, 2]])) {
+  simulate(only: [], () => {
+    outcomes = cores.map([0, 1, 2], party => attend(party, 10 + party))
+    expect outcomes.all(outcome => outcome == :met(Interaction(0), [10, 11, 12]))
+  })
+}
+
+test "an offer that timed out is gone" with Meeting = new(engine_of(2, [[0, 1]])) {
+  expect attend(0, 0, each(0s, 1s)) == :missed(:timed_out)
+  expect tasks.limit_waits(1s, () => attend(1, 0)) == :missed(:timed_out)
+  expect attend(0, 0, 1s) == :missed(:timed_out)
+}
+
+test "an offer that was canceled is gone" with Meeting = new(engine_of(2, [[0, 1]])) {
+  outcome = tasks.cancel_when(() => attend(0, 0), () => { _ = tasks.sleep(1s) })
+  expect outcome == :missed(:canceled) and attend(1, 0, 1s) == :missed(:timed_out)
+}
+
+test "a task that's past its deadline makes no offer" with Meeting = new(engine_of(1, [[0]])) {
+  expect tasks.limit_waits(0s, () => attend(0, 1)) == :missed(:timed_out)
+  expect attend(0, 2, 0s) == :met(Interaction(0), [2])
+}
+
+test "a second caller can't disturb a waiting party" with Meeting = new(engine_of(2, [[0, 1]])) {
+  (first, second, _) = tasks.all(
+    () => attend(0, 1),
+    () => after(1s, () => attend(0, 2)),
+    () => after(2s, () => attend(1, 3)),
+  )
+
+  expect first == :met(Interaction(0), [1, 3]) and second == :missed(:party_is_busy)
+  expect attend(2, 0) == :refused(:unknown_party(Party(2)))
+}
+
+test "closing ends every wait, but a commit before it stands"
+    with Meeting = new(engine_of(3, [[0, 1]]), :on_commit) {
+  (_, outcomes) = tasks.all(
+    () => {
+      _ = tasks.sleep(1s)
+      expect Meeting.commit() == 1
+      Meeting.close()
+    },
+    () => tasks.map([0, 1, 2], party => attend(party, party)),
+  )
+
+  expect outcomes == [:met(Interaction(0), [0, 1]), :met(Interaction(0), [0, 1]), :missed(:closed)]
+  expect attend(0, 0) == :missed(:closed)
+}
+
+test "a coordinator's commit picks the longest enabled"
+    with Meeting = new(engine_of(3, [[0, 1], [0, 2]]), :on_commit) {
+  (_, hub_party, _, _) = tasks.all(
+    () => {
+      _ = tasks.sleep(3s)
+      expect Meeting.has_offer(Party(1)) and Meeting.commit() == 1
+    },
+    () => attend(0, 0, 9s),
+    () => after(1s, () => attend(2, 2, 9s)),
+    () => after(2s, () => attend(1, 1, 9s)),
+  )
+
+  expect hub_party == :met(Interaction(1), [0, 2])
+}
+
+const rounds = 3
+
+test "when timeouts race with commits, all the parties hear of an interaction or none does" (
+  timeouts: [u8; 4],
+  is_paced: Bool,
+) {
+  groups: List<List<u32>> = [[0, 1], [1, 2, 3], [0, 3]]
+  with Meeting = new(engine_of(4, groups), if is_paced { :on_commit } else { :at_once }) {
+    simulate(only: [], () => {
+      // Every offer's readings are its own serial number. The fifth thread is the coordinator.
+      logs = cores.map([0, 1, 2, 3, 4], party => List.filled_by(rounds, round => {
+        if party < 4 {
+          return attend(party, party * rounds + round, 1ms * (timeouts[party] % 8))
+        }
+
+        _ = tasks.sleep(2ms)
+        _ = Meeting.commit()
+        Outcome.missed(:timed_out)
+      }))
+
+      outcomes = logs.flatten()
+      for serial, outcome in outcomes {
+        if outcome is :met(interaction, serials) {
+          expect serials.has(serial) and serials.all(other => outcomes[other] == outcome)
+          expect serials.map(other => u32(other / rounds)) == groups[Int(interaction)]
+        } else {
+          expect outcome == :missed(:timed_out)
+        }
+      }
+    })
+  }
+}
