@@ -43,9 +43,12 @@ pub port type Hub<T: Owned> {
 // Each party has its own `wake`, so that a commit wakes only its participants.
 type Mailbox<T: Owned> {
   wake: tasks.Notify,
-  is_in_use: Bool = false,
+  waiter: tasks.UnitId? = none,  // The unit of work that's inside `meet`.
   commit: Frozen<Commit<T>>? = none,
 }
+
+// A panic or a limit can stop a unit of work in the middle of its wait, and it then never leaves.
+fn Mailbox.is_abandoned(self) -> Bool { @waiter is some(unit) and unit.has_ended() }
 
 // What an offer led to: an interaction at once, or a key to wait on.
 internal type Posted<T: Owned> = committed(Frozen<Commit<T>>) | waiting(tasks.Notify)
@@ -98,18 +101,24 @@ pub fn Hub.close(edit self) uses tasks {
 }
 
 // Whether a party is waiting with an offer, which a coordinator may ask before it commits.
-pub fn Hub.has_offer(self, party: Party) -> Bool { @engine.has_offer(party) }
+pub fn Hub.has_offer(self, party: Party) -> Bool uses tasks {
+  @engine.has_offer(party) and not @mailboxes[Int(party)].is_abandoned()
+}
 
 internal fn Hub.post(edit self, party: Party, steps: [Step], take readings: T) -> Posted<T>
     fails Refusal | Missed uses tasks {
   if @is_closed { fail Missed.closed }
-  if @mailboxes.get(Int(party)) is some(other) and other.is_in_use { fail Missed.party_is_busy }
+  if @mailboxes.get(Int(party)) is some(earlier) and earlier.waiter is not none {
+    if not earlier.is_abandoned() { fail Missed.party_is_busy }
+    _ = @leave(party)
+  }
+
   @engine.offer(party, steps, readings)
   if @pace is :at_once { _ = @deliver_commits(caller: party) }
 
   edit mailbox = @mailboxes[Int(party)]
   if mailbox.commit.take() is some(commit) { return :committed(commit) }
-  mailbox.is_in_use = true
+  mailbox.waiter = tasks.current_unit()
   :waiting(mailbox.wake)
 }
 
@@ -119,14 +128,14 @@ internal fn Hub.is_answered(self, party: Party) -> Bool { not @engine.has_offer(
 internal fn Hub.leave(edit self, party: Party) -> Frozen<Commit<T>>? {
   _ = @engine.withdraw(party)
   edit mailbox = @mailboxes[Int(party)]
-  mailbox.is_in_use = false
+  mailbox.waiter = none
   mailbox.commit.take()
 }
 
 // The caller is the party whose offer led to this, and which isn't asleep.
 fn Hub.deliver_commits(edit self, caller: Party?) -> Int {
   var count = 0
-  while @engine.commit_next() is some(fired) {
+  while @commit_next_among_living() is some(fired) {
     commit = Frozen.of(fired)
     for participant in commit.participants {
       edit mailbox = @mailboxes[Int(participant.party)]
@@ -138,4 +147,14 @@ fn Hub.deliver_commits(edit self, caller: Party?) -> Int {
   }
 
   count
+}
+
+// A party that has been stopped can't take its step, so the others mustn't take theirs with it.
+fn Hub.commit_next_among_living(edit self) -> Commit<T>? {
+  while @engine.next_participant_where(party => @mailboxes[Int(party)].is_abandoned())
+      is some(gone) {
+    _ = @leave(gone)
+  }
+
+  @engine.commit_next()
 }

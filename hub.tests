@@ -129,3 +129,35 @@ test "when timeouts race with commits, all the parties hear of an interaction or
     })
   }
 }
+
+// The party waits in a unit of work that another task's panic then stops.
+fn crash_while_waiting(party: Int) {
+  sim.allow_panics(1)
+  _ = tasks.isolated(
+    () => tasks.all(() => attend(party, -1), () => after(1s, () => panic("bug")))
+  ) catch tasks.StopReport(_) {
+    return
+  }
+
+  panic("the work should have been stopped")
+}
+
+test "nobody is matched with a controller that crashed" with Meeting = new(engine_of(2, [[0, 1]])) {
+  crash_while_waiting(0)
+  expect attend(1, 1, 1s) == :missed(:timed_out)
+}
+
+test "a controller that crashed can start again" with Meeting = new(engine_of(2, [[0, 1]])) {
+  crash_while_waiting(0)
+  outcomes = tasks.map([0, 1], party => after(1s * party, () => attend(party, party, 5s)))
+  expect outcomes.all(outcome => outcome == :met(Interaction(0), [0, 1]))
+}
+
+test "a listener that crashed is left out" {
+  var engine = engine_of(2, [])
+  alone = engine.add_interaction([Step(0)], listeners: [Step(1)])
+  with Meeting = new(engine) {
+    crash_while_waiting(1)
+    expect not Meeting.has_offer(Party(1)) and attend(0, 5) == :met(alone, [5])
+  }
+}

@@ -235,6 +235,16 @@ pub fn Engine.commit_next(edit self) -> Commit<T>? {
   Commit { interaction: Interaction(interaction), participants }
 }
 
+// Looks among the parties that `commit_next` would take, so that a hub can turn one away first.
+internal fn Engine.next_participant_where(self, matches: fn(Party) -> Bool) -> Party? {
+  InteractionState { first_seat, end_seat, .. } = @interactions[try @ready.first()]
+  for seat in @seats[first_seat..end_seat] {
+    if @is_offered[Int(seat.step)] and matches(seat.party) { return seat.party }
+  }
+
+  none
+}
+
 // Fires interactions until none is enabled, and returns them in the order that they fired. They
 // have no party in common, so they can all be carried out at once.
 pub fn Engine.commit_all(edit self) -> List<Commit<T>> {
