@@ -85,14 +85,18 @@ pub type Engine<T: Owned> {
   clock: Int = 0,  // Ticks at each offer, commit and new interaction.
 }
 
+// Three kinds of list are linked through the steps and seats, so that an offer has no lists of its
+// own to allocate or to miss in the cache. No step or seat has this number, which ends each list.
+const end_of_list: u32 = 0xffff_ffff
+
 type PartyState<T: Owned> {
-  readings: T? = none,  // This is none unless the party has an offer.
-  offered: List<Step> = [],
-  complete: List<u32> = [],  // The party's seats in the interactions that are complete.
+  readings: T? = none,                // This is none unless the party has an offer.
+  first_offered: u32 = end_of_list,   // The steps in that offer.
+  first_complete: u32 = end_of_list,  // The party's seats in the interactions that are complete.
 }
 
 // A step has watching seats only while it isn't offered.
-type StepState { party: Party, watchers: List<u32> = [] }
+type StepState { party: Party, next_offered: u32 = end_of_list, first_watcher: u32 = end_of_list }
 
 // An interaction's required seats are `first_seat..end_required`, and its listeners' seats go on to
 // `end_seat`. Matching ignores the listeners, which are only looked at when it fires.
@@ -104,9 +108,15 @@ type InteractionState {
   fired_at: Int = 0,
 }
 
-// One party's place in one interaction. While the interaction is complete, `position` says where
-// the seat is in the party's `complete`.
-type Seat { step: Step, party: Party, interaction: u32, position: u32 = 0 }
+// One party's place in one interaction. While the interaction is complete, each required seat is
+// in its party's doubly linked list. Otherwise just one is in a list, among its step's watchers.
+type Seat {
+  step: Step,
+  party: Party,
+  interaction: u32,
+  next: u32 = end_of_list,
+  previous: u32 = end_of_list,
+}
 
 pub fn Engine.new() -> Engine<T> { Engine {} }
 
@@ -119,7 +129,8 @@ pub fn Engine.add_party(edit self) -> Party fails Refusal {
 // Declares something that a party can do, such as opening a damper.
 pub fn Engine.add_step(edit self, party: Party) -> Step fails Refusal {
   if Int(party) >= @parties.size { fail :unknown_party(party) }
-  step = u32.of(@steps.size) else fail :out_of_ids
+  if @steps.size >= end_of_list { fail :out_of_ids }
+  step = u32(@steps.size)
   @steps.push(StepState { party })
   @is_offered.push(false)
   Step(step)
@@ -186,10 +197,11 @@ pub fn Engine.offer(edit self, party: Party, steps: [Step], take readings: T) fa
   @parties[Int(party)].readings = readings
   @recheck_complete(party)
   for step in steps {
-    while @steps[Int(step)].watchers.pop() is some(seat) {
-      decreases @steps[Int(step)].watchers.size
-
+    var seat = replace(edit @steps[Int(step)].first_watcher, end_of_list)
+    while seat != end_of_list {
+      next = @seats[seat].next
       @advance_watch(seat)
+      seat = next
     }
   }
 }
@@ -254,12 +266,16 @@ pub fn Engine.commit_all(edit self) -> List<Commit<T>> {
 }
 
 inline fn Engine.set_offered(edit self, party: Party, steps: [Step]) {
-  edit offered = @parties[Int(party)].offered
-  for step in offered { @is_offered[Int(step)] = false }
-  offered.clear()
+  edit first = @parties[Int(party)].first_offered
+  while first != end_of_list {
+    @is_offered[first] = false
+    first = @steps[first].next_offered
+  }
+
   for step in steps {
+    if @is_offered[Int(step)] { continue }  // Linking a repeated step would make a cycle.
     @is_offered[Int(step)] = true
-    offered.push(step)
+    @steps[Int(step)].next_offered = replace(edit first, u32(step))
   }
 }
 
@@ -274,13 +290,7 @@ fn Engine.advance_watch(edit self, from_seat: u32) {
     return
   }
 
-  for index in first_seat..end_required {
-    edit seat = @seats[index]
-    edit complete = @parties[Int(seat.party)].complete
-    seat.position = u32(complete.size)
-    complete.push(u32(index))
-  }
-
+  for seat in first_seat..end_required { @link_complete(u32(seat)) }
   @test_condition(interaction)
 }
 
@@ -292,7 +302,10 @@ inline fn Engine.first_lacking(self, start: u32, end: u32) -> u32? {
   none
 }
 
-inline fn Engine.watch(edit self, seat: u32) { @steps[Int(@seats[seat].step)].watchers.push(seat) }
+inline fn Engine.watch(edit self, index: u32) {
+  edit seat = @seats[index]
+  seat.next = replace(edit @steps[Int(seat.step)].first_watcher, index)
+}
 
 // Enables or disables a complete interaction.
 inline fn Engine.test_condition(edit self, interaction: u32) {
@@ -307,29 +320,37 @@ inline fn Engine.test_condition(edit self, interaction: u32) {
 
 // Brings a party's complete interactions up to date, after its offer has changed or gone.
 fn Engine.recheck_complete(edit self, party: Party) {
-  // Going backward, a removal only moves a seat that has been visited.
-  for position in reverse 0..@parties[Int(party)].complete.size {
-    index = @parties[Int(party)].complete[position]
-    Seat { step, interaction, .. } = @seats[index]
+  var index = @parties[Int(party)].first_complete
+  while index != end_of_list {
+    // An interaction has one seat for each party, so unlinking its seats leaves `next` in place.
+    Seat { step, interaction, next, .. } = @seats[index]
     if @is_offered[Int(step)] {
       @test_condition(interaction)
     } else {
-      @make_incomplete(interaction)
+      @ready.remove(interaction)
+      InteractionState { first_seat, end_required, .. } = @interactions[interaction]
+      for seat in first_seat..end_required { @unlink_complete(u32(seat)) }
       @watch(index)
     }
+
+    index = next
   }
 }
 
-inline fn Engine.make_incomplete(edit self, interaction: u32) {
-  @ready.remove(interaction)
-  InteractionState { first_seat, end_required, .. } = @interactions[interaction]
-  for index in first_seat..end_required {
-    Seat { party, position, .. } = @seats[index]
-    edit complete = @parties[Int(party)].complete
-    last = complete.pop() else panic("a complete interaction is listed with each of its parties")
-    if position < complete.size {
-      complete[position] = last
-      @seats[last].position = position
-    }
+inline fn Engine.link_complete(edit self, index: u32) {
+  edit seat = @seats[index]
+  next = replace(edit @parties[Int(seat.party)].first_complete, index)
+  seat.next = next
+  seat.previous = end_of_list
+  if next != end_of_list { @seats[next].previous = index }
+}
+
+inline fn Engine.unlink_complete(edit self, index: u32) {
+  Seat { party, next, previous, .. } = @seats[index]
+  if next != end_of_list { @seats[next].previous = previous }
+  if previous != end_of_list {
+    @seats[previous].next = next
+  } else {
+    @parties[Int(party)].first_complete = next
   }
 }
