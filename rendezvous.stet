@@ -106,7 +106,7 @@ type InteractionState {
   end_seat: u32,
   priority: Int,
   fired_at: Int = 0,
-}
+} where first_seat < end_required <= end_seat
 
 // One party's place in one interaction. While the interaction is complete, each required seat is
 // in its party's doubly linked list. Otherwise just one is in a list, among its step's watchers.
@@ -149,6 +149,8 @@ pub fn Engine.add_interaction(
   priority: Int = 0,
   take condition: Condition<T>? = none,
 ) -> Interaction fails Refusal {
+  claim if fails { identical(self, old self) }
+
   if required.is_empty() { fail :no_required_party }
   steps = required + listeners
   @check_parties_differ(steps)
@@ -187,6 +189,8 @@ fn Engine.party_of(self, step: Step) -> Party fails Refusal {
 // A party has one offer at a time, so this replaces any that it had. An interaction that's enabled
 // both before and after keeps its age, so refreshing readings costs a party nothing.
 pub fn Engine.offer(edit self, party: Party, steps: [Step], take readings: T) fails Refusal {
+  claim if succeeds { @has_offer(party) } else { identical(self, old self) }
+
   if Int(party) >= @parties.size { fail :unknown_party(party) }
   for step in steps {
     if @party_of(step) != party { fail :step_of_another_party(step) }
@@ -208,15 +212,23 @@ pub fn Engine.offer(edit self, party: Party, steps: [Step], take readings: T) fa
 
 // Takes a party's offer back, and returns its readings, or none if it had no offer.
 pub fn Engine.withdraw(edit self, party: Party) -> T? {
+  claim identical(result, (old self).readings_of(party)) and not @has_offer(party)
+  claim every other: Party {
+    other == party or identical(@readings_of(other), (old self).readings_of(other))
+  }
+
   if not @has_offer(party) { return none }
   @set_offered(party, [])
   @recheck_complete(party)
   @parties[Int(party)].readings.take()
 }
 
-pub fn Engine.has_offer(self, party: Party) -> Bool {
-  @parties.get(Int(party)) is some(state) and state.readings is not none
+// Returns the readings in a party's offer, or none if it has no offer.
+pub fn Engine.readings_of(self, party: Party) -> read T? {
+  try (try @parties.get(Int(party))).readings
 }
+
+pub fn Engine.has_offer(self, party: Party) -> Bool { @readings_of(party) is not none }
 
 pub fn Engine.has_any_offer(self) -> Bool { @parties.any(state => state.readings is not none) }
 
@@ -230,6 +242,32 @@ pub fn Engine.is_enabled(self, interaction: Interaction) -> Bool {
 // Fires the enabled interaction of highest priority, or among equals the longest enabled, and uses
 // up its participants' offers. Returns none if nothing is enabled.
 pub fn Engine.commit_next(edit self) -> Commit<T>? {
+  claim result?.interaction == (old @ready).first().map(number => Interaction(number))
+
+  // Every required party takes part, with the step that was declared for it.
+  claim if result is some(commit) {
+    declared = (old @interactions)[Int(commit.interaction)]
+    every index in declared.first_seat..declared.end_required {
+      commit.participants.get(index - declared.first_seat) is some(each)
+        and each.party == (old @seats)[index].party
+        and each.step == (old @seats)[index].step
+    }
+  }
+
+  // A commit exchanges only readings that were on offer, and none of them can be used again.
+  claim if result is some(commit) {
+    every each in commit.participants {
+      identical(some(each.readings), (old self).readings_of(each.party))
+        and not @has_offer(each.party)
+    }
+  }
+
+  // No offer is lost: it's either in the commit or still there.
+  claim every party: Party {
+    identical(@readings_of(party), (old self).readings_of(party))
+      or (result is some(commit) and commit.participants.any(each => each.party == party))
+  }
+
   interaction = try @ready.first()
   @clock += 1
   @interactions[interaction].fired_at = @clock
@@ -238,6 +276,22 @@ pub fn Engine.commit_next(edit self) -> Commit<T>? {
   var participants = List<Participant<T>>()
   participants.reserve(state.end_required - state.first_seat)
   for index in state.first_seat..state.end_seat {
+    invariant every done in state.first_seat..min(index, state.end_required) {
+      participants.get(done - state.first_seat) is some(each)
+        and each.party == (old @seats)[done].party
+        and each.step == (old @seats)[done].step
+    }
+
+    invariant every each in participants {
+      identical(some(each.readings), (old self).readings_of(each.party))
+        and not @has_offer(each.party)
+    }
+
+    invariant every party: Party {
+      identical(@readings_of(party), (old self).readings_of(party))
+        or (not @has_offer(party) and participants.any(each => each.party == party))
+    }
+
     Seat { party, step, .. } = @seats[index]
     if index >= state.end_required and not @is_offered[Int(step)] { continue }
     readings = @withdraw(party) else panic("a party whose step is offered has an offer")
