@@ -1,0 +1,29 @@
+// Networks of a million parties. Matching that looked at every interaction, or at every party of
+// one, on each offer would take hours here.
+import rendezvous { Engine, Interaction, Party, Step }
+
+const party_count = 1_000_000
+
+fn step(number: Int) -> Step { Step(u32(number)) }
+
+fn main() {
+  var engine = Engine<Int>.new()
+  for _ in 0..party_count { _ = engine.add_step(engine.add_party()) }
+  for other in 1..party_count { _ = engine.add_interaction([step(0), step(other)]) }
+
+  // Party 0 is in every interaction, and meets each of the others in turn.
+  for other in 1..party_count {
+    for party in [other, 0] { engine.offer(Party(u32(party)), [step(party)], party) }
+    fired = engine.commit_all().map(commit => commit.interaction)
+    if fired != [Interaction(u32(other - 1))] { panic("party {other} didn't meet party 0") }
+  }
+
+  // With everyone on offer, one interaction of them all outranks a million enabled pairs.
+  everyone = engine.add_interaction(List.filled_by(party_count, step), priority: 1)
+  for party in 0..party_count { engine.offer(Party(u32(party)), [step(party)], party) }
+  [commit] = engine.commit_all() else panic("exactly one interaction should fire")
+  readings = commit.participants.map(each => each.readings)
+  if commit.interaction != everyone or readings != List.filled_by(party_count, party => party) {
+    panic("the interaction of everyone didn't exchange everyone's readings")
+  }
+}
