@@ -14,3 +14,11 @@
 5. Equal priorities are settled in favor of the longest enabled.
 6. Nobody waits for nothing: a commit leaves no interaction enabled, and leaves out no listener that's offering its step.
 7. An offer rechecks only interactions that require its party.
+
+## Other rules
+- An interaction keeps its age while a party replaces its offer, as long as it stays enabled. A withdrawal or a false condition resets it, and so does a `meet` that times out.
+- An offer of no steps is accepted and matches nothing. A step that's repeated in an offer counts once.
+- An interaction needs a required party, and can't name a party twice, even as a listener.
+- Parties, steps and interactions can be added to an engine at any time, but not once a hub has it. A hub only takes an engine that has no offers, and panics otherwise.
+- A party can be in one call of `meet` at a time. A second fails as `party_is_busy`, unless the first one's unit of work was stopped.
+- A commit wins over a timeout, a cancel or a close that arrives with it. A task that's already canceled makes no offer.
