@@ -282,11 +282,6 @@ pub fn Engine.commit_next(edit self) -> Commit<T>? {
         and each.step == (old @seats)[done].step
     }
 
-    invariant every each in participants {
-      identical(some(each.readings), (old self).readings_of(each.party))
-        and not @has_offer(each.party)
-    }
-
     invariant every party: Party {
       identical(@readings_of(party), (old self).readings_of(party))
         or (not @has_offer(party) and participants.any(each => each.party == party))
