@@ -1,12 +1,13 @@
 // The enabled interactions, in the order in which they should fire.
 //
-// It's a binary heap that also knows where each interaction is. Most entries leave because a rival
-// took one of their offers, and not from the front, so std's Heap would fill up with dead ones.
+// Each priority has a line of its own, in order of arrival, so nothing has to be sorted. Most
+// interactions leave because a rival took one of their offers, and not from the front. Their
+// tickets stay in line, and are skipped when they come up.
 
-// The times are readings of the engine's logical clock.
-pub data Entry { priority: Int, enabled_at: Int, fired_at: Int, interaction: u32 }
+// The order, stated plainly. The times are readings of the engine's logical clock.
+pub data Rank { priority: Int, enabled_at: Int, fired_at: Int, interaction: u32 }
 
-pub fn Entry.goes_before(self, other: Entry) -> Bool {
+pub fn Rank.goes_before(self, other: Rank) -> Bool {
   claim if @priority != other.priority { result == (@priority > other.priority) }
   claim if @priority == other.priority and @enabled_at != other.enabled_at {
     result == (@enabled_at < other.enabled_at)
@@ -21,74 +22,117 @@ pub fn Entry.goes_before(self, other: Entry) -> Bool {
 }
 
 // The order has no cycles and no ties, so there's always exactly one winner.
-pub proof fn order_is_total(a: Entry, b: Entry, c: Entry) {
+pub proof fn order_is_total(a: Rank, b: Rank, c: Rank) {
   claim not (a.goes_before(b) and b.goes_before(a))
   claim a == b or a.goes_before(b) or b.goes_before(a)
   claim if a.goes_before(b) and b.goes_before(c) { a.goes_before(c) }
 }
 
-// Interactions are numbered below this, so it's never a position in the heap.
-const absent: u32 = 0xffff_ffff
+pub type ReadyQueue {
+  members: List<Member> = [],  // By interaction.
+  lines: List<Line> = [],
+  line_by_priority: Map<Int, u32> = Map(),
+  open_lines: Heap<OpenLine> = Heap(),  // The lines whose list of tickets isn't empty.
+}
 
-pub type ReadyQueue { heap: List<Entry>, positions: List<u32> }
+// The clock is past this before anything is enabled.
+const not_queued = 0
 
-pub fn ReadyQueue.new() -> ReadyQueue { ReadyQueue { heap: [], positions: [] } }
+type Member { line: u32, enabled_at: Int = not_queued, fired_at: Int = 0 }
+
+// A ticket is good for as long as its member has the same `enabled_at`.
+type Ticket { interaction: u32, enabled_at: Int }
+
+// The tickets before `front` have been served.
+type Line { priority: Int, member_count: Size = 0, tickets: List<Ticket> = [], front: Size = 0 }
+
+type OpenLine { priority: Int, line: u32 }
+
+fn is_higher(a: OpenLine, b: OpenLine) -> Bool { a.priority > b.priority }
+
+pub fn ReadyQueue.new() -> ReadyQueue { ReadyQueue {} }
 
 // Makes room for the next interaction's number.
-pub fn ReadyQueue.grow(edit self) { @positions.push(absent) }
+pub fn ReadyQueue.grow(edit self, priority: Int) {
+  line = @line_by_priority.get_or_insert(priority, u32(@lines.size))
+  if line == @lines.size { @lines.push(Line { priority }) }
+  @lines[line].member_count += 1
+  @members.push(Member { line })
+}
 
-pub fn ReadyQueue.has(self, interaction: u32) -> Bool { @positions[interaction] != absent }
+pub fn ReadyQueue.has(self, interaction: u32) -> Bool {
+  @members[interaction].enabled_at != not_queued
+}
 
-pub fn ReadyQueue.first(self) -> u32? { @heap.first()?.interaction }
+// Does nothing if the interaction is queued already, so that it keeps its age. `now` is positive,
+// never goes back, and has moved on if this interaction was added before.
+pub inline fn ReadyQueue.add(edit self, interaction: u32, now: Int) {
+  if @has(interaction) { return }
+  number = @members[interaction].line
+  if @lines[number].tickets.is_empty() {
+    @open_lines.push(OpenLine { priority: @lines[number].priority, line: number }, is_higher)
+  } else if @lines[number].tickets.size > 2 * @lines[number].member_count {
+    @sweep(number)
+  }
 
-// Does nothing if the interaction is queued already, so that it keeps its age.
-pub fn ReadyQueue.add(edit self, entry: Entry) {
-  if @has(entry.interaction) { return }
-  @heap.push(entry)
-  @sift_up(@heap.size - 1, entry)
+  @members[interaction].enabled_at = now
+  @lines[number].tickets.push(Ticket { interaction, enabled_at: now })
 }
 
 // Does nothing if the interaction isn't queued.
 pub fn ReadyQueue.remove(edit self, interaction: u32) {
-  hole = @positions[interaction]
-  if hole == absent { return }
-  @positions[interaction] = absent
-  last = @heap.pop() else panic("a queued interaction is in the heap")
-  if hole < @heap.size { @sift_up(@sink_hole(hole), last) }
+  @members[interaction].enabled_at = not_queued
 }
 
-// Moves a hole down to a leaf, and returns that leaf. The entry that fills it came from the bottom
-// and seldom rises far, so this takes about half the comparisons of sifting that entry down.
-fn ReadyQueue.sink_hole(edit self, start: Size) -> Size {
-  var hole = start
-  while 2 * hole + 1 < @heap.size {
-    decreases @heap.size - hole
+// Returns the interaction that should fire next, and leaves it in the queue.
+pub inline fn ReadyQueue.first(edit self) -> u32? {
+  while @open_lines.peek()?.line is some(number) {
+    edit line = @lines[number]
+    while line.front < line.tickets.size {
+      ticket = line.tickets[line.front]
+      if ticket.is_good(@members) {
+        is_tied = line.tickets.get(line.front + 1)?.enabled_at == ticket.enabled_at
+        return if is_tied { line.break_tie(@members) } else { ticket.interaction }
+      }
 
-    var child = 2 * hole + 1
-    if child + 1 < @heap.size and @heap[child + 1].goes_before(@heap[child]) { child += 1 }
-    @place(hole, @heap[child])
-    hole = child
+      line.front += 1
+    }
+
+    line.tickets.clear()
+    line.front = 0
+    _ = @open_lines.pop(is_higher)
   }
 
-  hole
+  none
 }
 
-// Puts an entry in a hole, or as far above it as the entry belongs.
-fn ReadyQueue.sift_up(edit self, start: Size, entry: Entry) {
-  var hole = start
-  while hole > 0 {
-    decreases hole
+// Removes an interaction that's firing, which puts it behind its equals in the next tie.
+pub fn ReadyQueue.fire(edit self, interaction: u32, now: Int) {
+  @remove(interaction)
+  @members[interaction].fired_at = now
+}
 
-    parent = (hole - 1) / 2
-    if not entry.goes_before(@heap[parent]) { break }
-    @place(hole, @heap[parent])
-    hole = parent
+fn Ticket.is_good(self, members: [Member]) -> Bool {
+  members[@interaction].enabled_at == @enabled_at
+}
+
+// Returns the best of the interactions that were enabled together with the one at the front. They
+// share the offer that enabled them, so the rest leave when it fires, and a search beats a sort.
+fn Line.break_tie(self, members: [Member]) -> u32 {
+  Ticket { interaction: first, enabled_at } = @tickets[@front]
+  var best = (members[first].fired_at, first)
+  for ticket in @tickets[@front + 1..] {
+    if ticket.enabled_at != enabled_at { break }
+    turn = (members[ticket.interaction].fired_at, ticket.interaction)
+    if turn < best and ticket.is_good(members) { best = turn }
   }
 
-  @place(hole, entry)
+  best.1
 }
 
-inline fn ReadyQueue.place(edit self, position: Size, entry: Entry) {
-  @heap[position] = entry
-  @positions[entry.interaction] = u32(position)
+// Drops a line's spent tickets, so that offers which are never committed can't fill the memory.
+fn ReadyQueue.sweep(edit self, number: u32) {
+  edit line = @lines[number]
+  line.tickets.retain(ticket => ticket.is_good(@members))
+  line.front = 0
 }

@@ -8,7 +8,7 @@
 
 pub module
 
-import ./ready_queue { Entry, ReadyQueue }
+import ./ready_queue { ReadyQueue }
 
 // Each kind of id counts up from 0 in the order of declaration, so `Int(id)` can index your own
 // tables. Nothing ties an id to one engine, so use it only with the one that it came from.
@@ -100,13 +100,8 @@ type StepState { party: Party, next_offered: u32 = end_of_list, first_watcher: u
 
 // An interaction's required seats are `first_seat..end_required`, and its listeners' seats go on to
 // `end_seat`. Matching ignores the listeners, which are only looked at when it fires.
-type InteractionState {
-  first_seat: u32,
-  end_required: u32,
-  end_seat: u32,
-  priority: Int,
-  fired_at: Int = 0,
-} where first_seat < end_required <= end_seat
+type InteractionState { first_seat: u32, end_required: u32, end_seat: u32 }
+  where first_seat < end_required <= end_seat
 
 // One party's place in one interaction. While the interaction is complete, each required seat is
 // in its party's doubly linked list. Otherwise just one is in a list, among its step's watchers.
@@ -149,7 +144,7 @@ pub fn Engine.add_interaction(
   priority: Int = 0,
   take condition: Condition<T>? = none,
 ) -> Interaction fails Refusal {
-  claim if fails { identical(self, old self) }
+  tested claim if fails { identical(self, old self) }
 
   if required.is_empty() { fail :no_required_party }
   steps = required + listeners
@@ -164,9 +159,9 @@ pub fn Engine.add_interaction(
     @seats.push(Seat { step, party: @steps[Int(step)].party, interaction })
   }
 
-  @interactions.push(InteractionState { first_seat, end_required, end_seat, priority })
+  @interactions.push(InteractionState { first_seat, end_required, end_seat })
   @conditions.push(condition)
-  @ready.grow()
+  @ready.grow(priority)
   @clock += 1
   @advance_watch(first_seat)
   Interaction(interaction)
@@ -189,7 +184,7 @@ fn Engine.party_of(self, step: Step) -> Party fails Refusal {
 // A party has one offer at a time, so this replaces any that it had. An interaction that's enabled
 // both before and after keeps its age, so refreshing readings costs a party nothing.
 pub fn Engine.offer(edit self, party: Party, steps: [Step], take readings: T) fails Refusal {
-  claim if succeeds { @has_offer(party) } else { identical(self, old self) }
+  tested claim if succeeds { @has_offer(party) } else { identical(self, old self) }
 
   if Int(party) >= @parties.size { fail :unknown_party(party) }
   for step in steps {
@@ -212,8 +207,8 @@ pub fn Engine.offer(edit self, party: Party, steps: [Step], take readings: T) fa
 
 // Takes a party's offer back, and returns its readings, or none if it had no offer.
 pub fn Engine.withdraw(edit self, party: Party) -> T? {
-  claim identical(result, (old self).readings_of(party)) and not @has_offer(party)
-  claim every other: Party {
+  tested claim identical(result, (old self).readings_of(party)) and not @has_offer(party)
+  tested claim every other: Party {
     other == party or identical(@readings_of(other), (old self).readings_of(other))
   }
 
@@ -242,10 +237,10 @@ pub fn Engine.is_enabled(self, interaction: Interaction) -> Bool {
 // Fires the enabled interaction of highest priority, or among equals the longest enabled, and uses
 // up its participants' offers. Returns none if nothing is enabled.
 pub fn Engine.commit_next(edit self) -> Commit<T>? {
-  claim result?.interaction == (old @ready).first().map(number => Interaction(number))
+  tested claim if result is some(commit) { (old self).is_enabled(commit.interaction) }
 
   // Every required party takes part, with the step that was declared for it.
-  claim if result is some(commit) {
+  tested claim if result is some(commit) {
     declared = (old @interactions)[Int(commit.interaction)]
     every index in declared.first_seat..declared.end_required {
       commit.participants.get(index - declared.first_seat) is some(each)
@@ -255,7 +250,7 @@ pub fn Engine.commit_next(edit self) -> Commit<T>? {
   }
 
   // A commit exchanges only readings that were on offer, and none of them can be used again.
-  claim if result is some(commit) {
+  tested claim if result is some(commit) {
     every each in commit.participants {
       identical(some(each.readings), (old self).readings_of(each.party))
         and not @has_offer(each.party)
@@ -263,14 +258,14 @@ pub fn Engine.commit_next(edit self) -> Commit<T>? {
   }
 
   // No offer is lost: it's either in the commit or still there.
-  claim every party: Party {
+  tested claim every party: Party {
     identical(@readings_of(party), (old self).readings_of(party))
       or (result is some(commit) and commit.participants.any(each => each.party == party))
   }
 
   interaction = try @ready.first()
   @clock += 1
-  @interactions[interaction].fired_at = @clock
+  @ready.fire(interaction, @clock)
   state = @interactions[interaction]
 
   var participants = List<Participant<T>>()
@@ -297,8 +292,9 @@ pub fn Engine.commit_next(edit self) -> Commit<T>? {
 }
 
 // Looks among the parties that `commit_next` would take, so that a hub can turn one away first.
-internal fn Engine.next_participant_where(self, matches: fn(Party) -> Bool) -> Party? {
-  InteractionState { first_seat, end_seat, .. } = @interactions[try @ready.first()]
+internal fn Engine.next_participant_where(edit self, matches: fn(Party) -> Bool) -> Party? {
+  interaction = try @ready.first()
+  InteractionState { first_seat, end_seat, .. } = @interactions[interaction]
   for seat in @seats[first_seat..end_seat] {
     if @is_offered[Int(seat.step)] and matches(seat.party) { return seat.party }
   }
@@ -358,12 +354,12 @@ inline fn Engine.watch(edit self, index: u32) {
 
 // Enables or disables a complete interaction.
 inline fn Engine.test_condition(edit self, interaction: u32) {
-  InteractionState { first_seat, end_required, priority, fired_at, .. } = @interactions[interaction]
+  InteractionState { first_seat, end_required, .. } = @interactions[interaction]
   readings = Readings { parties: @parties, seats: @seats[first_seat..end_required] }
   if @conditions[interaction] is some(condition) and not condition(readings) {
     @ready.remove(interaction)
   } else {
-    @ready.add(Entry { priority, enabled_at: @clock, fired_at, interaction })
+    @ready.add(interaction, @clock)
   }
 }
 
