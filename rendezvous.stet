@@ -1,14 +1,11 @@
 // A multiway rendezvous engine. Parties offer the steps that they can take, and an interaction
 // is enabled when all of its required steps are on offer and its condition holds. The engine never
 // waits and uses no port.
-//
-// Matching works like a SAT solver's watched literals. An interaction that lacks a step *watches*
-// one step that it lacks, and isn't looked at until that one is offered. One that lacks none is
-// *complete*, and is listed with each of its parties, so that it's found when an offer changes.
 
 pub module
 
 import ./ready_queue { ReadyQueue }
+import ./watches { Required, Watches }
 
 // Each kind of id counts up from 0 in the order of declaration, so `Int(id)` can index your own
 // tables. Nothing ties an id to one engine, so use it only with the one that it came from.
@@ -52,14 +49,14 @@ pub fn Commit.participant(self, party: Party) -> read Participant<T>? {
 
 // What a condition sees: the required parties' readings, in the order of their declaration for the
 // interaction. It borrows them from the offers, so testing a condition copies nothing.
-pub type Readings<T: Owned> { parties: [PartyState<T>], seats: [Seat] }
+pub type Readings<T: Owned> { by_party: [T?], seats: [Seat] }
 
 pub fn Readings.count(self) -> Size { @seats.size }
 
 pub fn Readings.at(self, position: Int) -> read T {
   require 0 <= position < @count()
 
-  @parties[Int(@seats[position].party)].readings else panic("a required party has an offer")
+  @by_party[Int(@seats[position].party)] else panic("a required party has an offer")
 }
 
 pub fn Readings.all(self, holds: fn(T) -> Bool) -> Bool {
@@ -75,59 +72,43 @@ pub type Condition<T: Owned> = fn(Readings<T>) -> Bool
 
 // T is the type of the readings that come with an offer.
 pub type Engine<T: Owned> {
-  parties: List<PartyState<T>> = [],
-  steps: List<StepState> = [],
-  is_offered: List<Bool> = [],  // By step. It's apart from `steps` because matching scans it.
-  interactions: List<InteractionState> = [],
-  conditions: List<Condition<T>?> = [],  // By interaction.
+  readings: List<T?> = [],   // By party. It's none unless the party has an offer.
+  owners: List<Party> = [],  // By step.
+  interactions: List<InteractionState<T>> = [],
   seats: List<Seat> = [],
+  watches: Watches = Watches.new(),
   ready: ReadyQueue = ReadyQueue.new(),
   clock: Int = 0,  // Ticks at each offer, commit and new interaction.
 }
 
-// Three kinds of list are linked through the steps and seats, so that an offer has no lists of its
-// own to allocate or to miss in the cache. No step or seat has this number, which ends each list.
-const end_of_list: u32 = 0xffff_ffff
-
-type PartyState<T: Owned> {
-  readings: T? = none,                // This is none unless the party has an offer.
-  first_offered: u32 = end_of_list,   // The steps in that offer.
-  first_complete: u32 = end_of_list,  // The party's seats in the interactions that are complete.
-}
-
-// A step has watching seats only while it isn't offered.
-type StepState { party: Party, next_offered: u32 = end_of_list, first_watcher: u32 = end_of_list }
-
 // An interaction's required seats are `first_seat..end_required`, and its listeners' seats go on to
 // `end_seat`. Matching ignores the listeners, which are only looked at when it fires.
-type InteractionState { first_seat: u32, end_required: u32, end_seat: u32 }
-  where first_seat < end_required <= end_seat
+type InteractionState<T: Owned> {
+  first_seat: u32,
+  end_required: u32,
+  end_seat: u32,
+  condition: Condition<T>?,
+} where first_seat < end_required <= end_seat
 
-// One party's place in one interaction. While the interaction is complete, each required seat is
-// in its party's doubly linked list. Otherwise just one is in a list, among its step's watchers.
-type Seat {
-  step: Step,
-  party: Party,
-  interaction: u32,
-  next: u32 = end_of_list,
-  previous: u32 = end_of_list,
-}
+// One party's place in one interaction.
+type Seat { party: Party, step: Step }
 
 pub fn Engine.new() -> Engine<T> { Engine {} }
 
 pub fn Engine.add_party(edit self) -> Party fails Refusal {
-  party = u32.of(@parties.size) else fail :out_of_ids
-  @parties.push(PartyState {})
+  party = u32.of(@readings.size) else fail :out_of_ids
+  @readings.push(none)
+  @watches.grow_to(@readings.size, @owners.size)
   Party(party)
 }
 
 // Declares something that a party can do, such as opening a damper.
 pub fn Engine.add_step(edit self, party: Party) -> Step fails Refusal {
-  if Int(party) >= @parties.size { fail :unknown_party(party) }
-  if @steps.size >= end_of_list { fail :out_of_ids }
-  step = u32(@steps.size)
-  @steps.push(StepState { party })
-  @is_offered.push(false)
+  if Int(party) >= @readings.size { fail :unknown_party(party) }
+  if @owners.size >= u32.max_value() { fail :out_of_ids }
+  step = u32(@owners.size)
+  @owners.push(party)
+  @watches.grow_to(@readings.size, @owners.size)
   Step(step)
 }
 
@@ -155,15 +136,20 @@ pub fn Engine.add_interaction(
   interaction = u32(@interactions.size)
   first_seat = u32(@seats.size)
   end_required = u32(first_seat + required.size)
-  for step in steps {
-    @seats.push(Seat { step, party: @steps[Int(step)].party, interaction })
-  }
-
-  @interactions.push(InteractionState { first_seat, end_required, end_seat })
-  @conditions.push(condition)
+  for step in steps { @seats.push(Seat { party: @owners[Int(step)], step }) }
+  @interactions.push(InteractionState { first_seat, end_required, end_seat, condition })
   @ready.grow(priority)
   @clock += 1
-  @advance_watch(first_seat)
+  watched = @seats[first_seat..end_required].map(seat => Required {
+    party: u32(seat.party),
+    step: u32(seat.step),
+    is_offered: false,
+  })
+
+  if @watches.add(interaction, watched) {
+    if @interactions[interaction].holds(@seats, @readings) { @ready.add(interaction, @clock) }
+  }
+
   Interaction(interaction)
 }
 
@@ -176,7 +162,7 @@ fn Engine.check_parties_differ(self, steps: [Step]) fails Refusal {
 }
 
 fn Engine.party_of(self, step: Step) -> Party fails Refusal {
-  @steps.get(Int(step))?.party else fail :unknown_step(step)
+  @owners.get(Int(step)) else fail :unknown_step(step)
 }
 
 // Offers to take any one of `steps`. Nothing fires until a commit.
@@ -186,23 +172,14 @@ fn Engine.party_of(self, step: Step) -> Party fails Refusal {
 pub fn Engine.offer(edit self, party: Party, steps: [Step], take readings: T) fails Refusal {
   tested claim if succeeds { @has_offer(party) } else { identical(self, old self) }
 
-  if Int(party) >= @parties.size { fail :unknown_party(party) }
+  if Int(party) >= @readings.size { fail :unknown_party(party) }
   for step in steps {
     if @party_of(step) != party { fail :step_of_another_party(step) }
   }
 
   @clock += 1
-  @set_offered(party, steps)
-  @parties[Int(party)].readings = readings
-  @recheck_complete(party)
-  for step in steps {
-    var seat = replace(edit @steps[Int(step)].first_watcher, end_of_list)
-    while seat != end_of_list {
-      next = @seats[seat].next
-      @advance_watch(seat)
-      seat = next
-    }
-  }
+  @readings[Int(party)] = readings
+  @update_watches(party, steps)
 }
 
 // Takes a party's offer back, and returns its readings, or none if it had no offer.
@@ -213,21 +190,18 @@ pub fn Engine.withdraw(edit self, party: Party) -> T? {
   }
 
   if not @has_offer(party) { return none }
-  @set_offered(party, [])
-  @recheck_complete(party)
-  @parties[Int(party)].readings.take()
+  @update_watches(party, [])
+  @readings[Int(party)].take()
 }
 
 // Returns the readings in a party's offer, or none if it has no offer.
-pub fn Engine.readings_of(self, party: Party) -> read T? {
-  try (try @parties.get(Int(party))).readings
-}
+pub fn Engine.readings_of(self, party: Party) -> read T? { try try @readings.get(Int(party)) }
 
 pub fn Engine.has_offer(self, party: Party) -> Bool { @readings_of(party) is not none }
 
-pub fn Engine.has_any_offer(self) -> Bool { @parties.any(state => state.readings is not none) }
+pub fn Engine.has_any_offer(self) -> Bool { @readings.any(each => each is not none) }
 
-pub fn Engine.party_count(self) -> Size { @parties.size }
+pub fn Engine.party_count(self) -> Size { @readings.size }
 
 // Whether an interaction could fire now, if no rival went first.
 pub fn Engine.is_enabled(self, interaction: Interaction) -> Bool {
@@ -266,13 +240,13 @@ pub fn Engine.commit_next(edit self) -> Commit<T>? {
   interaction = try @ready.first()
   @clock += 1
   @ready.fire(interaction, @clock)
-  state = @interactions[interaction]
+  InteractionState { first_seat, end_required, end_seat, .. } = @interactions[interaction]
 
   var participants = List<Participant<T>>()
-  participants.reserve(state.end_required - state.first_seat)
-  for index in state.first_seat..state.end_seat {
-    invariant every done in state.first_seat..min(index, state.end_required) {
-      participants.get(done - state.first_seat) is some(each)
+  participants.reserve(end_required - first_seat)
+  for index in first_seat..end_seat {
+    invariant every done in first_seat..min(index, end_required) {
+      participants.get(done - first_seat) is some(each)
         and each.party == (old @seats)[done].party
         and each.step == (old @seats)[done].step
     }
@@ -282,8 +256,8 @@ pub fn Engine.commit_next(edit self) -> Commit<T>? {
         or (not @has_offer(party) and participants.any(each => each.party == party))
     }
 
-    Seat { party, step, .. } = @seats[index]
-    if index >= state.end_required and not @is_offered[Int(step)] { continue }
+    Seat { party, step } = @seats[index]
+    if index >= end_required and not @watches.is_offered(u32(step)) { continue }
     readings = @withdraw(party) else panic("a party whose step is offered has an offer")
     participants.push(Participant { party, step, readings })
   }
@@ -296,7 +270,7 @@ internal fn Engine.next_participant_where(edit self, matches: fn(Party) -> Bool)
   interaction = try @ready.first()
   InteractionState { first_seat, end_seat, .. } = @interactions[interaction]
   for seat in @seats[first_seat..end_seat] {
-    if @is_offered[Int(seat.step)] and matches(seat.party) { return seat.party }
+    if @watches.is_offered(u32(seat.step)) and matches(seat.party) { return seat.party }
   }
 
   none
@@ -310,92 +284,23 @@ pub fn Engine.commit_all(edit self) -> List<Commit<T>> {
   commits
 }
 
-inline fn Engine.set_offered(edit self, party: Party, steps: [Step]) {
-  edit first = @parties[Int(party)].first_offered
-  while first != end_of_list {
-    @is_offered[first] = false
-    first = @steps[first].next_offered
-  }
-
-  for step in steps {
-    if @is_offered[Int(step)] { continue }  // Linking a repeated step would make a cycle.
-    @is_offered[Int(step)] = true
-    @steps[Int(step)].next_offered = replace(edit first, u32(step))
-  }
+fn Engine.update_watches(edit self, party: Party, steps: [Step]) {
+  @watches.set_offer(
+    u32(party),
+    steps,
+    step => u32(step),
+    (interaction, change) => {
+      if change is not :no_longer_complete and @interactions[interaction].holds(@seats, @readings) {
+        @ready.add(interaction, @clock)
+      } else {
+        @ready.remove(interaction)
+      }
+    },
+  )
 }
 
-// Has a seat's interaction watch the next step that it lacks, or makes it complete. The search goes
-// round from this seat, so that gathering n parties takes about n steps and not n squared.
-fn Engine.advance_watch(edit self, from_seat: u32) {
-  interaction = @seats[from_seat].interaction
-  InteractionState { first_seat, end_required, .. } = @interactions[interaction]
-  lacking = @first_lacking(from_seat, end_required) else @first_lacking(first_seat, from_seat)
-  if lacking is some(seat) {
-    @watch(seat)
-    return
-  }
-
-  for seat in first_seat..end_required { @link_complete(u32(seat)) }
-  @test_condition(interaction)
-}
-
-inline fn Engine.first_lacking(self, start: u32, end: u32) -> u32? {
-  for index in start..end {
-    if not @is_offered[Int(@seats[index].step)] { return u32(index) }
-  }
-
-  none
-}
-
-inline fn Engine.watch(edit self, index: u32) {
-  edit seat = @seats[index]
-  seat.next = replace(edit @steps[Int(seat.step)].first_watcher, index)
-}
-
-// Enables or disables a complete interaction.
-inline fn Engine.test_condition(edit self, interaction: u32) {
-  InteractionState { first_seat, end_required, .. } = @interactions[interaction]
-  readings = Readings { parties: @parties, seats: @seats[first_seat..end_required] }
-  if @conditions[interaction] is some(condition) and not condition(readings) {
-    @ready.remove(interaction)
-  } else {
-    @ready.add(interaction, @clock)
-  }
-}
-
-// Brings a party's complete interactions up to date, after its offer has changed or gone.
-fn Engine.recheck_complete(edit self, party: Party) {
-  var index = @parties[Int(party)].first_complete
-  while index != end_of_list {
-    // An interaction has one seat for each party, so unlinking its seats leaves `next` in place.
-    Seat { step, interaction, next, .. } = @seats[index]
-    if @is_offered[Int(step)] {
-      @test_condition(interaction)
-    } else {
-      @ready.remove(interaction)
-      InteractionState { first_seat, end_required, .. } = @interactions[interaction]
-      for seat in first_seat..end_required { @unlink_complete(u32(seat)) }
-      @watch(index)
-    }
-
-    index = next
-  }
-}
-
-inline fn Engine.link_complete(edit self, index: u32) {
-  edit seat = @seats[index]
-  next = replace(edit @parties[Int(seat.party)].first_complete, index)
-  seat.next = next
-  seat.previous = end_of_list
-  if next != end_of_list { @seats[next].previous = index }
-}
-
-inline fn Engine.unlink_complete(edit self, index: u32) {
-  Seat { party, next, previous, .. } = @seats[index]
-  if next != end_of_list { @seats[next].previous = previous }
-  if previous != end_of_list {
-    @seats[previous].next = next
-  } else {
-    @parties[Int(party)].first_complete = next
-  }
+// Tests the condition of an interaction whose required steps are all on offer.
+inline fn InteractionState.holds(self, seats: [Seat], by_party: [T?]) -> Bool {
+  condition = @condition else return true
+  condition(Readings { by_party, seats: seats[@first_seat..@end_required] })
 }

@@ -158,7 +158,7 @@ test "an offer tests no condition of an interaction that it doesn't touch or com
   _ = engine.add_interaction(steps_of([2, 3]), condition: never_tested)
   pair = engine.add_interaction(steps_of([2]))
   engine.arrive([0, 1], 0)
-  engine.conditions[Int(untouched)] = never_tested
+  engine.interactions[Int(untouched)].condition = never_tested
   engine.arrive([2], 0)
   expect engine.fired() == [pair]
 }

@@ -1,0 +1,167 @@
+// Finds the interactions that have all their required steps on offer, at a cost that doesn't grow
+// with the number of interactions that a party is in.
+//
+// It works like a SAT solver's watched literals. An interaction that lacks a step *watches* one
+// step that it lacks, and isn't looked at until that one is offered. One that lacks none is
+// *complete*, and is listed with each of its parties, so that it's found when an offer changes.
+//
+// Parties, steps and interactions have the engine's numbers.
+
+// What an offer did to one interaction.
+pub type Change = completed | still_complete | no_longer_complete
+
+pub type Watches {
+  parties: List<PartyLinks> = [],
+  steps: List<StepLinks> = [],
+  is_offered: List<Bool> = [],  // By step. It's apart from `steps` because matching scans it.
+  tables: List<Table> = [],
+  seats: List<Seat> = [],
+}
+
+// Three kinds of list are linked through the steps and seats, so that an offer has no lists of its
+// own to allocate or to miss in the cache. No step or seat has this number, which ends each list.
+const end_of_list: u32 = 0xffff_ffff
+
+type PartyLinks {
+  first_offered: u32 = end_of_list,   // The steps in its offer.
+  first_complete: u32 = end_of_list,  // The party's seats in the interactions that are complete.
+}
+
+// A step has watching seats only while it isn't offered.
+type StepLinks { next_offered: u32 = end_of_list, first_watcher: u32 = end_of_list }
+
+// An interaction's required seats.
+type Table { interaction: u32, first_seat: u32, end_seat: u32 }
+
+// One party's place in one interaction. While the interaction is complete, each seat is in its
+// party's doubly linked list. Otherwise just one is in a list, among its step's watchers.
+type Seat {
+  step: u32,
+  party: u32,
+  table: u32,
+  next: u32 = end_of_list,
+  previous: u32 = end_of_list,
+}
+
+pub data Required { party: u32, step: u32, is_offered: Bool }
+
+pub fn Watches.new() -> Watches { Watches {} }
+
+// Makes room for this many parties and steps. An engine that never needs watches never calls it.
+pub fn Watches.grow_to(edit self, party_count: Size, step_count: Size) {
+  @parties.grow_to(party_count, PartyLinks {})
+  @steps.grow_to(step_count, StepLinks {})
+  @is_offered.grow_to(step_count, false)
+}
+
+// Returns whether the interaction is complete. From now on, each change to these parties' offers
+// has to be passed to `set_offer`.
+pub fn Watches.add(edit self, interaction: u32, required: [Required]) -> Bool {
+  first_seat = u32(@seats.size)
+  for each in required {
+    if each.is_offered { @mark_offered(each.party, each.step) }
+    @seats.push(Seat { step: each.step, party: each.party, table: u32(@tables.size) })
+  }
+
+  @tables.push(Table { interaction, first_seat, end_seat: u32(@seats.size) })
+  @advance_watch(first_seat) is not none
+}
+
+pub fn Watches.is_offered(self, step: u32) -> Bool { @is_offered[step] }
+
+// Replaces a party's offer, and reports each interaction of the party's that is or was complete.
+pub inline fn Watches.set_offer<S>(
+  edit self,
+  party: u32,
+  steps: [S],
+  number_of: fn(S) -> u32,
+  report: fn(u32, Change),
+) {
+  edit first = @parties[party].first_offered
+  while first != end_of_list {
+    @is_offered[first] = false
+    first = @steps[first].next_offered
+  }
+
+  for step in steps { @mark_offered(party, number_of(step)) }
+  @recheck_complete(party, report)
+  for step in steps {
+    var seat = replace(edit @steps[number_of(step)].first_watcher, end_of_list)
+    while seat != end_of_list {
+      next = @seats[seat].next
+      if @advance_watch(seat) is some(interaction) { report(interaction, :completed) }
+      seat = next
+    }
+  }
+}
+
+inline fn Watches.mark_offered(edit self, party: u32, step: u32) {
+  if @is_offered[step] { return }  // Linking a repeated step would make a cycle.
+  @is_offered[step] = true
+  @steps[step].next_offered = replace(edit @parties[party].first_offered, step)
+}
+
+// Has a seat's interaction watch the next step that it lacks, or makes it complete and returns it.
+// The search goes round from this seat, so that gathering n parties takes about n steps and not n
+// squared.
+inline fn Watches.advance_watch(edit self, from_seat: u32) -> u32? {
+  Table { interaction, first_seat, end_seat } = @tables[@seats[from_seat].table]
+  lacking = @first_lacking(from_seat, end_seat) else @first_lacking(first_seat, from_seat)
+  if lacking is some(seat) {
+    @watch(seat)
+    return none
+  }
+
+  for seat in first_seat..end_seat { @link_complete(u32(seat)) }
+  interaction
+}
+
+inline fn Watches.first_lacking(self, start: u32, end: u32) -> u32? {
+  for index in start..end {
+    if not @is_offered[@seats[index].step] { return u32(index) }
+  }
+
+  none
+}
+
+inline fn Watches.watch(edit self, index: u32) {
+  edit seat = @seats[index]
+  seat.next = replace(edit @steps[seat.step].first_watcher, index)
+}
+
+// Brings a party's complete interactions up to date, after its offer has changed or gone.
+inline fn Watches.recheck_complete(edit self, party: u32, report: fn(u32, Change)) {
+  var index = @parties[party].first_complete
+  while index != end_of_list {
+    // An interaction has one seat for each party, so unlinking its seats leaves `next` in place.
+    Seat { step, table, next, .. } = @seats[index]
+    Table { interaction, first_seat, end_seat } = @tables[table]
+    if @is_offered[step] {
+      report(interaction, :still_complete)
+    } else {
+      for seat in first_seat..end_seat { @unlink_complete(u32(seat)) }
+      @watch(index)
+      report(interaction, :no_longer_complete)
+    }
+
+    index = next
+  }
+}
+
+inline fn Watches.link_complete(edit self, index: u32) {
+  edit seat = @seats[index]
+  next = replace(edit @parties[seat.party].first_complete, index)
+  seat.next = next
+  seat.previous = end_of_list
+  if next != end_of_list { @seats[next].previous = index }
+}
+
+inline fn Watches.unlink_complete(edit self, index: u32) {
+  Seat { party, next, previous, .. } = @seats[index]
+  if next != end_of_list { @seats[next].previous = previous }
+  if previous != end_of_list {
+    @seats[previous].next = next
+  } else {
+    @parties[party].first_complete = next
+  }
+}
