@@ -2,7 +2,8 @@
 //
 // Each priority has a line of its own, in order of arrival, so nothing has to be sorted. Most
 // interactions leave because a rival took one of their offers, and not from the front. Their
-// tickets stay in line, and are skipped when they come up.
+// tickets stay in line, and are skipped when they come up. The queue needn't even be told that one
+// has lost an offer, since `first` asks.
 
 // The order, stated plainly. The times are readings of the engine's logical clock.
 pub data Rank { priority: Int, enabled_at: Int, fired_at: Int, interaction: u32 }
@@ -64,10 +65,9 @@ pub fn ReadyQueue.has(self, interaction: u32) -> Bool {
   @members[interaction].enabled_at != not_queued
 }
 
-// Does nothing if the interaction is queued already, so that it keeps its age. `now` is positive,
+// Puts an interaction at the back of its line, even if it's queued already. `now` is positive,
 // never goes back, and has moved on if this interaction was added before.
 pub inline fn ReadyQueue.add(edit self, interaction: u32, now: Int) {
-  if @has(interaction) { return }
   number = @members[interaction].line
   if @lines[number].tickets.is_empty() {
     @open_lines.push(OpenLine { priority: @lines[number].priority, line: number }, is_higher)
@@ -84,15 +84,16 @@ pub fn ReadyQueue.remove(edit self, interaction: u32) {
   @members[interaction].enabled_at = not_queued
 }
 
-// Returns the interaction that should fire next, and leaves it in the queue.
-pub inline fn ReadyQueue.first(edit self) -> u32? {
+// Returns the interaction that should fire next, and leaves it in the queue. One that has failed
+// `is_complete` has to be added again or removed before it passes.
+pub inline fn ReadyQueue.first(edit self, is_complete: fn(u32) -> Bool) -> u32? {
   while @open_lines.peek()?.line is some(number) {
     edit line = @lines[number]
     while line.front < line.tickets.size {
       ticket = line.tickets[line.front]
-      if ticket.is_good(@members) {
+      if is_complete(ticket.interaction) and ticket.is_good(@members) {
         is_tied = line.tickets.get(line.front + 1)?.enabled_at == ticket.enabled_at
-        return if is_tied { line.break_tie(@members) } else { ticket.interaction }
+        return if is_tied { line.break_tie(@members, is_complete) } else { ticket.interaction }
       }
 
       line.front += 1
@@ -118,13 +119,13 @@ fn Ticket.is_good(self, members: [Member]) -> Bool {
 
 // Returns the best of the interactions that were enabled together with the one at the front. They
 // share the offer that enabled them, so the rest leave when it fires, and a search beats a sort.
-fn Line.break_tie(self, members: [Member]) -> u32 {
+fn Line.break_tie(self, members: [Member], is_complete: fn(u32) -> Bool) -> u32 {
   Ticket { interaction: first, enabled_at } = @tickets[@front]
   var best = (members[first].fired_at, first)
   for ticket in @tickets[@front + 1..] {
     if ticket.enabled_at != enabled_at { break }
     turn = (members[ticket.interaction].fired_at, ticket.interaction)
-    if turn < best and ticket.is_good(members) { best = turn }
+    if turn < best and is_complete(ticket.interaction) and ticket.is_good(members) { best = turn }
   }
 
   best.1

@@ -4,8 +4,9 @@
 
 pub module
 
+import hint
+import ./matcher { Complete, Matcher }
 import ./ready_queue { ReadyQueue }
-import ./watches { Required, Watches }
 
 // Each kind of id counts up from 0 in the order of declaration, so `Int(id)` can index your own
 // tables. Nothing ties an id to one engine, so use it only with the one that it came from.
@@ -49,14 +50,14 @@ pub fn Commit.participant(self, party: Party) -> read Participant<T>? {
 
 // What a condition sees: the required parties' readings, in the order of their declaration for the
 // interaction. It borrows them from the offers, so testing a condition copies nothing.
-pub type Readings<T: Owned> { by_party: [T?], seats: [Seat] }
+pub type Readings<T: Owned> { by_party: [T?], origin: Seat, offsets: [Offset] }
 
-pub fn Readings.count(self) -> Size { @seats.size }
+pub fn Readings.count(self) -> Size { @offsets.size }
 
 pub fn Readings.at(self, position: Int) -> read T {
   require 0 <= position < @count()
 
-  @by_party[Int(@seats[position].party)] else panic("a required party has an offer")
+  @by_party[Int(@origin.plus(@offsets[position]).party)] else panic("a required party has an offer")
 }
 
 pub fn Readings.all(self, holds: fn(T) -> Bool) -> Bool {
@@ -72,43 +73,57 @@ pub type Condition<T: Owned> = fn(Readings<T>) -> Bool
 
 // T is the type of the readings that come with an offer.
 pub type Engine<T: Owned> {
-  readings: List<T?> = [],   // By party. It's none unless the party has an offer.
-  owners: List<Party> = [],  // By step.
+  readings: List<T?> = [],  // By party. It's none unless the party has an offer.
   interactions: List<InteractionState<T>> = [],
-  seats: List<Seat> = [],
-  watches: Watches = Watches.new(),
+  offsets: List<Offset> = [],
+  listeners: List<Seat> = [],
+  seat_count: Size = 0,  // In all the interactions.
+  matcher: Matcher = Matcher.new(),
   ready: ReadyQueue = ReadyQueue.new(),
   clock: Int = 0,  // Ticks at each offer, commit and new interaction.
 }
 
-// An interaction's required seats are `first_seat..end_required`, and its listeners' seats go on to
-// `end_seat`. Matching ignores the listeners, which are only looked at when it fires.
+// Its required seats are `origin` plus each of some offsets. Interactions of the same shape, as in
+// zones that are laid out alike, share those, which keeps them in the cache. Matching ignores the
+// listeners, which are only looked at when it fires.
 type InteractionState<T: Owned> {
-  first_seat: u32,
-  end_required: u32,
-  end_seat: u32,
+  origin: Seat,
+  first_offset: u32,
+  end_offset: u32,
+  first_listener: u32,
+  end_listener: u32,
   condition: Condition<T>?,
-} where first_seat < end_required <= end_seat
+} where first_offset < end_offset, first_listener <= end_listener
 
 // One party's place in one interaction.
 type Seat { party: Party, step: Step }
+
+// The distance between two seats, which wraps around if it's negative.
+type Offset { parties: u32, steps: u32 }
+
+fn Seat.plus(self, offset: Offset) -> Seat {
+  Seat { party: Party(u32(@party) +% offset.parties), step: Step(u32(@step) +% offset.steps) }
+}
+
+fn Seat.minus(self, origin: Seat) -> Offset {
+  Offset { parties: u32(@party) -% u32(origin.party), steps: u32(@step) -% u32(origin.step) }
+}
 
 pub fn Engine.new() -> Engine<T> { Engine {} }
 
 pub fn Engine.add_party(edit self) -> Party fails Refusal {
   party = u32.of(@readings.size) else fail :out_of_ids
   @readings.push(none)
-  @watches.grow_to(@readings.size, @owners.size)
+  @matcher.add_party()
   Party(party)
 }
 
 // Declares something that a party can do, such as opening a damper.
 pub fn Engine.add_step(edit self, party: Party) -> Step fails Refusal {
   if Int(party) >= @readings.size { fail :unknown_party(party) }
-  if @owners.size >= u32.max_value() { fail :out_of_ids }
-  step = u32(@owners.size)
-  @owners.push(party)
-  @watches.grow_to(@readings.size, @owners.size)
+  if @matcher.step_count() >= u32.max_value() { fail :out_of_ids }
+  step = u32(@matcher.step_count())
+  @matcher.add_step(party)
   Step(step)
 }
 
@@ -128,41 +143,56 @@ pub fn Engine.add_interaction(
   tested claim if fails { identical(self, old self) }
 
   if required.is_empty() { fail :no_required_party }
-  steps = required + listeners
-  @check_parties_differ(steps)
-  end_seat = u32.of(@seats.size + steps.size) else fail :out_of_ids
+  seats = @seats_of(required + listeners)
+  if seats.size > u32.max_value() - @seat_count { fail :out_of_ids }
+  @seat_count += seats.size
 
-  // Every interaction has a seat, so these fit too.
+  // Every interaction has a seat, so all these numbers fit too.
   interaction = u32(@interactions.size)
-  first_seat = u32(@seats.size)
-  end_required = u32(first_seat + required.size)
-  for step in steps { @seats.push(Seat { party: @owners[Int(step)], step }) }
-  @interactions.push(InteractionState { first_seat, end_required, end_seat, condition })
-  @ready.grow(priority)
-  @clock += 1
-  watched = @seats[first_seat..end_required].map(seat => Required {
-    party: u32(seat.party),
-    step: u32(seat.step),
-    is_offered: false,
+  origin = seats[0]
+  first_offset = @store_shape(seats[..required.size].map(seat => seat.minus(origin)))
+  first_listener = u32(@listeners.size)
+  @listeners.extend(seats[required.size..])
+  @interactions.push(InteractionState {
+    origin,
+    first_offset,
+    end_offset: u32(first_offset + required.size),
+    first_listener,
+    end_listener: u32(@listeners.size),
+    condition,
   })
 
-  if @watches.add(interaction, watched) {
-    if @interactions[interaction].holds(@seats, @readings) { @ready.add(interaction, @clock) }
+  @matcher.add_interaction(required)
+  @ready.grow(priority)
+  @clock += 1
+  if @matcher.is_complete(interaction) and @interactions[interaction].holds(@offsets, @readings) {
+    @ready.add(interaction, @clock)
   }
 
   Interaction(interaction)
 }
 
-fn Engine.check_parties_differ(self, steps: [Step]) fails Refusal {
+fn Engine.seats_of(self, steps: [Step]) -> List<Seat> fails Refusal {
   var seen = Set<Party>()
-  for step in steps {
+  steps.map(step => {
     party = @party_of(step)
-    if not seen.add(party) { fail :party_named_twice(party) }
+    if not seen.add(party) { fail Refusal.party_named_twice(party) }
+    Seat { party, step }
+  })
+}
+
+// Returns where these offsets are, and adds them unless a recent interaction has the same.
+fn Engine.store_shape(edit self, shape: [Offset]) -> u32 {
+  for recent in @interactions.last_items(8) {
+    if @offsets[recent.first_offset..].starts_with(shape) { return recent.first_offset }
   }
+
+  @offsets.extend(shape)
+  u32(@offsets.size - shape.size)
 }
 
 fn Engine.party_of(self, step: Step) -> Party fails Refusal {
-  @owners.get(Int(step)) else fail :unknown_step(step)
+  @matcher.owner_of(step) else fail :unknown_step(step)
 }
 
 // Offers to take any one of `steps`. Nothing fires until a commit.
@@ -173,13 +203,49 @@ pub fn Engine.offer(edit self, party: Party, steps: [Step], take readings: T) fa
   tested claim if succeeds { @has_offer(party) } else { identical(self, old self) }
 
   if Int(party) >= @readings.size { fail :unknown_party(party) }
+  complete = @matcher.quick_offer(party, steps) else return @offer_slowly(party, steps, readings)
+  @clock += 1
+  @readings[Int(party)] = readings
+  if not complete.is_empty() { @recheck(complete) }
+}
+
+fn Engine.recheck(edit self, complete: Complete) {
+  hint.no_inline()
+
+  complete.each((interaction, was_complete) => {
+    holds = @interactions[interaction].holds(@offsets, @readings)
+    requeue(edit @ready, interaction, was_complete, holds, @clock)
+  })
+}
+
+fn Engine.offer_slowly(edit self, party: Party, steps: [Step], take readings: T) fails Refusal {
+  hint.no_inline()
+
   for step in steps {
     if @party_of(step) != party { fail :step_of_another_party(step) }
   }
 
   @clock += 1
   @readings[Int(party)] = readings
-  @update_watches(party, steps)
+  @matcher.set_offer(party, steps, (interaction, was_complete) => {
+    holds = @interactions[interaction].holds(@offsets, @readings)
+    requeue(edit @ready, interaction, was_complete, holds, @clock)
+  })
+}
+
+// Enables or disables a complete interaction. One that was enabled already keeps its age.
+inline fn requeue(
+  edit ready: ReadyQueue,
+  interaction: u32,
+  was_complete: Bool,
+  holds: Bool,
+  now: Int,
+) {
+  if not holds {
+    ready.remove(interaction)
+  } else if not (was_complete and ready.has(interaction)) {
+    ready.add(interaction, now)
+  }
 }
 
 // Takes a party's offer back, and returns its readings, or none if it had no offer.
@@ -190,7 +256,7 @@ pub fn Engine.withdraw(edit self, party: Party) -> T? {
   }
 
   if not @has_offer(party) { return none }
-  @update_watches(party, [])
+  @matcher.clear_offer(party)
   @readings[Int(party)].take()
 }
 
@@ -205,7 +271,9 @@ pub fn Engine.party_count(self) -> Size { @readings.size }
 
 // Whether an interaction could fire now, if no rival went first.
 pub fn Engine.is_enabled(self, interaction: Interaction) -> Bool {
-  Int(interaction) < @interactions.size and @ready.has(u32(interaction))
+  Int(interaction) < @interactions.size
+    and @matcher.is_complete(u32(interaction))
+    and @ready.has(u32(interaction))
 }
 
 // Fires the enabled interaction of highest priority, or among equals the longest enabled, and uses
@@ -216,10 +284,11 @@ pub fn Engine.commit_next(edit self) -> Commit<T>? {
   // Every required party takes part, with the step that was declared for it.
   tested claim if result is some(commit) {
     declared = (old @interactions)[Int(commit.interaction)]
-    every index in declared.first_seat..declared.end_required {
-      commit.participants.get(index - declared.first_seat) is some(each)
-        and each.party == (old @seats)[index].party
-        and each.step == (old @seats)[index].step
+    every index in declared.first_offset..declared.end_offset {
+      seat = declared.origin.plus((old @offsets)[index])
+      commit.participants.get(index - declared.first_offset) is some(each)
+        and each.party == seat.party
+        and each.step == seat.step
     }
   }
 
@@ -237,40 +306,39 @@ pub fn Engine.commit_next(edit self) -> Commit<T>? {
       or (result is some(commit) and commit.participants.any(each => each.party == party))
   }
 
-  interaction = try @ready.first()
+  interaction = try @ready.first(number => @matcher.is_complete(number))
   @clock += 1
   @ready.fire(interaction, @clock)
-  InteractionState { first_seat, end_required, end_seat, .. } = @interactions[interaction]
+  InteractionState { origin, first_offset, end_offset, first_listener, end_listener, .. } =
+    @interactions[interaction]
 
-  var participants = List<Participant<T>>()
-  participants.reserve(end_required - first_seat)
-  for index in first_seat..end_seat {
-    invariant every done in first_seat..min(index, end_required) {
-      participants.get(done - first_seat) is some(each)
-        and each.party == (old @seats)[done].party
-        and each.step == (old @seats)[done].step
-    }
-
-    invariant every party: Party {
-      identical(@readings_of(party), (old self).readings_of(party))
-        or (not @has_offer(party) and participants.any(each => each.party == party))
-    }
-
-    Seat { party, step } = @seats[index]
-    if index >= end_required and not @watches.is_offered(u32(step)) { continue }
-    readings = @withdraw(party) else panic("a party whose step is offered has an offer")
-    participants.push(Participant { party, step, readings })
+  var participants = List.filled_by(
+    end_offset - first_offset,
+    n => @use_offer(origin.plus(@offsets[first_offset + n])),
+  )
+  for index in first_listener..end_listener {
+    seat = @listeners[index]
+    if @matcher.is_offered(seat.step) { participants.push(@use_offer(seat)) }
   }
 
   Commit { interaction: Interaction(interaction), participants }
 }
 
+inline fn Engine.use_offer(edit self, seat: Seat) -> Participant<T> {
+  readings = @withdraw(seat.party) else panic("a party whose step is offered has an offer")
+  Participant { party: seat.party, step: seat.step, readings }
+}
+
 // Looks among the parties that `commit_next` would take, so that a hub can turn one away first.
 internal fn Engine.next_participant_where(edit self, matches: fn(Party) -> Bool) -> Party? {
-  interaction = try @ready.first()
-  InteractionState { first_seat, end_seat, .. } = @interactions[interaction]
-  for seat in @seats[first_seat..end_seat] {
-    if @watches.is_offered(u32(seat.step)) and matches(seat.party) { return seat.party }
+  interaction = try @ready.first(number => @matcher.is_complete(number))
+  state = @interactions[interaction]
+  for offset in @offsets[state.first_offset..state.end_offset] {
+    if matches(state.origin.plus(offset).party) { return state.origin.plus(offset).party }
+  }
+
+  for seat in @listeners[state.first_listener..state.end_listener] {
+    if @matcher.is_offered(seat.step) and matches(seat.party) { return seat.party }
   }
 
   none
@@ -284,23 +352,8 @@ pub fn Engine.commit_all(edit self) -> List<Commit<T>> {
   commits
 }
 
-fn Engine.update_watches(edit self, party: Party, steps: [Step]) {
-  @watches.set_offer(
-    u32(party),
-    steps,
-    step => u32(step),
-    (interaction, change) => {
-      if change is not :no_longer_complete and @interactions[interaction].holds(@seats, @readings) {
-        @ready.add(interaction, @clock)
-      } else {
-        @ready.remove(interaction)
-      }
-    },
-  )
-}
-
 // Tests the condition of an interaction whose required steps are all on offer.
-inline fn InteractionState.holds(self, seats: [Seat], by_party: [T?]) -> Bool {
+inline fn InteractionState.holds(self, offsets: [Offset], by_party: [T?]) -> Bool {
   condition = @condition else return true
-  condition(Readings { by_party, seats: seats[@first_seat..@end_required] })
+  condition(Readings { by_party, origin: @origin, offsets: offsets[@first_offset..@end_offset] })
 }

@@ -193,3 +193,45 @@ test "listeners alone aren't an interaction, and nobody is both required and lis
   expect engine.add_interaction(steps_of([0]), steps_of([0])) fails :party_named_twice(Party(0))
   expect engine.add_interaction(steps_of([0]), steps_of([2])) fails :unknown_step(Step(2))
 }
+
+test "an interaction needs every one of its parties, however many it has" {
+  size = each(126, 127, 128, 129, 256, 300)
+  var engine = engine_of(size)
+  everyone = List.filled_by(size, number => u32(number))
+  before = engine.add_interaction(steps_of([1, 2]), priority: -1)
+  barrier = engine.add_interaction(steps_of(everyone))
+  after = engine.add_interaction(steps_of([1, 2]), priority: -1)
+  for _ in 0..2 {
+    for number in everyone {
+      expect not engine.is_enabled(barrier)
+      expect engine.is_enabled(before) == (number > 2) and engine.is_enabled(after) == (number > 2)
+      engine.arrive([number], 0)
+    }
+
+    expect engine.fired() == [barrier]
+  }
+}
+
+test "a stranger's step is refused wherever it's declared, and wherever it is in an offer" {
+  var engine = engine_of(1)
+  party = engine.add_party()
+  first = engine.add_step(party)
+  _ = engine.add_step(Party(0))
+  last = engine.add_step(party)
+  for _ in 0..70 { _ = engine.add_step(Party(0)) }
+
+  stranger = Step(each(0, 2, 4, 9, 33, 65))
+  var steps = List.filled(each(1..7), each(first, last))
+  steps[each(0..steps.size)] = stranger
+  expect engine.offer(party, steps, 0) fails :step_of_another_party(_)
+  expect not engine.has_offer(party)
+}
+
+test "interactions of the same shape each take their own parties, even in falling order" {
+  var engine = engine_of(9)
+  groups: List<List<u32>> = [[2, 0, 1], [5, 3, 4], [8, 6]]
+  for group in groups { _ = engine.add_interaction(steps_of(group)) }
+  for number in 0..9 { engine.arrive([u32(number)], number) }
+  readings = engine.commit_all().map(commit => commit.participants.map(each => u32(each.readings)))
+  expect readings == groups and engine.offsets.size == 3
+}

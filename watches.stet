@@ -4,8 +4,8 @@
 // It works like a SAT solver's watched literals. An interaction that lacks a step *watches* one
 // step that it lacks, and isn't looked at until that one is offered. One that lacks none is
 // *complete*, and is listed with each of its parties, so that it's found when an offer changes.
-//
-// Parties, steps and interactions have the engine's numbers.
+
+import ./rendezvous { Party, Step }
 
 // What an offer did to one interaction.
 pub type Change = completed | still_complete | no_longer_complete
@@ -43,7 +43,7 @@ type Seat {
   previous: u32 = end_of_list,
 }
 
-pub data Required { party: u32, step: u32, is_offered: Bool }
+pub data Required { party: Party, step: Step, is_offered: Bool }
 
 pub fn Watches.new() -> Watches { Watches {} }
 
@@ -59,34 +59,28 @@ pub fn Watches.grow_to(edit self, party_count: Size, step_count: Size) {
 pub fn Watches.add(edit self, interaction: u32, required: [Required]) -> Bool {
   first_seat = u32(@seats.size)
   for each in required {
-    if each.is_offered { @mark_offered(each.party, each.step) }
-    @seats.push(Seat { step: each.step, party: each.party, table: u32(@tables.size) })
+    if each.is_offered { @mark_offered(u32(each.party), u32(each.step)) }
+    @seats.push(Seat { step: u32(each.step), party: u32(each.party), table: u32(@tables.size) })
   }
 
   @tables.push(Table { interaction, first_seat, end_seat: u32(@seats.size) })
   @advance_watch(first_seat) is not none
 }
 
-pub fn Watches.is_offered(self, step: u32) -> Bool { @is_offered[step] }
+pub fn Watches.is_offered(self, step: Step) -> Bool { @is_offered[Int(step)] }
 
 // Replaces a party's offer, and reports each interaction of the party's that is or was complete.
-pub inline fn Watches.set_offer<S>(
-  edit self,
-  party: u32,
-  steps: [S],
-  number_of: fn(S) -> u32,
-  report: fn(u32, Change),
-) {
-  edit first = @parties[party].first_offered
+pub inline fn Watches.set_offer(edit self, party: Party, steps: [Step], report: fn(u32, Change)) {
+  edit first = @parties[Int(party)].first_offered
   while first != end_of_list {
     @is_offered[first] = false
     first = @steps[first].next_offered
   }
 
-  for step in steps { @mark_offered(party, number_of(step)) }
-  @recheck_complete(party, report)
+  for step in steps { @mark_offered(u32(party), u32(step)) }
+  @recheck_complete(u32(party), report)
   for step in steps {
-    var seat = replace(edit @steps[number_of(step)].first_watcher, end_of_list)
+    var seat = replace(edit @steps[Int(step)].first_watcher, end_of_list)
     while seat != end_of_list {
       next = @seats[seat].next
       if @advance_watch(seat) is some(interaction) { report(interaction, :completed) }

@@ -209,6 +209,12 @@ test "they agree when parties have many steps, declared in any order and at any 
   }
 }
 
+test "they agree when parties are in too many interactions to count them all" (seed: u32) {
+  var rng = random.new(seed), pair = Pair.new(2 + rng.below(12), steps_each: 2)
+  for _ in 0..40 + rng.below(40) { pair.declare(random_rule(edit rng, pair.steps_by_party)) }
+  pair.run(edit rng, (edit dice, own) => dice.sample(own, 1 + dice.below(2)))
+}
+
 // The network and the offers of bench/district.stet, with one panel.
 test "they agree on a district" (seed: u32) {
   zones = 5
