@@ -70,6 +70,8 @@ pub fn Matcher.is_offered(self, step: Step) -> Bool {
   (@parties[Int(@owners[Int(step)])].offered & bit) != 0
 }
 
+pub fn Matcher.prefetch(self, party: Int) { @parties.prefetch(party) }
+
 pub fn Matcher.add_party(edit self) { @parties.push(PartyState {}) }
 
 pub fn Matcher.add_step(edit self, party: Party) {

@@ -30,6 +30,8 @@ pub proof fn order_is_total(a: Rank, b: Rank, c: Rank) {
 }
 
 pub type ReadyQueue {
+  // By interaction. It's apart from `members` because only a tie reads it.
+  fired_at: List<Int> = [],
   members: List<Member> = [],  // By interaction.
   lines: List<Line> = [],
   line_by_priority: Map<Int, u32> = Map(),
@@ -39,10 +41,10 @@ pub type ReadyQueue {
 // The clock is past this before anything is enabled.
 const not_queued = 0
 
-type Member { line: u32, enabled_at: Int = not_queued, fired_at: Int = 0 }
+type Member { line: u32, enabled_at: Int = not_queued }
 
 // A ticket is good for as long as its member has the same `enabled_at`.
-type Ticket { interaction: u32, enabled_at: Int }
+pub type Ticket { pub readonly interaction: u32, enabled_at: Int }
 
 // The tickets before `front` have been served.
 type Line { priority: Int, member_count: Size = 0, tickets: List<Ticket> = [], front: Size = 0 }
@@ -59,6 +61,7 @@ pub fn ReadyQueue.grow(edit self, priority: Int) {
   if line == @lines.size { @lines.push(Line { priority }) }
   @lines[line].member_count += 1
   @members.push(Member { line })
+  @fired_at.push(0)
 }
 
 pub fn ReadyQueue.has(self, interaction: u32) -> Bool {
@@ -93,7 +96,11 @@ pub inline fn ReadyQueue.first(edit self, is_complete: fn(u32) -> Bool) -> u32? 
       ticket = line.tickets[line.front]
       if is_complete(ticket.interaction) and ticket.is_good(@members) {
         is_tied = line.tickets.get(line.front + 1)?.enabled_at == ticket.enabled_at
-        return if is_tied { line.break_tie(@members, is_complete) } else { ticket.interaction }
+        return if is_tied {
+          line.break_tie(@members, @fired_at, is_complete)
+        } else {
+          ticket.interaction
+        }
       }
 
       line.front += 1
@@ -110,8 +117,16 @@ pub inline fn ReadyQueue.first(edit self, is_complete: fn(u32) -> Bool) -> u32? 
 // Removes an interaction that's firing, which puts it behind its equals in the next tie.
 pub fn ReadyQueue.fire(edit self, interaction: u32, now: Int) {
   @remove(interaction)
-  @members[interaction].fired_at = now
+  @fired_at[interaction] = now
 }
+
+// Returns the tickets that are waiting in an interaction's line, whether or not they're good.
+pub fn ReadyQueue.tickets_with(self, interaction: u32) -> [Ticket] {
+  line = @lines[@members[interaction].line]
+  line.tickets[line.front..]
+}
+
+pub fn ReadyQueue.prefetch(self, interaction: Int) { @members.prefetch(interaction) }
 
 fn Ticket.is_good(self, members: [Member]) -> Bool {
   members[@interaction].enabled_at == @enabled_at
@@ -119,12 +134,12 @@ fn Ticket.is_good(self, members: [Member]) -> Bool {
 
 // Returns the best of the interactions that were enabled together with the one at the front. They
 // share the offer that enabled them, so the rest leave when it fires, and a search beats a sort.
-fn Line.break_tie(self, members: [Member], is_complete: fn(u32) -> Bool) -> u32 {
+fn Line.break_tie(self, members: [Member], fired_at: [Int], is_complete: fn(u32) -> Bool) -> u32 {
   Ticket { interaction: first, enabled_at } = @tickets[@front]
-  var best = (members[first].fired_at, first)
+  var best = (fired_at[first], first)
   for ticket in @tickets[@front + 1..] {
     if ticket.enabled_at != enabled_at { break }
-    turn = (members[ticket.interaction].fired_at, ticket.interaction)
+    turn = (fired_at[ticket.interaction], ticket.interaction)
     if turn < best and is_complete(ticket.interaction) and ticket.is_good(members) { best = turn }
   }
 

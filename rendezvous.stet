@@ -209,9 +209,12 @@ pub fn Engine.offer(edit self, party: Party, steps: [Step], take readings: T) fa
   if not complete.is_empty() { @recheck(complete) }
 }
 
-fn Engine.recheck(edit self, complete: Complete) {
+// This stays out of `offer`, so that the rest of that is small enough to be inlined.
+simd fn Engine.recheck(edit self, complete: Complete) {
   hint.no_inline()
 
+  @ready.prefetch(complete.start + 2)
+  @interactions.prefetch(complete.start + 3)
   complete.each((interaction, was_complete) => {
     holds = @interactions[interaction].holds(@offsets, @readings)
     requeue(edit @ready, interaction, was_complete, holds, @clock)
@@ -309,6 +312,7 @@ pub fn Engine.commit_next(edit self) -> Commit<T>? {
   interaction = try @ready.first(number => @matcher.is_complete(number))
   @clock += 1
   @ready.fire(interaction, @clock)
+  @prefetch_behind(interaction)
   InteractionState { origin, first_offset, end_offset, first_listener, end_listener, .. } =
     @interactions[interaction]
 
@@ -322,6 +326,26 @@ pub fn Engine.commit_next(edit self) -> Commit<T>? {
   }
 
   Commit { interaction: Interaction(interaction), participants }
+}
+
+// Interactions fire in no order of address, so this fetches those that are further back in the
+// line, and then their parties once they're nearer. It takes two of each, since many tickets are
+// spent.
+inline fn Engine.prefetch_behind(self, interaction: u32) {
+  tickets = @ready.tickets_with(interaction)
+  if tickets.size < 12 { return }
+  for ticket in tickets[10..12] {
+    @interactions.prefetch(ticket.interaction)
+    @ready.prefetch(ticket.interaction)
+  }
+
+  for ticket in tickets[4..6] {
+    first = Int(@interactions[ticket.interaction].origin.party)
+    for party in [first, first + 3] {
+      @readings.prefetch(party)
+      @matcher.prefetch(party)
+    }
+  }
 }
 
 inline fn Engine.use_offer(edit self, seat: Seat) -> Participant<T> {
