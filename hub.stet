@@ -6,6 +6,11 @@
 //     with District = hub.new(engine) {
 //       cores.each(4, n => { commit = hub.meet(District, parties[n], steps[n], reading(n), 1s) … })
 //     }
+//
+// Waking a thread is a system call, and the thread often takes its waker's CPU. If that happened
+// under the lock, every other thread would wait too. So one participant of a commit, its *herald*,
+// wakes the others once it has left the lock. A herald may crash or be kept busy, so a waiter only
+// relies on one during a short *nap*. Then it looks for itself, and asks to be woken directly.
 
 pub module
 
@@ -44,14 +49,29 @@ pub port type Hub<T: Owned> {
 type Mailbox<T: Owned> {
   wake: tasks.Notify,
   waiter: tasks.UnitId? = none,  // The unit of work that's inside `meet`.
-  commit: Frozen<Commit<T>>? = none,
+  sleep: Sleep = :napping,
+  answer: Answer<T>? = none,
+}
+
+type Sleep = napping | asleep
+
+// This is the longest that a herald can hold the others up. It's more than a scheduler's tick,
+// since a timer that's due before the next one costs more to set.
+const longest_nap = 10ms
+
+// `to_wake` is empty unless this is the herald's.
+internal type Answer<T: Owned> { commit: Frozen<Commit<T>>, to_wake: List<tasks.Notify> = [] }
+
+fn Answer.pass_on(take self) -> Frozen<Commit<T>> {
+  for wake in @to_wake { wake.wake_all() }
+  take @commit
 }
 
 // A panic or a limit can stop a unit of work in the middle of its wait, and it then never leaves.
 fn Mailbox.is_abandoned(self) -> Bool { @waiter is some(unit) and unit.has_ended() }
 
 // What an offer led to: an interaction at once, or a key to wait on.
-internal type Posted<T: Owned> = committed(Frozen<Commit<T>>) | waiting(tasks.Notify)
+internal type Posted<T: Owned> = committed(Answer<T>) | waiting(tasks.Notify)
 
 // Takes over an engine whose parties and interactions have all been declared. It mustn't have any
 // offers, since no thread would be waiting to take their steps.
@@ -75,13 +95,20 @@ pub fn meet<T: Owned>(
   timeout: Duration = forever,
 ) -> Frozen<Commit<T>> fails Refusal | Missed uses tasks {
   if not tasks.may_wait() { fail interruption() }
-  match hub.post(party, steps, readings) {
-    :committed(commit) => commit
-    :waiting(wake) => {
-      is_answered = wake.wait_until(timeout, () => hub.is_answered(party))
-      hub.leave(party) else fail if is_answered { Missed.closed } else { interruption() }
-    }
+  wake = match hub.post(party, steps, readings) {
+    :committed(answer) => return answer.pass_on()
+    :waiting(key) => key
   }
+
+  nap = min(timeout, longest_nap)
+  end = if nap > 0s { wake.wait(nap) } else { tasks.WaitEnd.timed_out }
+  if hub.end_nap(party) is some(answer) { return answer.pass_on() }
+
+  // A stray wake doesn't say how much of the nap was left, so it counts as none of the timeout.
+  time_left = if end is :woke or timeout == forever { timeout } else { timeout - nap }
+  is_answered = end is not :canceled and wake.wait_until(time_left, () => hub.is_answered(party))
+  if hub.leave(party) is some(answer) { return answer.pass_on() }
+  fail if is_answered { Missed.closed } else { interruption() }
 }
 
 fn interruption() -> Missed {
@@ -117,36 +144,55 @@ internal fn Hub.post(edit self, party: Party, steps: [Step], take readings: T) -
   if @pace is :at_once { _ = @deliver_commits(caller: party) }
 
   edit mailbox = @mailboxes[Int(party)]
-  if mailbox.commit.take() is some(commit) { return :committed(commit) }
+  if mailbox.answer.take() is some(answer) { return :committed(answer) }
   mailbox.waiter = tasks.current_unit()
+  mailbox.sleep = :napping
   :waiting(mailbox.wake)
+}
+
+// Ends the wait if the offer was used. Otherwise the party will be woken directly from now on.
+internal fn Hub.end_nap(edit self, party: Party) -> Answer<T>? {
+  edit mailbox = @mailboxes[Int(party)]
+  mailbox.sleep = :asleep
+  if mailbox.answer is not none { mailbox.waiter = none }
+  mailbox.answer.take()
 }
 
 internal fn Hub.is_answered(self, party: Party) -> Bool { not @engine.has_offer(party) }
 
 // Ends a wait, in one step under the lock: either the offer was used, or now it never will be.
-internal fn Hub.leave(edit self, party: Party) -> Frozen<Commit<T>>? {
+internal fn Hub.leave(edit self, party: Party) -> Answer<T>? {
   _ = @engine.withdraw(party)
   edit mailbox = @mailboxes[Int(party)]
   mailbox.waiter = none
-  mailbox.commit.take()
+  mailbox.answer.take()
 }
 
-// The caller is the party whose offer led to this, and which isn't asleep.
+// The caller is the party whose offer led to this, and which isn't asleep. Nothing was enabled
+// before that offer, so the caller is in whatever fires.
 fn Hub.deliver_commits(edit self, caller: Party?) -> Int {
   var count = 0
   while @commit_next_among_living() is some(fired) {
-    commit = Frozen.of(fired)
-    for participant in commit.participants {
-      edit mailbox = @mailboxes[Int(participant.party)]
-      mailbox.commit = commit
-      if caller != participant.party { mailbox.wake.wake_all() }
-    }
-
+    @deliver(Frozen.of(fired), caller)
     count += 1
   }
 
   count
+}
+
+fn Hub.deliver(edit self, commit: Frozen<Commit<T>>, caller: Party?) {
+  herald = caller else commit.participants[0].party
+  var to_wake = List<tasks.Notify>()
+  for participant in commit.participants {
+    if participant.party == herald { continue }
+    edit mailbox = @mailboxes[Int(participant.party)]
+    mailbox.answer = Answer { commit }
+    if mailbox.sleep is :asleep { mailbox.wake.wake_all() } else { to_wake.push(mailbox.wake) }
+  }
+
+  edit heralds_mailbox = @mailboxes[Int(herald)]
+  heralds_mailbox.answer = Answer { commit, to_wake }
+  if caller is none { heralds_mailbox.wake.wake_all() }
 }
 
 // A party that has been stopped can't take its step, so the others mustn't take theirs with it.

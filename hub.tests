@@ -46,6 +46,11 @@ test "an offer that timed out is gone" with Meeting = new(engine_of(2, [[0, 1]])
   expect attend(0, 0, 1s) == :missed(:timed_out)
 }
 
+test "an offer with no time to wait lets no other task in"
+    with Meeting = new(engine_of(2, [[0, 1]])) {
+  expect tasks.map([0, 1], party => attend(party, 0, 0s)).all(each => each == :missed(:timed_out))
+}
+
 test "an offer that was canceled is gone" with Meeting = new(engine_of(2, [[0, 1]])) {
   outcome = tasks.cancel_when(() => attend(0, 0), () => { _ = tasks.sleep(1s) })
   expect outcome == :missed(:canceled) and attend(1, 0, 1s) == :missed(:timed_out)
@@ -160,4 +165,54 @@ test "a listener that crashed is left out" {
     crash_while_waiting(1)
     expect not Meeting.has_offer(Party(1)) and attend(0, 5) == :met(alone, [5])
   }
+}
+
+test "a timeout is kept, whether it ends before, with or after a nap"
+    with Meeting = new(engine_of(2, [[0, 1]])) {
+  sim.set_max_delay(0ms)
+  timeout = each(1ms, longest_nap, longest_nap + 1ms, 1s)
+  start = Clock.monotonic()
+  expect attend(0, 0, timeout) == :missed(:timed_out) and Clock.monotonic() - start == timeout
+}
+
+test "a commit reaches every party at once, however long each has waited" {
+  pace = each(Pace.all)
+  delays = [each(0ms, 18ms), each(0ms, 18ms), 19ms]
+  with Meeting = new(engine_of(3, [[0, 1, 2]]), pace) {
+    sim.set_max_delay(0ms)
+    start = Clock.monotonic()
+    _ = tasks.all(
+      () => {
+        _ = tasks.sleep(20ms)
+        Meeting.commit()
+      },
+      () => tasks.each_index(3, party => {
+        expect after(delays[party], () => attend(party, party)) == :met(Interaction(0), [0, 1, 2])
+        expect Clock.monotonic() - start == if pace is :at_once { 19ms } else { 20ms }
+      }),
+    )
+  }
+}
+
+test "a herald that crashes holds the others up for no more than a nap"
+    with Meeting = new(engine_of(2, [[0, 1]]), :on_commit) {
+  sim.set_max_delay(0ms)
+  sim.allow_panics(1)
+  start = Clock.monotonic()
+  (outcome, _) = tasks.all(
+    () => attend(1, 1),
+    () => {
+      _ = tasks.isolated(
+        () => tasks.all(
+          () => attend(0, 0),
+          () => after(1ms, () => {
+            expect Meeting.commit() == 1
+            panic("bug")
+          }),
+        )
+      ) catch tasks.StopReport(_) {}
+    },
+  )
+
+  expect outcome == :met(Interaction(0), [0, 1]) and Clock.monotonic() - start == longest_nap
 }
