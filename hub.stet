@@ -16,6 +16,7 @@ pub module
 
 import tasks
 import ./rendezvous { Commit, Engine, Party, Refusal, Step }
+import ./spinning { Budget }
 
 // When interactions fire.
 // - `at_once`: on the offer that enables them. Priority decides among those that one offer enables.
@@ -51,6 +52,15 @@ type Mailbox<T: Owned> {
   waiter: tasks.UnitId? = none,  // The unit of work that's inside `meet`.
   sleep: Sleep = :napping,
   answer: Answer<T>? = none,
+  awaits: Awaited = :parties,
+  budgets: [Budget; 2] = [Budget.new(); 2],  // By what it awaits.
+}
+
+// The party that completes an interaction only has to wait for a commit, which a busy coordinator
+// makes at once. The others may have to wait for a thread to be woken.
+table Awaited | spins: u16 {
+  parties     | 4000
+  commit      | 300
 }
 
 type Sleep = napping | asleep
@@ -70,8 +80,8 @@ fn Answer.pass_on(take self) -> Frozen<Commit<T>> {
 // A panic or a limit can stop a unit of work in the middle of its wait, and it then never leaves.
 fn Mailbox.is_abandoned(self) -> Bool { @waiter is some(unit) and unit.has_ended() }
 
-// What an offer led to: an interaction at once, or a key to wait on.
-internal type Posted<T: Owned> = committed(Answer<T>) | waiting(tasks.Notify)
+// What an offer led to: an interaction at once, or a key to wait on and how long to spin for it.
+internal type Posted<T: Owned> = committed(Answer<T>) | waiting(tasks.Notify, u16)
 
 // Takes over an engine whose parties and interactions have all been declared. It mustn't have any
 // offers, since no thread would be waiting to take their steps.
@@ -95,14 +105,19 @@ pub fn meet<T: Owned>(
   timeout: Duration = forever,
 ) -> Frozen<Commit<T>> fails Refusal | Missed uses tasks {
   if not tasks.may_wait() { fail interruption() }
-  wake = match hub.post(party, steps, readings) {
+  (wake, spins) = match hub.post(party, steps, readings) {
     :committed(answer) => return answer.pass_on()
-    :waiting(key) => key
+    :waiting(key, granted) => (key, granted)
   }
 
   nap = min(timeout, longest_nap)
-  end = if nap > 0s { wake.wait(nap) } else { tasks.WaitEnd.timed_out }
-  if hub.end_nap(party) is some(answer) { return answer.pass_on() }
+  (end, spun) = if nap > 0s {
+    spinning.wait(wake, spins, nap)
+  } else {
+    (tasks.WaitEnd.timed_out, u16(0))
+  }
+
+  if hub.end_nap(party, spun) is some(answer) { return answer.pass_on() }
 
   // A stray wake doesn't say how much of the nap was left, so it counts as none of the timeout.
   time_left = if end is :woke or timeout == forever { timeout } else { timeout - nap }
@@ -140,6 +155,7 @@ internal fn Hub.post(edit self, party: Party, steps: [Step], take readings: T) -
     _ = @leave(party)
   }
 
+  before = @engine.now()
   @engine.offer(party, steps, readings)
   if @pace is :at_once { _ = @deliver_commits(caller: party) }
 
@@ -147,12 +163,14 @@ internal fn Hub.post(edit self, party: Party, steps: [Step], take readings: T) -
   if mailbox.answer.take() is some(answer) { return :committed(answer) }
   mailbox.waiter = tasks.current_unit()
   mailbox.sleep = :napping
-  :waiting(mailbox.wake)
+  mailbox.awaits = if @pace is :on_commit and @engine.now() != before { :commit } else { :parties }
+  :waiting(mailbox.wake, mailbox.budgets[Int(mailbox.awaits)].grant(mailbox.awaits.spins))
 }
 
 // Ends the wait if the offer was used. Otherwise the party will be woken directly from now on.
-internal fn Hub.end_nap(edit self, party: Party) -> Answer<T>? {
+internal fn Hub.end_nap(edit self, party: Party, spun: u16) -> Answer<T>? {
   edit mailbox = @mailboxes[Int(party)]
+  mailbox.budgets[Int(mailbox.awaits)].settle(mailbox.awaits.spins, spun)
   mailbox.sleep = :asleep
   if mailbox.answer is not none { mailbox.waiter = none }
   mailbox.answer.take()
@@ -181,7 +199,7 @@ fn Hub.deliver_commits(edit self, caller: Party?) -> Int {
 }
 
 fn Hub.deliver(edit self, commit: Frozen<Commit<T>>, caller: Party?) {
-  herald = caller else commit.participants[0].party
+  herald = caller else @choose_herald(commit)
   var to_wake = List<tasks.Notify>()
   for participant in commit.participants {
     if participant.party == herald { continue }
@@ -193,6 +211,12 @@ fn Hub.deliver(edit self, commit: Frozen<Commit<T>>, caller: Party?) {
   edit heralds_mailbox = @mailboxes[Int(herald)]
   heralds_mailbox.answer = Answer { commit, to_wake }
   if caller is none { heralds_mailbox.wake.wake_all() }
+}
+
+// The last to arrive is the likeliest to be awake.
+fn Hub.choose_herald(self, commit: Commit<T>) -> Party {
+  last = commit.participants.find_where(each => @mailboxes[Int(each.party)].awaits is :commit)
+  commit.participants[last else 0].party
 }
 
 // A party that has been stopped can't take its step, so the others mustn't take theirs with it.

@@ -202,6 +202,7 @@ test "a herald that crashes holds the others up for no more than a nap"
   (outcome, _) = tasks.all(
     () => attend(1, 1),
     () => {
+      _ = tasks.sleep(1ms)  // The last to arrive is the herald.
       _ = tasks.isolated(
         () => tasks.all(
           () => attend(0, 0),
@@ -215,4 +216,24 @@ test "a herald that crashes holds the others up for no more than a nap"
   )
 
   expect outcome == :met(Interaction(0), [0, 1]) and Clock.monotonic() - start == longest_nap
+}
+
+test "parties that meet often enough to spin miss no commit, and still time out" {
+  pace = each(Pace.all)
+  with Meeting = new(engine_of(3, [[0, 1, 2]]), pace) {
+    tasks.cancel_when(
+      () => tasks.each_index(3, party => {
+        for round in 0..120 {
+          expect attend(party, round, 1s) == :met(Interaction(0), [round, round, round])
+        }
+      }),
+      () => {
+        while tasks.sleep(1ms) is :woke { _ = Meeting.commit() }
+      },
+    )
+
+    expect tasks.map([0, 1], party => attend(party, 0, 1s)).all(each => each == :missed(:timed_out))
+    outcome = tasks.cancel_when(() => attend(2, 0), () => { _ = tasks.sleep(0s) })
+    expect outcome == :missed(:canceled) and not Meeting.has_offer(Party(2))
+  }
 }

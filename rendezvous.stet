@@ -80,7 +80,7 @@ pub type Engine<T: Owned> {
   seat_count: Size = 0,  // In all the interactions.
   matcher: Matcher = Matcher.new(),
   ready: ReadyQueue = ReadyQueue.new(),
-  clock: Int = 0,  // Ticks at each offer, commit and new interaction.
+  clock: Int = 0,  // Ticks at each commit, new interaction and offer that leaves one complete.
 }
 
 // Its required seats are `origin` plus each of some offsets. Interactions of the same shape, as in
@@ -204,7 +204,6 @@ pub fn Engine.offer(edit self, party: Party, steps: [Step], take readings: T) fa
 
   if Int(party) >= @readings.size { fail :unknown_party(party) }
   complete = @matcher.quick_offer(party, steps) else return @offer_slowly(party, steps, readings)
-  @clock += 1
   @readings[Int(party)] = readings
   if not complete.is_empty() { @recheck(complete) }
 }
@@ -213,6 +212,7 @@ pub fn Engine.offer(edit self, party: Party, steps: [Step], take readings: T) fa
 simd fn Engine.recheck(edit self, complete: Complete) {
   hint.no_inline()
 
+  @clock += 1
   @ready.prefetch(complete.start + 2)
   @interactions.prefetch(complete.start + 3)
   complete.each((interaction, was_complete) => {
@@ -228,9 +228,10 @@ fn Engine.offer_slowly(edit self, party: Party, steps: [Step], take readings: T)
     if @party_of(step) != party { fail :step_of_another_party(step) }
   }
 
-  @clock += 1
+  now = @clock + 1
   @readings[Int(party)] = readings
   @matcher.set_offer(party, steps, (interaction, was_complete) => {
+    @clock = now
     holds = @interactions[interaction].holds(@offsets, @readings)
     requeue(edit @ready, interaction, was_complete, holds, @clock)
   })
@@ -269,6 +270,9 @@ pub fn Engine.readings_of(self, party: Party) -> read T? { try try @readings.get
 pub fn Engine.has_offer(self, party: Party) -> Bool { @readings_of(party) is not none }
 
 pub fn Engine.has_any_offer(self) -> Bool { @readings.any(each => each is not none) }
+
+// An offer changes this if it leaves one of its party's interactions with all its steps on offer.
+internal fn Engine.now(self) -> Int { @clock }
 
 pub fn Engine.party_count(self) -> Size { @readings.size }
 
