@@ -44,6 +44,12 @@ pub port type Hub<T: Owned> {
   pace: Pace,
   mailboxes: List<Mailbox<T>>,  // By party.
   is_closed: Bool = false,
+
+  // A coordinator's commit runs wholly under the lock. So if parties are on their way to fetch its
+  // earlier answers, it leaves its heralds for the next of them to wake. Too low a count is
+  // harmless.
+  parties_coming: Size = 0,
+  heralds_to_wake: List<tasks.Notify> = [],
 }
 
 // Each party has its own `wake`, so that a commit wakes only its participants.
@@ -69,7 +75,7 @@ type Sleep = napping | asleep
 // since a timer that's due before the next one costs more to set.
 const longest_nap = 10ms
 
-// `to_wake` is empty unless this is the herald's.
+// The party that fetches an answer has to wake those in `to_wake`.
 internal type Answer<T: Owned> { commit: Frozen<Commit<T>>, to_wake: List<tasks.Notify> = [] }
 
 fn Answer.pass_on(take self) -> Frozen<Commit<T>> {
@@ -117,7 +123,7 @@ pub fn meet<T: Owned>(
     (tasks.WaitEnd.timed_out, u16(0))
   }
 
-  if hub.end_nap(party, spun) is some(answer) { return answer.pass_on() }
+  if hub.end_nap(party, end, spun) is some(answer) { return answer.pass_on() }
 
   // A stray wake doesn't say how much of the nap was left, so it counts as none of the timeout.
   time_left = if end is :woke or timeout == forever { timeout } else { timeout - nap }
@@ -168,12 +174,20 @@ internal fn Hub.post(edit self, party: Party, steps: [Step], take readings: T) -
 }
 
 // Ends the wait if the offer was used. Otherwise the party will be woken directly from now on.
-internal fn Hub.end_nap(edit self, party: Party, spun: u16) -> Answer<T>? {
+internal fn Hub.end_nap(edit self, party: Party, end: tasks.WaitEnd, spun: u16) -> Answer<T>? {
   edit mailbox = @mailboxes[Int(party)]
   mailbox.budgets[Int(mailbox.awaits)].settle(mailbox.awaits.spins, spun)
   mailbox.sleep = :asleep
-  if mailbox.answer is not none { mailbox.waiter = none }
-  mailbox.answer.take()
+  var answer = try mailbox.answer.take()
+  mailbox.waiter = none
+  if @pace is :on_commit {
+    // If nobody woke this party, then one of those that were counted may never come.
+    @parties_coming = if end is :woke { max(@parties_coming - 1, 0) } else { 0 }
+    answer.to_wake.extend(@heralds_to_wake)
+    @heralds_to_wake.clear()
+  }
+
+  answer
 }
 
 internal fn Hub.is_answered(self, party: Party) -> Bool { not @engine.has_offer(party) }
@@ -208,9 +222,20 @@ fn Hub.deliver(edit self, commit: Frozen<Commit<T>>, caller: Party?) {
     if mailbox.sleep is :asleep { mailbox.wake.wake_all() } else { to_wake.push(mailbox.wake) }
   }
 
-  edit heralds_mailbox = @mailboxes[Int(herald)]
-  heralds_mailbox.answer = Answer { commit, to_wake }
-  if caller is none { heralds_mailbox.wake.wake_all() }
+  if caller is none { @wake_herald(herald, to_wake.size) }
+  @mailboxes[Int(herald)].answer = Answer { commit, to_wake }
+}
+
+// The followers are the napping parties that the herald will wake.
+fn Hub.wake_herald(edit self, herald: Party, followers: Size) {
+  Mailbox { wake, sleep, .. } = @mailboxes[Int(herald)]
+  if sleep is :napping and @parties_coming > 0 {
+    @heralds_to_wake.push(wake)
+  } else {
+    wake.wake_all()
+  }
+
+  if sleep is :napping { @parties_coming += 1 + followers }
 }
 
 // The last to arrive is the likeliest to be awake.

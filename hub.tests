@@ -194,8 +194,27 @@ test "a commit reaches every party at once, however long each has waited" {
   }
 }
 
+test "a coordinator's commits all arrive at once, however long their parties have waited"
+    with Meeting = new(engine_of(6, [[0, 1], [2, 3], [4, 5]]), :on_commit) {
+  sim.set_max_delay(0ms)
+  delays = List.filled_by(6, _ => each(0ms, 19ms))
+  for _ in 0..2 {
+    start = Clock.monotonic()
+    _ = tasks.all(
+      () => {
+        _ = tasks.sleep(20ms)
+        expect Meeting.commit() == 3
+      },
+      () => tasks.each_index(6, party => {
+        expect after(delays[party], () => attend(party, party)) is :met(_, _)
+        expect Clock.monotonic() - start == 20ms
+      }),
+    )
+  }
+}
+
 test "a herald that crashes holds the others up for no more than a nap"
-    with Meeting = new(engine_of(2, [[0, 1]]), :on_commit) {
+    with Meeting = new(engine_of(3, [[0, 1], [2]]), :on_commit) {
   sim.set_max_delay(0ms)
   sim.allow_panics(1)
   start = Clock.monotonic()
@@ -216,6 +235,17 @@ test "a herald that crashes holds the others up for no more than a nap"
   )
 
   expect outcome == :met(Interaction(0), [0, 1]) and Clock.monotonic() - start == longest_nap
+
+  // Nobody goes on relying on it.
+  _ = tasks.all(
+    () => {
+      _ = tasks.sleep(1ms)
+      Meeting.commit()
+    },
+    () => attend(2, 2),
+  )
+
+  expect Clock.monotonic() - start == longest_nap + 1ms
 }
 
 test "parties that meet often enough to spin miss no commit, and still time out" {
