@@ -57,7 +57,8 @@ type Mailbox<T: Owned> {
   wake: tasks.Notify,
   waiter: tasks.UnitId? = none,  // The unit of work that's inside `meet`.
   sleep: Sleep = :napping,
-  answer: Answer<T>? = none,
+  commit: Frozen<Commit<T>>? = none,
+  is_herald: Bool = false,  // Of that commit.
   awaits: Awaited = :parties,
   budgets: [Budget; 2] = [Budget.new(); 2],  // By what it awaits.
 }
@@ -76,7 +77,7 @@ type Sleep = napping | asleep
 const longest_nap = 10ms
 
 // The party that fetches an answer has to wake those in `to_wake`.
-internal type Answer<T: Owned> { commit: Frozen<Commit<T>>, to_wake: List<tasks.Notify> = [] }
+internal type Answer<T: Owned> { commit: Frozen<Commit<T>>, to_wake: List<tasks.Notify> }
 
 fn Answer.pass_on(take self) -> Frozen<Commit<T>> {
   for wake in @to_wake { wake.wake_all() }
@@ -126,7 +127,7 @@ pub fn meet<T: Owned>(
   if hub.end_nap(party, end, spun) is some(answer) { return answer.pass_on() }
 
   // A stray wake doesn't say how much of the nap was left, so it counts as none of the timeout.
-  time_left = if end is :woke or timeout == forever { timeout } else { timeout - nap }
+  time_left = if end is :timed_out and timeout != forever { timeout - nap } else { timeout }
   is_answered = end is not :canceled and wake.wait_until(time_left, () => hub.is_answered(party))
   if hub.leave(party) is some(answer) { return answer.pass_on() }
   fail if is_answered { Missed.closed } else { interruption() }
@@ -165,8 +166,8 @@ internal fn Hub.post(edit self, party: Party, steps: [Step], take readings: T) -
   @engine.offer(party, steps, readings)
   if @pace is :at_once { _ = @deliver_commits(caller: party) }
 
+  if @fetch(party) is some(answer) { return :committed(answer) }
   edit mailbox = @mailboxes[Int(party)]
-  if mailbox.answer.take() is some(answer) { return :committed(answer) }
   mailbox.waiter = tasks.current_unit()
   mailbox.sleep = :napping
   mailbox.awaits = if @pace is :on_commit and @engine.now() != before { :commit } else { :parties }
@@ -178,8 +179,7 @@ internal fn Hub.end_nap(edit self, party: Party, end: tasks.WaitEnd, spun: u16) 
   edit mailbox = @mailboxes[Int(party)]
   mailbox.budgets[Int(mailbox.awaits)].settle(mailbox.awaits.spins, spun)
   mailbox.sleep = :asleep
-  var answer = try mailbox.answer.take()
-  mailbox.waiter = none
+  var answer = try @fetch(party)
   if @pace is :on_commit {
     // If nobody woke this party, then one of those that were counted may never come.
     @parties_coming = if end is :woke { max(@parties_coming - 1, 0) } else { 0 }
@@ -195,9 +195,25 @@ internal fn Hub.is_answered(self, party: Party) -> Bool { not @engine.has_offer(
 // Ends a wait, in one step under the lock: either the offer was used, or now it never will be.
 internal fn Hub.leave(edit self, party: Party) -> Answer<T>? {
   _ = @engine.withdraw(party)
+  @mailboxes[Int(party)].waiter = none
+  @fetch(party)
+}
+
+// Takes a party's commit, if it has one, which ends its wait. A herald's list is made here, so that
+// the same thread frees it. Memory that crosses threads piles up in their caches.
+fn Hub.fetch(edit self, party: Party) -> Answer<T>? {
   edit mailbox = @mailboxes[Int(party)]
+  commit = try mailbox.commit.take()
   mailbox.waiter = none
-  mailbox.answer.take()
+  var to_wake = List<tasks.Notify>()
+  if mailbox.is_herald {
+    for participant in commit.participants {
+      other = @mailboxes[Int(participant.party)]
+      if other.commit is not none and other.sleep is :napping { to_wake.push(other.wake) }
+    }
+  }
+
+  Answer { commit, to_wake }
 }
 
 // The caller is the party whose offer led to this, and which isn't asleep. Nothing was enabled
@@ -212,30 +228,22 @@ fn Hub.deliver_commits(edit self, caller: Party?) -> Int {
   count
 }
 
+// Wakes the participants that are asleep, and has the herald wake those that are napping.
 fn Hub.deliver(edit self, commit: Frozen<Commit<T>>, caller: Party?) {
   herald = caller else @choose_herald(commit)
-  var to_wake = List<tasks.Notify>()
+  var napping: Size = 0
   for participant in commit.participants {
-    if participant.party == herald { continue }
     edit mailbox = @mailboxes[Int(participant.party)]
-    mailbox.answer = Answer { commit }
-    if mailbox.sleep is :asleep { mailbox.wake.wake_all() } else { to_wake.push(mailbox.wake) }
+    mailbox.commit = commit
+    mailbox.is_herald = participant.party == herald
+    if caller == participant.party { continue }
+    if mailbox.sleep is :asleep { mailbox.wake.wake_all() } else { napping += 1 }
   }
 
-  if caller is none { @wake_herald(herald, to_wake.size) }
-  @mailboxes[Int(herald)].answer = Answer { commit, to_wake }
-}
-
-// The followers are the napping parties that the herald will wake.
-fn Hub.wake_herald(edit self, herald: Party, followers: Size) {
   Mailbox { wake, sleep, .. } = @mailboxes[Int(herald)]
-  if sleep is :napping and @parties_coming > 0 {
-    @heralds_to_wake.push(wake)
-  } else {
-    wake.wake_all()
-  }
-
-  if sleep is :napping { @parties_coming += 1 + followers }
+  if caller is not none or sleep is :asleep { return }
+  if @parties_coming > 0 { @heralds_to_wake.push(wake) } else { wake.wake_all() }
+  @parties_coming += napping
 }
 
 // The last to arrive is the likeliest to be awake.
