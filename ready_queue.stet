@@ -44,7 +44,7 @@ const not_queued = 0
 type Member { line: u32, enabled_at: Int = not_queued }
 
 // A ticket is good for as long as its member has the same `enabled_at`.
-pub type Ticket { pub readonly interaction: u32, enabled_at: Int }
+pub type Ticket { pub readonly interaction: u32, enabled_at: Int } where enabled_at != not_queued
 
 // The tickets before `front` have been served.
 type Line { priority: Int, member_count: Size = 0, tickets: List<Ticket> = [], front: Size = 0 }

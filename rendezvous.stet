@@ -140,7 +140,7 @@ pub fn Engine.add_interaction(
   priority: Int = 0,
   take condition: Condition<T>? = none,
 ) -> Interaction fails Refusal {
-  tested claim if fails { identical(self, old self) }
+  claim if fails { identical(self, old self) }
 
   if required.is_empty() { fail :no_required_party }
   seats = @seats_of(required + listeners)
@@ -200,7 +200,7 @@ fn Engine.party_of(self, step: Step) -> Party fails Refusal {
 // A party has one offer at a time, so this replaces any that it had. An interaction that's enabled
 // both before and after keeps its age, so refreshing readings costs a party nothing.
 pub fn Engine.offer(edit self, party: Party, steps: [Step], take readings: T) fails Refusal {
-  tested claim if succeeds { @has_offer(party) } else { identical(self, old self) }
+  claim if succeeds { @has_offer(party) } else { identical(self, old self) }
 
   if Int(party) >= @readings.size { fail :unknown_party(party) }
   complete = @matcher.quick_offer(party, steps) else return @offer_slowly(party, steps, readings)
@@ -254,8 +254,8 @@ inline fn requeue(
 
 // Takes a party's offer back, and returns its readings, or none if it had no offer.
 pub fn Engine.withdraw(edit self, party: Party) -> T? {
-  tested claim identical(result, (old self).readings_of(party)) and not @has_offer(party)
-  tested claim every other: Party {
+  claim identical(result, (old self).readings_of(party)) and not @has_offer(party)
+  claim every other: Party {
     other == party or identical(@readings_of(other), (old self).readings_of(other))
   }
 
@@ -286,10 +286,10 @@ pub fn Engine.is_enabled(self, interaction: Interaction) -> Bool {
 // Fires the enabled interaction of highest priority, or among equals the longest enabled, and uses
 // up its participants' offers. Returns none if nothing is enabled.
 pub fn Engine.commit_next(edit self) -> Commit<T>? {
-  tested claim if result is some(commit) { (old self).is_enabled(commit.interaction) }
+  claim if result is some(commit) { (old self).is_enabled(commit.interaction) }
 
   // Every required party takes part, with the step that was declared for it.
-  tested claim if result is some(commit) {
+  claim if result is some(commit) {
     declared = (old @interactions)[Int(commit.interaction)]
     every index in declared.first_offset..declared.end_offset {
       seat = declared.origin.plus((old @offsets)[index])
@@ -300,7 +300,7 @@ pub fn Engine.commit_next(edit self) -> Commit<T>? {
   }
 
   // A commit exchanges only readings that were on offer, and none of them can be used again.
-  tested claim if result is some(commit) {
+  claim if result is some(commit) {
     every each in commit.participants {
       identical(some(each.readings), (old self).readings_of(each.party))
         and not @has_offer(each.party)
@@ -308,7 +308,7 @@ pub fn Engine.commit_next(edit self) -> Commit<T>? {
   }
 
   // No offer is lost: it's either in the commit or still there.
-  tested claim every party: Party {
+  claim every party: Party {
     identical(@readings_of(party), (old self).readings_of(party))
       or (result is some(commit) and commit.participants.any(each => each.party == party))
   }
@@ -320,16 +320,43 @@ pub fn Engine.commit_next(edit self) -> Commit<T>? {
   InteractionState { origin, first_offset, end_offset, first_listener, end_listener, .. } =
     @interactions[interaction]
 
-  var participants = List.filled_by(
-    end_offset - first_offset,
-    n => @use_offer(origin.plus(@offsets[first_offset + n])),
-  )
+  var participants = List<Participant<T>>()
+  participants.reserve(end_offset - first_offset)
+  for index in first_offset..end_offset {
+    invariant participants.size == index - first_offset
+    invariant every done in first_offset..index {
+      participants[done - first_offset].party == origin.plus(@offsets[done]).party
+        and participants[done - first_offset].step == origin.plus(@offsets[done]).step
+    }
+
+    invariant index == first_offset or index <= @offsets.size
+    invariant @has_given_up(participants, old self)
+
+    participants.push(@use_offer(origin.plus(@offsets[index])))
+  }
+
+  spec required = participants
   for index in first_listener..end_listener {
+    invariant participants.size >= required.size
+    invariant every at in 0..required.size { identical(participants[at], required[at]) }
+    invariant @has_given_up(participants, old self)
+
     seat = @listeners[index]
     if @matcher.is_offered(seat.step) { participants.push(@use_offer(seat)) }
   }
 
   Commit { interaction: Interaction(interaction), participants }
+}
+
+// These participants' offers have gone since `before`, and no others have changed.
+spec fn Engine.has_given_up(self, participants: [Participant<T>], before: Engine<T>) -> Bool {
+  (every each in participants {
+    identical(some(each.readings), before.readings_of(each.party)) and not @has_offer(each.party)
+  })
+    and (every party: Party {
+      identical(@readings_of(party), before.readings_of(party))
+        or (not @has_offer(party) and participants.any(each => each.party == party))
+    })
 }
 
 // Interactions fire in no order of address, so this fetches those that are further back in the
