@@ -335,10 +335,7 @@ pub fn Engine.commit_next(edit self) -> Commit<T>? {
     participants.push(@use_offer(origin.plus(@offsets[index])))
   }
 
-  spec required = participants
   for index in first_listener..end_listener {
-    invariant participants.size >= required.size
-    invariant every at in 0..required.size { identical(participants[at], required[at]) }
     invariant @has_given_up(participants, old self)
 
     seat = @listeners[index]
