@@ -1,6 +1,7 @@
 // Real threads race short timeouts against commits, and then compare what each was told.
 import cores
 import rendezvous { Engine, Party, Step }
+import tasks
 import ../hub
 
 locked port Meeting = hub.Hub<Text>
@@ -37,7 +38,7 @@ fn attend(party: Int, round: Int) -> List<Int> {
   commit.participants.map(each => each.readings.to_int() else panic("the readings were damaged"))
 }
 
-locked port Reports = Logs { add, all }
+locked port Reports = Logs { add, all, are_all_in }
 
 type Logs { by_party: List<List<List<Int>>> = List.filled(thread_count, []) }
 
@@ -45,9 +46,16 @@ fn Logs.add(edit self, party: Int, take log: List<List<Int>>) { @by_party[party]
 
 fn Logs.all(self) -> List<List<Int>> { @by_party.flatten() }
 
-fn main() {
-  told = with Meeting = hub.new(ring()), Reports = Logs {} {
-    cores.each(thread_count, party => {
+fn Logs.are_all_in(self) -> Bool { @by_party.all(log => not log.is_empty()) }
+
+fn coordinate() {
+  while not Reports.are_all_in() and tasks.sleep(0s) is :woke { _ = Meeting.commit() }
+}
+
+fn race_at(pace: hub.Pace) {
+  told = with Meeting = hub.new(ring(), pace), Reports = Logs {} {
+    cores.each(thread_count + Int(pace is :on_commit), party => {
+      if party == thread_count { return coordinate() }
       Reports.add(party, List.filled_by(rounds, round => attend(party, round)))
     })
 
@@ -64,4 +72,8 @@ fn main() {
   used = told.count(group => not group.is_empty())
   if used == 0 or used == told.size { panic("commits and timeouts didn't race") }
   Console.print("{used} offers were used, and {told.size - used} timed out")
+}
+
+fn main() {
+  for pace in hub.Pace.all { race_at(pace) }
 }
