@@ -98,7 +98,9 @@ fn PartyState.has_one_window_only(self) -> Bool { @window.older == no_window and
 pub fn Matcher.add_interaction(edit self, required: [Step]) {
   interaction = u32(@lacking.size - window_size)
   @lacking.push(0)
-  if required.size <= most_counted and required.all(step => @can_count(step, interaction)) {
+  has_room =
+    required.size <= most_counted and @older_windows.size + required.size * most_windows < no_window
+  if has_room and required.all(step => @can_count(step, interaction)) {
     for step in required { @count(step, interaction) }
     @lacking[interaction] = u8(required.count(step => not @is_offered(step)))
     return
@@ -131,8 +133,15 @@ fn Matcher.count(edit self, step: Step, interaction: u32) {
   if state.window.needs == 0 {
     state.window.start = interaction
   } else if interaction - state.window.start >= window_size {
-    @older_windows.push(state.window)
-    state.window = Window { start: interaction, older: u32(@older_windows.size - 1) }
+    // A party's older windows lie side by side, so that an offer doesn't miss the cache for each.
+    var older = Int(state.window.older) + 1
+    if state.window.older == no_window {
+      older = @older_windows.size
+      @older_windows.grow_by(most_windows - 1, Window {})
+    }
+
+    @older_windows[older] = state.window
+    state.window = Window { start: interaction, older: u32(older) }
     state.quick_steps = 0
   }
 

@@ -235,3 +235,18 @@ test "interactions of the same shape each take their own parties, even in fallin
   readings = engine.commit_all().map(commit => commit.participants.map(each => u32(each.readings)))
   expect readings == groups and engine.offsets.size == 3
 }
+
+test "a step that's added to a party with many interactions counts as the earlier ones do" {
+  size = each(20, 80)
+  var engine = engine_of(size)
+  last = u32(size - 1)
+  pairs = List.filled_by(size - 1, other => engine.add_interaction(steps_of([last, u32(other)])))
+  late = engine.add_step(Party(last))
+  engine.arrive([0, last - 1], 0)
+  for steps in [steps_of([last]), [late], [Step(last), late], [late]] {
+    engine.offer(Party(last), steps, 0)
+    for pair in [pairs[0], pairs[size - 2]] {
+      expect engine.is_enabled(pair) == steps.has(Step(last))
+    }
+  }
+}

@@ -49,6 +49,28 @@ fn time_ring(party_count: Size, offers_per_commit: Size) {
   })
 }
 
+// Random threes share a guarded interaction, so nothing is near its neighbors in memory.
+fn time_scattered(party_count: Size, priority_count: Size) {
+  var engine = engine_of(party_count), rng = random.new(1)
+  for number in 0..party_count * 3 / 2 {
+    var required = List<Step>()
+    while required.size < 3 { required.push_unique(step(rng.below(party_count))) }
+    _ = engine.add_interaction(required, [], number % priority_count, is_calm)
+  }
+
+  rounds = 15
+  name = "{party_count.with_commas()} scattered, {priority_count.with_commas()} priorities"
+  report(name, rounds * party_count, () => {
+    var commits = 0
+    for _ in 0..rounds {
+      for _ in 0..party_count { arrive(edit engine, rng.below(party_count), rng.below(100)) }
+      commits += engine.commit_all().size
+    }
+
+    commits
+  })
+}
+
 // Party 0 is paired with each of the others, and `waiting` of those are ready whenever it offers.
 fn time_star(party_count: Size, waiting: Size, rounds: Size) {
   var engine = engine_of(party_count)
@@ -103,6 +125,8 @@ fn main() {
   time_ring(1000, 1000)
   time_ring(1_000_000, 1)
   time_ring(1_000_000, 1_000_000)
+  time_scattered(200_000, 3)
+  time_scattered(200_000, 300_000)
   time_star(1_000_000, 1, 5_000_000)
   time_star(1001, 1000, 20_000)
   time_barrier(4, 2_500_000)
