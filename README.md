@@ -49,27 +49,39 @@ Conditions run under the hub's lock. Keep them short, and know that a panic in o
 NOTES.md says how conflicts and exact ties are settled.
 
 ## Speed
-An offer looks only at the interactions that were waiting for one of its steps, or that already had all of theirs and require its party. These times are from bench/main.stet on four cores, and include each offer's share of the commits.
+An offer looks only at interactions that require its party. It's quickest if a party's steps are declared in a row, and its interactions close together, as when a district is declared zone by zone. matcher.stet says why.
+
+bench/district.stet runs a district on four cores. Times through a hub vary a lot from run to run, and are mostly spent on its lock and on switching threads. At `:on_commit` a thread of its own commits as often as it can.
+
+| District | Takes |
+|-|-|
+| 2,000 zones on the engine, for 3,000 ticks (27 million offers) | 1.2 s, in under 4 MB |
+| One zone on 5 threads, meeting 100,000 times | 1 s at once, and 2 s on commit |
+| Four zones on 17 threads | 1.9 s at once, and 7 s on commit |
+
+These are from bench/main.stet, and include each offer's share of the commits.
 
 | Network | An offer takes |
 |-|-|
-| Four parties in one interaction | 40 ns |
+| Four parties in one interaction | 16 ns |
 | The same on four threads, through a hub | 2 µs |
-| A ring of 1,000 parties, in guarded interactions of four | 100 ns |
-| That ring with 1,000,000 parties | 350 to 550 ns |
-| One party in 1,000,000 pairs, with one partner ready | 40 ns |
-| One party in 1,000 pairs, with every partner ready | 25 µs, as its offer enables them all |
+| A ring of 1,000 parties, in guarded interactions of four | 30 to 40 ns |
+| That ring with 1,000,000 parties | 200 ns |
+| 200,000 parties in random threes | 600 ns, or 800 if every priority is different |
+| One party in 1,000,000 pairs, with one partner ready | 35 ns |
+| One party in 1,000 pairs, with every partner ready | 7 µs, as its offer enables them all |
 
 ## What's proved
 These are about the engine's calls that return, and are checked with Int readings.
+- What fires is an interaction that `is_enabled` said was enabled.
 - A commit includes every required party that the engine recorded for its interaction, each with its recorded step. Recording them is only tested.
 - A commit hands out only readings that were on offer, and those offers are then gone. Every other party keeps its readings.
 - A withdrawal returns the party's readings and removes them, and leaves everyone else's.
 - A refused offer or interaction changes nothing.
-- The order that ranks interactions puts higher priority first and then the earlier time of enabling, and has no ties or cycles.
+- The order that ranks interactions puts higher priority first and then the earlier time of enabling, and has no ties or cycles. That the engine's queue follows that order is only tested.
 
 ## What's only tested
-- Which interactions are enabled and since when, that the best of them is the one that fires, and which listeners join. tests/model.tests compares these with a plain version on random runs.
-- All of the hub: that everyone or no one hears of a commit when timeouts race with it, in simulation and on real threads, and that a controller which crashed while waiting is left out. One that crashes after its commit can't be made to take its step.
+- Which interactions are enabled and since when, that the best of them is the one that fires, and which listeners join. tests/model.tests compares these with a plain version, on random networks and on a small district.
+- All of the hub: that everyone or no one hears of a commit when timeouts race with it, in simulation and on real threads, that a controller which crashed while waiting is left out, and how long a crash can delay the others. One that crashes after its commit can't be made to take its step.
 
 The engine's own indexes are checked at run time.
