@@ -5,7 +5,6 @@
 // updates eight neighboring bytes, a *window*, with one addition. That would be slow for a party in
 // thousands of interactions, so those that don't fit in a few windows go to watches.stet.
 
-import hint
 import ./rendezvous { Party, Step }
 import ./watches { Required, Watches }
 
@@ -200,9 +199,8 @@ pub inline fn Matcher.clear_offer(edit self, party: Party) {
   _ = state.window.recount(edit @lacking, replace(edit state.offered, 0), 0)
 }
 
-fn Matcher.clear_slowly(edit self, party: Party) {
-  hint.no_inline()
-
+// `simd` only keeps this out of line.
+simd fn Matcher.clear_slowly(edit self, party: Party) {
   @set_offer(party, [], (_, _) => {})
 }
 

@@ -4,7 +4,6 @@
 
 pub module
 
-import hint
 import ./matcher { Complete, Matcher }
 import ./ready_queue { ReadyQueue }
 
@@ -208,10 +207,9 @@ pub fn Engine.offer(edit self, party: Party, steps: [Step], take readings: T) fa
   if not complete.is_empty() { @recheck(complete) }
 }
 
-// This stays out of `offer`, so that the rest of that is small enough to be inlined.
+// This and `offer_slowly` have no vector loops. `simd` keeps them out of line, so that the rest of
+// `offer` is small enough to be inlined.
 simd fn Engine.recheck(edit self, complete: Complete) {
-  hint.no_inline()
-
   @clock += 1
   @ready.prefetch(complete.start + 2)
   @interactions.prefetch(complete.start + 3)
@@ -221,9 +219,8 @@ simd fn Engine.recheck(edit self, complete: Complete) {
   })
 }
 
-fn Engine.offer_slowly(edit self, party: Party, steps: [Step], take readings: T) fails Refusal {
-  hint.no_inline()
-
+simd fn Engine.offer_slowly(edit self, party: Party, steps: [Step], take readings: T)
+    fails Refusal {
   for step in steps {
     if @party_of(step) != party { fail :step_of_another_party(step) }
   }
