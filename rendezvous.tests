@@ -113,6 +113,15 @@ test "bad declarations and offers are refused, and leave the earlier offer stand
   expect engine.withdraw(Party(0)) == 4
 }
 
+test "each refusal says what was wrong" {
+  expect "{Refusal.unknown_party(Party(3))}" == "party 3 wasn't declared"
+  expect "{Refusal.unknown_step(Step(4))}" == "step 4 wasn't declared"
+  expect "{Refusal.step_of_another_party(Step(5))}" == "step 5 belongs to another party"
+  expect "{Refusal.no_required_party}" == "an interaction needs at least one required party"
+  expect "{Refusal.party_named_twice(Party(6))}" == "the interaction has two steps of party 6"
+  expect "{Refusal.out_of_ids}" == "the engine has run out of 32-bit ids"
+}
+
 fn is_rising(readings: Readings<Int>) -> Bool { readings.at(0) < readings.at(1) }
 
 fn are_all_above(readings: Readings<Int>, floor: Int) -> Bool { readings.all(each => each > floor) }
@@ -208,6 +217,19 @@ test "an interaction needs every one of its parties, however many it has" {
       engine.arrive([number], 0)
     }
 
+    expect engine.fired() == [barrier]
+  }
+}
+
+test "a large interaction's condition is only tested once all its parties have offered" {
+  size = each(126, 127, 128, 129, 130, 131, 200, 255, 256, 257)
+  var engine = engine_of(size)
+  everyone = List.filled_by(size, number => u32(number))
+  barrier = engine.add_interaction(steps_of(everyone), condition: are_all_above(_, 0))
+  engine.arrive(everyone, 0)
+  expect engine.fired() == []
+  for _ in 0..2 {
+    engine.arrive(everyone, 1)
     expect engine.fired() == [barrier]
   }
 }
