@@ -87,6 +87,42 @@ test "closing ends every wait, but a commit before it stands"
   expect attend(0, 0) == :missed(:closed)
 }
 
+test "closing ends a wait at once, however long it has lasted" {
+  delay = each(1ms, longest_nap - 1ms, longest_nap + 1ms, 1s)
+  with Meeting = new(engine_of(3, [[0, 1, 2]]), each(Pace.all)) {
+    sim.set_max_delay(0ms)
+    start = Clock.monotonic()
+    _ = tasks.all(
+      () => {
+        _ = tasks.sleep(delay)
+        Meeting.close()
+      },
+      () => tasks.each_index(2, party => {
+        expect attend(party, 0) == :missed(:closed) and Clock.monotonic() - start == delay
+      }),
+    )
+  }
+}
+
+test "a hub only takes an engine that has no offers" {
+  var engine = engine_of(3, [[0, 1]])
+  number = u32(each(0..3))
+  engine.offer(Party(number), List.filled(each(0, 1), Step(number)), 0)
+  is_withdrawn = each(false, true)
+  if is_withdrawn { _ = engine.withdraw(Party(number)) }
+
+  sim.allow_panics(1)
+  is_taken = tasks.isolated(() => not new(engine).is_closed) catch tasks.StopReport(_) { false }
+  expect is_taken == is_withdrawn
+}
+
+test "each way to miss an interaction says what happened" {
+  expect "{Missed.timed_out}" == "no interaction took the offer in time"
+  expect "{Missed.canceled}" == "the wait for an interaction was canceled"
+  expect "{Missed.closed}" == "the hub is closed"
+  expect "{Missed.party_is_busy}" == "the party is already waiting for an interaction"
+}
+
 test "a coordinator's commit picks the longest enabled"
     with Meeting = new(engine_of(3, [[0, 1], [0, 2]]), :on_commit) {
   (_, hub_party, _, _) = tasks.all(
@@ -167,12 +203,61 @@ test "a listener that crashed is left out" {
   }
 }
 
+test "a commit leaves out every controller that crashed, and nobody else" {
+  var engine = engine_of(5, [])
+  for partner in [1, 2] {
+    _ = engine.add_interaction([Step(0), Step(u32(partner))], [Step(3), Step(4)], -partner)
+  }
+
+  _ = engine.add_interaction([Step(0)], [Step(3), Step(4)], -3)
+  living = [0, 1, 2, 3, 4].filter(party => party == 0 or each(false, true))
+  partner = living.first_where(party => party is 1 | 2) else 3
+  expected = living.filter(party => party is not 1 | 2 or party == partner)
+  with Meeting = new(engine, each(Pace.all)) {
+    for party in 1..5 {
+      if not living.has(party) { crash_while_waiting(party) }
+    }
+
+    (_, outcome, _) = tasks.all(
+      () => tasks.map(living[1..], party => attend(party, party, 5s)),
+      () => after(1s, () => attend(0, 0, 5s)),
+      () => {
+        _ = tasks.sleep(2s)
+        Meeting.commit()
+      },
+    )
+
+    expect outcome == :met(Interaction(u32(partner - 1)), expected)
+  }
+}
+
 test "a timeout is kept, whether it ends before, with or after a nap"
     with Meeting = new(engine_of(2, [[0, 1]])) {
   sim.set_max_delay(0ms)
   timeout = each(1ms, longest_nap, longest_nap + 1ms, 1s)
   start = Clock.monotonic()
   expect attend(0, 0, timeout) == :missed(:timed_out) and Clock.monotonic() - start == timeout
+}
+
+test "a stray wake never makes a timeout early, or later than by a nap" {
+  sim.set_max_delay(0ms)
+  timeout = each(5ms, 10ms, 11ms, 1s)
+  delay = each(1ms, 4ms, 9ms, 500ms)
+  hub = new(engine_of(2, [[0, 1]]))
+  wake = hub.mailboxes[0].wake
+  with Meeting = take hub {
+    start = Clock.monotonic()
+    _ = tasks.all(
+      () => {
+        expect attend(0, 0, timeout) == :missed(:timed_out)
+        expect timeout <= Clock.monotonic() - start <= timeout + 10ms
+      },
+      () => for _ in 0..3 {
+        _ = tasks.sleep(delay)
+        wake.wake_all()
+      },
+    )
+  }
 }
 
 test "a commit reaches every party at once, however long each has waited" {

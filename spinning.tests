@@ -1,3 +1,5 @@
+import sim
+
 const limit: u16 = 4000
 
 // Returns how many spins 100,000 waits use, if each one's answer comes after `delay` spins.
@@ -32,4 +34,22 @@ test "a spin ends with its wake, and one that gets none still waits for it" {
   )
 
   expect end is :woke and (used < 100) == (delay == 0s)
+}
+
+test "a spin gives up after 1 ms, though its thread's other tasks make each turn slow" {
+  sim.set_max_delay(0ms)
+  turn = 1ms
+  start = Clock.monotonic()
+  _ = tasks.all(
+    () => {
+      expect wait(tasks.Notify.new(), limit, 100ms) == (:timed_out, limit)
+
+      // It can only hear that its time is up after the other task's next turn.
+      expect Clock.monotonic() - start == 1ms + turn + 100ms
+    },
+    () => for _ in 0..20 {
+      sim.block_core(turn)
+      _ = tasks.sleep(0s)
+    },
+  )
 }
