@@ -42,6 +42,7 @@ Missed is Shown {
 pub port type Hub<T: Owned> {
   engine: Engine<T>,
   pace: Pace,
+  nap: Duration,
   mailboxes: List<Mailbox<T>>,  // By party.
   is_closed: Bool = false,
 
@@ -72,8 +73,8 @@ table Awaited | spins: u16 {
 
 type Sleep = napping | asleep
 
-// This is the longest that a herald can hold the others up. It's more than a scheduler's tick,
-// since a timer that's due before the next one costs more to set.
+// By default, this is the longest that a herald can hold the others up. It's more than a
+// scheduler's tick, since a timer that's due before the next one costs more to set.
 const longest_nap = 10ms
 
 // The party that fetches an answer has to wake those in `to_wake`.
@@ -87,16 +88,21 @@ fn Answer.pass_on(take self) -> Frozen<Commit<T>> {
 // A panic or a limit can stop a unit of work in the middle of its wait, and it then never leaves.
 fn Mailbox.is_abandoned(self) -> Bool { @waiter is some(unit) and unit.has_ended() }
 
-// What an offer led to: an interaction at once, or a key to wait on and how long to spin for it.
-internal type Posted<T: Owned> = committed(Answer<T>) | waiting(tasks.Notify, u16)
+// What an offer led to: an interaction at once, or a key to wait on and how long to spin and nap.
+internal type Posted<T: Owned> = committed(Answer<T>) | waiting(tasks.Notify, u16, Duration)
 
 // Takes over an engine whose parties and interactions have all been declared. It mustn't have any
-// offers, since no thread would be waiting to take their steps.
-pub fn new<T: Owned>(take engine: Engine<T>, pace: Pace = :at_once) -> Hub<T> uses tasks {
+// offers, since no thread would be waiting to take their steps. `nap` is the longest that a
+// participant which crashes or is kept busy can delay the others' news of a commit.
+pub fn new<T: Owned>(
+  take engine: Engine<T>,
+  pace: Pace = :at_once,
+  nap: Duration = longest_nap,
+) -> Hub<T> uses tasks {
   require not engine.has_any_offer()
 
   mailboxes = List.filled_by(engine.party_count(), _ => Mailbox<T> { wake: tasks.Notify.new() })
-  Hub { engine, pace, mailboxes }
+  Hub { engine, pace, nap, mailboxes }
 }
 
 // Offers to take any one of `steps`, and waits until an interaction uses the offer. All of its
@@ -112,12 +118,11 @@ pub fn meet<T: Owned>(
   timeout: Duration = forever,
 ) -> Frozen<Commit<T>> fails Refusal | Missed uses tasks {
   if not tasks.may_wait() { fail interruption() }
-  (wake, spins) = match hub.post(party, steps, readings) {
+  (wake, spins, nap) = match hub.post(party, steps, readings) {
     :committed(answer) => return answer.pass_on()
-    :waiting(key, granted) => (key, granted)
+    :waiting(key, granted, longest) => (key, granted, min(timeout, longest))
   }
 
-  nap = min(timeout, longest_nap)
   (end, spun) = if nap > 0s {
     spinning.wait(wake, spins, nap)
   } else {
@@ -171,7 +176,8 @@ internal fn Hub.post(edit self, party: Party, steps: [Step], take readings: T) -
   mailbox.waiter = tasks.current_unit()
   mailbox.sleep = :napping
   mailbox.awaits = if @pace is :on_commit and @engine.now() != before { :commit } else { :parties }
-  :waiting(mailbox.wake, mailbox.budgets[Int(mailbox.awaits)].grant(mailbox.awaits.spins))
+  spins = mailbox.budgets[Int(mailbox.awaits)].grant(mailbox.awaits.spins)
+  :waiting(mailbox.wake, spins, @nap)
 }
 
 // Ends the wait if the offer was used. Otherwise the party will be woken directly from now on.

@@ -298,11 +298,7 @@ test "a coordinator's commits all arrive at once, however long their parties hav
   }
 }
 
-test "a herald that crashes holds the others up for no more than a nap"
-    with Meeting = new(engine_of(3, [[0, 1], [2]]), :on_commit) {
-  sim.set_max_delay(0ms)
-  sim.allow_panics(1)
-  start = Clock.monotonic()
+fn meet_herald_that_crashes() -> Outcome {
   (outcome, _) = tasks.all(
     () => attend(1, 1),
     () => {
@@ -319,6 +315,15 @@ test "a herald that crashes holds the others up for no more than a nap"
     },
   )
 
+  outcome
+}
+
+test "a herald that crashes holds the others up for no more than a nap"
+    with Meeting = new(engine_of(3, [[0, 1], [2]]), :on_commit) {
+  sim.set_max_delay(0ms)
+  sim.allow_panics(1)
+  start = Clock.monotonic()
+  outcome = meet_herald_that_crashes()
   expect outcome == :met(Interaction(0), [0, 1]) and Clock.monotonic() - start == longest_nap
 
   // Nobody goes on relying on it.
@@ -331,6 +336,16 @@ test "a herald that crashes holds the others up for no more than a nap"
   )
 
   expect Clock.monotonic() - start == longest_nap + 1ms
+}
+
+test "a hub's own nap is how long a wake that's lost goes unnoticed" {
+  sim.set_max_delay(0ms)
+  sim.allow_panics(1)
+  nap = each(5ms, 20s)
+  with Meeting = new(engine_of(2, [[0, 1]]), :on_commit, nap) {
+    start = Clock.monotonic()
+    expect meet_herald_that_crashes() is :met(_, _) and Clock.monotonic() - start == nap
+  }
 }
 
 test "parties that meet often enough to spin miss no commit, and still time out" {
