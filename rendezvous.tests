@@ -1,3 +1,5 @@
+import random
+
 // Returns an engine with this many parties. Each has one step, which has the party's own number.
 fn engine_of(party_count: Size) -> Engine<Int> {
   var engine = Engine<Int>.new()
@@ -170,6 +172,40 @@ test "an offer tests no condition of an interaction that it doesn't touch or com
   engine.interactions[Int(untouched)].condition = never_tested
   engine.arrive([2], 0)
   expect engine.fired() == [pair]
+}
+
+test "an offer tests no stranger's condition, however the interactions are matched" (seed: u32) {
+  // Few interactions fit in one window, more need several, and the most have to be watched. So do
+  // those with a party's ninth step.
+  for (interaction_count, steps_each) in [(8, 1), (30, 2), (90, 1), (20, 10)] {
+    var rng = random.new(seed), engine = Engine<Int>.new(), groups = List<List<Int>>()
+    steps = List.filled_by(6, _ => {
+      party = engine.add_party()
+      List.filled_by(steps_each, _ => engine.add_step(party))
+    })
+
+    for _ in 0..interaction_count {
+      group = rng.sample([0, 1, 2, 3, 4, 5], 2 + rng.below(3))
+      chosen = group.map(party => steps[party][rng.below(steps_each)])
+      _ = engine.add_interaction(chosen[1..], listeners: chosen[..1])
+      groups.push(group[1..])
+    }
+
+    for _ in 0..40 {
+      party = rng.below(6)
+      for number, group in groups {
+        engine.interactions[number].condition = never_tested
+        if group.has(party) { engine.interactions[number].condition = none }
+      }
+
+      engine.offer(Party(u32(party)), steps[party][rng.below(2)..], 0)
+
+      // Nothing but an offer has a reason to test one.
+      for edit interaction in engine.interactions { interaction.condition = never_tested }
+      if rng.below(8) == 0 { _ = engine.commit_next() }
+      if rng.below(8) == 0 { _ = engine.withdraw(Party(u32(rng.below(6)))) }
+    }
+  }
 }
 
 fn Commit.parties(self) -> List<Int> { @participants.map(each => Int(each.party)) }

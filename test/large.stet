@@ -6,9 +6,31 @@ const party_count = 1_000_000
 
 fn step(number: Int) -> Step { Step(u32(number)) }
 
-fn main() {
+fn engine_of_everyone() -> Engine<Int> {
   var engine = Engine<Int>.new()
   for _ in 0..party_count { _ = engine.add_step(engine.add_party()) }
+  engine
+}
+
+// Each party is paired with the one that's `distance` further on, so the pairs are counted: in one
+// window for each party if they're near, and in two if they're far apart.
+fn run_ring(distance: Size) {
+  var engine = engine_of_everyone()
+  for party in 0..party_count {
+    _ = engine.add_interaction([step(party), step((party + distance) % party_count)])
+  }
+
+  // In the second round, each offer is made while a million interactions are enabled.
+  for round in 0..2 {
+    for party in 0..party_count { engine.offer(Party(u32(party)), [step(party)], round) }
+  }
+
+  if engine.commit_all().size != party_count / 2 { panic("everyone should have a partner") }
+}
+
+// Nearly all of these interactions are watched.
+fn run_star() {
+  var engine = engine_of_everyone()
   for other in 1..party_count { _ = engine.add_interaction([step(0), step(other)]) }
 
   // Party 0 is in every interaction, and meets each of the others in turn.
@@ -26,4 +48,9 @@ fn main() {
   if commit.interaction != everyone or readings != List.filled_by(party_count, party => party) {
     panic("the interaction of everyone didn't exchange everyone's readings")
   }
+}
+
+fn main() {
+  for distance in [1, 1000] { run_ring(distance) }
+  run_star()
 }
