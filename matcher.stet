@@ -6,7 +6,7 @@
 // thousands of interactions, so those that don't fit in a few windows go to watches.stet.
 
 import ./rendezvous { Party, Step }
-import ./watches { Required, Watches }
+import ./watches { Found, Required, Watches }
 
 pub type Matcher {
   parties: List<PartyState> = [],
@@ -17,6 +17,7 @@ pub type Matcher {
   lacking: List<u8> = List.filled(window_size, 0),
   older_windows: List<Window> = [],
   watches: Watches = Watches.new(),
+  pub readonly found: List<Found> = [],  // By the last `set_offer`.
 }
 
 // An interaction that's past one of these is watched, so they limit nothing that a caller can do.
@@ -45,14 +46,11 @@ pub type Complete { pub readonly start: u32, now: u64, before: u64 }
 
 pub fn Complete.is_empty(self) -> Bool { @now == 0 }
 
-// Calls `report` with each interaction, and whether it was complete before the offer too.
-pub inline fn Complete.each(self, report: fn(u32, Bool)) {
-  var left = @now
-  while left != 0 {
-    at = left.trailing_zeros()
-    left &= left - 1
-    report(@start + u32(at >> 3), ((@before >> at) & 1) != 0)
-  }
+// Removes and returns the first interaction. There has to be one.
+pub inline fn Complete.pop(edit self) -> Found {
+  at = @now.trailing_zeros()
+  @now &= @now - 1
+  Found { interaction: @start + u32(at >> 3), was_complete: ((@before >> at) & 1) != 0 }
 }
 
 pub fn Matcher.new() -> Matcher { Matcher {} }
@@ -173,24 +171,24 @@ pub inline fn Matcher.quick_offer(edit self, party: Party, steps: [Step]) -> Com
   state.window.recount(edit @lacking, replace(edit state.offered, u8(offered)), u8(offered))
 }
 
-// Replaces a party's offer with some of its own steps. Calls `report` with each interaction of the
-// party's that's now complete, and whether it was before too.
-pub inline fn Matcher.set_offer(edit self, party: Party, steps: [Step], report: fn(u32, Bool)) {
+// Replaces a party's offer with some of its own steps, and lists the party's complete interactions
+// in `found`.
+pub inline fn Matcher.set_offer(edit self, party: Party, steps: [Step]) {
+  @found.clear()
   var offered: u8 = 0
   for step in steps { offered |= @bits[Int(step)] }
   before = replace(edit @parties[Int(party)].offered, offered)
   var window = @parties[Int(party)].window
   loop {
-    window.recount(edit @lacking, before, offered).each(report)
+    var complete = window.recount(edit @lacking, before, offered)
+    while not complete.is_empty() { @found.push(complete.pop()) }
     if window.older == no_window { break }
     window = @older_windows[window.older]
   }
 
-  if not @parties[Int(party)].is_watched { return }
-  @watches.set_offer(party, steps, (interaction, change) => {
-    @lacking[interaction] = u8(change is :no_longer_complete)
-    if change is not :no_longer_complete { report(interaction, change is :still_complete) }
-  })
+  if @parties[Int(party)].is_watched {
+    @watches.set_offer(party, steps, edit @lacking, edit @found)
+  }
 }
 
 pub inline fn Matcher.clear_offer(edit self, party: Party) {
@@ -200,9 +198,7 @@ pub inline fn Matcher.clear_offer(edit self, party: Party) {
 }
 
 // `simd` only keeps this out of line.
-simd fn Matcher.clear_slowly(edit self, party: Party) {
-  @set_offer(party, [], (_, _) => {})
-}
+simd fn Matcher.clear_slowly(edit self, party: Party) { @set_offer(party, []) }
 
 // Updates the window's counts, for a party whose offer goes from one set of bits to another. Each
 // count stays between 0 and `most_counted`, so no byte carries into the next.

@@ -6,6 +6,7 @@ pub module
 
 import ./matcher { Complete, Matcher }
 import ./ready_queue { ReadyQueue }
+import ./watches { Found }
 
 // Each kind of id counts up from 0 in the order of declaration, so `Int(id)` can index your own
 // tables. Nothing ties an id to one engine, so use it only with the one that it came from.
@@ -209,14 +210,11 @@ pub fn Engine.offer(edit self, party: Party, steps: [Step], take readings: T) fa
 
 // This and `offer_slowly` have no vector loops. `simd` keeps them out of line, so that the rest of
 // `offer` is small enough to be inlined.
-simd fn Engine.recheck(edit self, complete: Complete) {
+simd fn Engine.recheck(edit self, take complete: Complete) {
   @clock += 1
   @ready.prefetch(complete.start + 2)
   @interactions.prefetch(complete.start + 3)
-  complete.each((interaction, was_complete) => {
-    holds = @interactions[interaction].holds(@offsets, @readings)
-    requeue(edit @ready, interaction, was_complete, holds, @clock)
-  })
+  while not complete.is_empty() { @requeue(complete.pop()) }
 }
 
 simd fn Engine.offer_slowly(edit self, party: Party, steps: [Step], take readings: T)
@@ -225,27 +223,20 @@ simd fn Engine.offer_slowly(edit self, party: Party, steps: [Step], take reading
     if @party_of(step) != party { fail :step_of_another_party(step) }
   }
 
-  now = @clock + 1
   @readings[Int(party)] = readings
-  @matcher.set_offer(party, steps, (interaction, was_complete) => {
-    @clock = now
-    holds = @interactions[interaction].holds(@offsets, @readings)
-    requeue(edit @ready, interaction, was_complete, holds, @clock)
-  })
+  @matcher.set_offer(party, steps)
+  if @matcher.found.is_empty() { return }
+  @clock += 1
+  for index in 0..@matcher.found.size { @requeue(@matcher.found[index]) }
 }
 
 // Enables or disables a complete interaction. One that was enabled already keeps its age.
-inline fn requeue(
-  edit ready: ReadyQueue,
-  interaction: u32,
-  was_complete: Bool,
-  holds: Bool,
-  now: Int,
-) {
-  if not holds {
-    ready.remove(interaction)
-  } else if not (was_complete and ready.has(interaction)) {
-    ready.add(interaction, now)
+inline fn Engine.requeue(edit self, found: Found) {
+  Found { interaction, was_complete } = found
+  if not @interactions[interaction].holds(@offsets, @readings) {
+    @ready.remove(interaction)
+  } else if not (was_complete and @ready.has(interaction)) {
+    @ready.add(interaction, @clock)
   }
 }
 

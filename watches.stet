@@ -7,8 +7,8 @@
 
 import ./rendezvous { Party, Step }
 
-// What an offer did to one interaction.
-pub type Change = completed | still_complete | no_longer_complete
+// An interaction that's complete after an offer by one of its parties.
+pub data Found { interaction: u32, was_complete: Bool }
 
 pub type Watches {
   parties: List<PartyLinks> = [],
@@ -69,22 +69,38 @@ pub fn Watches.add(edit self, interaction: u32, required: [Required]) -> Bool {
 
 pub fn Watches.is_offered(self, step: Step) -> Bool { @is_offered[Int(step)] }
 
-// Replaces a party's offer, and reports each interaction of the party's that is or was complete.
-pub inline fn Watches.set_offer(edit self, party: Party, steps: [Step], report: fn(u32, Change)) {
-  edit first = @parties[Int(party)].first_offered
-  while first != end_of_list {
-    @is_offered[first] = false
-    first = @steps[first].next_offered
+// Replaces a party's offer. Sets `lacking` to 0 or 1 for each interaction that this makes complete
+// or incomplete, and adds those of the party's that are now complete to `found`.
+pub inline fn Watches.set_offer(
+  edit self,
+  party: Party,
+  steps: [Step],
+  edit lacking: [u8],
+  edit found: List<Found>,
+) {
+  @mark_offer(u32(party), steps)
+  @recheck_complete(u32(party), edit lacking, edit found)
+  for step in steps { @move_watchers(u32(step), edit lacking, edit found) }
+}
+
+inline fn Watches.mark_offer(edit self, party: u32, steps: [Step]) {
+  while @parties[party].first_offered != end_of_list {
+    step = @parties[party].first_offered
+    @is_offered[step] = false
+    @parties[party].first_offered = @steps[step].next_offered
   }
 
-  for step in steps { @mark_offered(u32(party), u32(step)) }
-  @recheck_complete(u32(party), report)
-  for step in steps {
-    var seat = replace(edit @steps[Int(step)].first_watcher, end_of_list)
-    while seat != end_of_list {
-      next = @seats[seat].next
-      if @advance_watch(seat) is some(interaction) { report(interaction, :completed) }
-      seat = next
+  for step in steps { @mark_offered(party, u32(step)) }
+}
+
+// Has the interactions that watch a step, which is now on offer, look for another.
+inline fn Watches.move_watchers(edit self, step: u32, edit lacking: [u8], edit found: List<Found>) {
+  while @steps[step].first_watcher != end_of_list {
+    seat = @steps[step].first_watcher
+    @unwatch(step)
+    if @advance_watch(seat) is some(interaction) {
+      lacking[interaction] = 0
+      found.push(Found { interaction, was_complete: false })
     }
   }
 }
@@ -123,19 +139,29 @@ inline fn Watches.watch(edit self, index: u32) {
   seat.next = replace(edit @steps[seat.step].first_watcher, index)
 }
 
+// Takes the first seat off a step's list of watchers.
+inline fn Watches.unwatch(edit self, step: u32) {
+  @steps[step].first_watcher = @seats[@steps[step].first_watcher].next
+}
+
 // Brings a party's complete interactions up to date, after its offer has changed or gone.
-inline fn Watches.recheck_complete(edit self, party: u32, report: fn(u32, Change)) {
+inline fn Watches.recheck_complete(
+  edit self,
+  party: u32,
+  edit lacking: [u8],
+  edit found: List<Found>,
+) {
   var index = @parties[party].first_complete
   while index != end_of_list {
     // An interaction has one seat for each party, so unlinking its seats leaves `next` in place.
     Seat { step, table, next, .. } = @seats[index]
     Table { interaction, first_seat, end_seat } = @tables[table]
     if @is_offered[step] {
-      report(interaction, :still_complete)
+      found.push(Found { interaction, was_complete: true })
     } else {
       for seat in first_seat..end_seat { @unlink_complete(u32(seat)) }
       @watch(index)
-      report(interaction, :no_longer_complete)
+      lacking[interaction] = 1
     }
 
     index = next
