@@ -4,9 +4,10 @@
 
 pub module
 
-import ./matcher { Complete, Matcher }
+import ./matcher { Matcher }
 import ./ready_queue { ReadyQueue }
 import ./watches { Found }
+import ./windows { Complete }
 
 // Each kind of id counts up from 0 in the order of declaration, so `Int(id)` can index your own
 // tables. Nothing ties an id to one engine, so use it only with the one that it came from.
