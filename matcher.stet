@@ -102,7 +102,7 @@ fn Matcher.count(edit self, step: Step, interaction: u32) {
 
 // Makes sure that the watches have room for all of a party's steps, and hear of its offers.
 fn Matcher.start_watching(edit self, party: Party) {
-  @watches.grow_to(@parties.size, @owners.size)
+  @watches.grow_to(@parties.size, @owners)
   @parties[Int(party)].is_watched = true
   @parties[Int(party)].quick_steps = 0
 }
