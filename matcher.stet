@@ -123,7 +123,7 @@ pub inline fn Matcher.quick_offer(edit self, party: Party, steps: [Step]) -> Com
   if (a | b | c | d) >= 8 { return none }
   offered = (1 << (a & 7)) | (1 << (b & 7)) | (1 << (c & 7)) | (1 << (d & 7))
   if (offered & ~Int(state.quick_steps)) != 0 { return none }
-  state.windows.newest.recount(edit @lacking, replace(edit state.offered, u8(offered)), u8(offered))
+  state.windows.recount_only(edit @lacking, replace(edit state.offered, u8(offered)), u8(offered))
 }
 
 // Replaces a party's offer with some of its own steps, and lists the party's complete interactions
@@ -142,7 +142,7 @@ pub inline fn Matcher.set_offer(edit self, party: Party, steps: [Step]) {
 pub inline fn Matcher.clear_offer(edit self, party: Party) {
   edit state = @parties[Int(party)]
   if state.quick_steps == 0 { return @clear_slowly(party) }
-  _ = state.windows.newest.recount(edit @lacking, replace(edit state.offered, 0), 0)
+  _ = state.windows.recount_only(edit @lacking, replace(edit state.offered, 0), 0)
 }
 
 // `simd` only keeps this out of line.
