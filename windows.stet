@@ -7,7 +7,7 @@ import ./watches { Found }
 
 // An interaction that's past one of these is watched, so they limit nothing that a caller can do.
 pub const window_size = 8
-const most_windows = 6
+pub const most_windows = 6
 pub const most_counted = 127  // Required parties. `nonzero_bytes` needs each byte's top bit.
 
 // The other windows are linked from the newest, and are in a list that all the parties share.

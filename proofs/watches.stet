@@ -258,8 +258,8 @@ pub spec fn Watches.is_shown_in(self, lacking: [u8]) -> Bool {
 
 // The rest have what they had.
 pub spec fn Watches.spares(self, lacking: [u8], before: [u8]) -> Bool {
-  lacking.size == before.size and every interaction: u32 {
-    interaction >= lacking.size or @has(interaction) or lacking[interaction] == before[interaction]
+  lacking.size == before.size and every interaction, count in lacking {
+    count == before[interaction] or (interaction <= u32.max_value() and @has(u32(interaction)))
   }
 }
 
