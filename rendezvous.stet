@@ -4,8 +4,10 @@
 
 pub module
 
+part agenda, terms, proofs/rendezvous
+
 import ./matcher { Matcher }
-import ./ready_queue { ReadyQueue }
+import ./ready_queue { Rank, ReadyQueue }
 import ./watches { Found }
 import ./windows { Complete }
 
@@ -80,9 +82,18 @@ pub type Engine<T: Owned> {
   listeners: List<Seat> = [],
   seat_count: Size = 0,  // In all the interactions.
   matcher: Matcher = Matcher.new(),
-  ready: ReadyQueue = ReadyQueue.new(),
-  clock: Int = 0,  // Ticks at each commit, new interaction and offer that leaves one complete.
+  agenda: Agenda<T> = Agenda {},
 }
+  claim @matcher.is_valid() and @matcher.party_count() == @readings.size
+  claim @matcher.required.size == @interactions.size and @agenda.shown.size == @interactions.size
+  claim every each: u32 { not @is_declared(each) or @has_seats(each) }
+  claim every step: Step {
+    if @is_offered(step) {
+      @owner_of(step) is some(party) and @readings.get(Int(party)) is some(some(_))
+    }
+  }
+  claim every each: u32 { @is_up_to_date(each) }
+  claim every pub method { @keeps_declarations(old self) }
 
 // Its required seats are `origin` plus each of some offsets. Interactions of the same shape, as in
 // zones that are laid out alike, share those, which keeps them in the cache. Matching ignores the
@@ -94,6 +105,7 @@ type InteractionState<T: Owned> {
   first_listener: u32,
   end_listener: u32,
   condition: Condition<T>?,
+  listening: ProofOnly<List<Step>>,
 } where first_offset < end_offset, first_listener <= end_listener
 
 // One party's place in one interaction.
@@ -113,6 +125,15 @@ fn Seat.minus(self, origin: Seat) -> Offset {
 pub fn Engine.new() -> Engine<T> { Engine {} }
 
 pub fn Engine.add_party(edit self) -> Party fails Refusal {
+  claim @keeps_offers(old self)
+  claim if succeeds {
+    Int(result) == (old self).party_count() and @party_count() == Int(result) + 1
+  } else {
+    identical(self, old self)
+  }
+
+  claim fails == ((old self).party_count() > u32.max_value())
+
   party = u32.of(@readings.size) else fail :out_of_ids
   @readings.push(none)
   @matcher.add_party()
@@ -121,6 +142,15 @@ pub fn Engine.add_party(edit self) -> Party fails Refusal {
 
 // Declares something that a party can do, such as opening a damper.
 pub fn Engine.add_step(edit self, party: Party) -> Step fails Refusal {
+  claim @keeps_offers(old self)
+  claim if succeeds {
+    (old self).owner_of(result) is none and @owner_of(result) == party
+  } else {
+    identical(self, old self)
+  }
+
+  claim succeeds == (Int(party) < @party_count() and (old @matcher).step_count() < u32.max_value())
+
   if Int(party) >= @readings.size { fail :unknown_party(party) }
   if @matcher.step_count() >= u32.max_value() { fail :out_of_ids }
   step = u32(@matcher.step_count())
@@ -142,6 +172,21 @@ pub fn Engine.add_interaction(
   take condition: Condition<T>? = none,
 ) -> Interaction fails Refusal {
   claim if fails { identical(self, old self) }
+  claim @keeps_offers(old self)
+  claim succeeds
+    == (not required.is_empty()
+      and @matcher.are_of_different_parties(required + listeners)
+      and old @seat_count + required.size + listeners.size <= u32.max_value())
+
+  // It adds one interaction, which has what it was given.
+  claim if succeeds {
+    Int(result) == old @interactions.size
+      and @interactions.size == Int(result) + 1
+      and @required_of(u32(result)) == required
+      and @listeners_of(u32(result)) == listeners
+      and @priority_of(u32(result)) == priority
+      and identical(@interactions[Int(result)].condition, condition)
+  }
 
   if required.is_empty() { fail :no_required_party }
   seats = @seats_of(required + listeners)
@@ -151,7 +196,11 @@ pub fn Engine.add_interaction(
   // Every interaction has a seat, so all these numbers fit too.
   interaction = u32(@interactions.size)
   origin = seats[0]
-  first_offset = @store_shape(seats[..required.size].map(seat => seat.minus(origin)))
+  first_offset = store_shape(
+    edit @offsets,
+    @interactions,
+    seats[..required.size].map(seat => seat.minus(origin)),
+  )
   first_listener = u32(@listeners.size)
   @listeners.extend(seats[required.size..])
   @interactions.push(InteractionState {
@@ -161,35 +210,58 @@ pub fn Engine.add_interaction(
     first_listener,
     end_listener: u32(@listeners.size),
     condition,
+    listening: proof_only(listeners),
   })
 
   @matcher.add_interaction(required)
-  @ready.grow(priority)
-  @clock += 1
-  if @matcher.is_complete(interaction) and @interactions[interaction].holds(@offsets, @readings) {
-    @ready.add(interaction, @clock)
+  @agenda.ready.grow(priority)
+  @agenda.clock += 1
+  @agenda.shown = proof_only(@agenda.shown + [Snapshot { by_party: @readings }])
+  if @matcher.is_complete(interaction) {
+    @agenda.requeue(Found { interaction, was_complete: false }, @interactions, @offsets, @readings)
   }
 
   Interaction(interaction)
 }
 
 fn Engine.seats_of(self, steps: [Step]) -> List<Seat> fails Refusal {
-  var seen = Set<Party>()
-  steps.map(step => {
+  claim succeeds == @matcher.are_of_different_parties(steps)
+  claim if succeeds {
+    result.size == steps.size and every at, step in steps { @is_seat_for(result[at], step) }
+  }
+
+  var seen = Set<Party>(), seats = List<Seat>()
+  seats.reserve(steps.size)
+  for at, step in steps {
+    invariant seats.size == at and every done in 0..at { @is_seat_for(seats[done], steps[done]) }
+    invariant @matcher.are_of_different_parties(steps[..at])
+    invariant every each: Party {
+      seen.has(each) == any seat in seats { seat.party == each }
+    }
+
     party = @party_of(step)
-    if not seen.add(party) { fail Refusal.party_named_twice(party) }
-    Seat { party, step }
-  })
+    if not seen.add(party) { fail :party_named_twice(party) }
+    seats.push(Seat { party, step })
+  }
+
+  seats
 }
 
 // Returns where these offsets are, and adds them unless a recent interaction has the same.
-fn Engine.store_shape(edit self, shape: [Offset]) -> u32 {
-  for recent in @interactions.last_items(8) {
-    if @offsets[recent.first_offset..].starts_with(shape) { return recent.first_offset }
+fn store_shape<T: Owned>(
+  edit offsets: List<Offset>,
+  interactions: [InteractionState<T>],
+  shape: [Offset],
+) -> u32 {
+  claim (old offsets).is_prefix_of(offsets) and result + shape.size <= offsets.size
+  claim every at, offset in shape { offsets[result + at] == offset }
+
+  for recent in interactions.last_items(8) {
+    if offsets[recent.first_offset..].starts_with(shape) { return recent.first_offset }
   }
 
-  @offsets.extend(shape)
-  u32(@offsets.size - shape.size)
+  offsets.extend(shape)
+  u32(offsets.size - shape.size)
 }
 
 fn Engine.party_of(self, step: Step) -> Party fails Refusal {
@@ -201,52 +273,62 @@ fn Engine.party_of(self, step: Step) -> Party fails Refusal {
 // A party has one offer at a time, so this replaces any that it had. An interaction that's enabled
 // both before and after keeps its age, so refreshing readings costs a party nothing.
 pub fn Engine.offer(edit self, party: Party, steps: [Step], take readings: T) fails Refusal {
-  claim if succeeds { @has_offer(party) } else { identical(self, old self) }
+  claim succeeds
+    == (Int(party) < @party_count() and every step in steps { @owner_of(step) == party })
+  claim if succeeds {
+    identical(@readings_of(party), some(readings)) and @has_replaced_offer(party, steps, old self)
+  } else {
+    identical(self, old self)
+  }
 
   if Int(party) >= @readings.size { fail :unknown_party(party) }
   complete = @matcher.quick_offer(party, steps) else return @offer_slowly(party, steps, readings)
   @readings[Int(party)] = readings
-  if not complete.is_empty() { @recheck(complete) }
-}
+  proof spares_strangers(old @matcher, @matcher, party, steps)
+  prove every each: u32 {
+    if @matcher.requires(each, party) and @matcher.offers_all(each) {
+      complete.has(Found { interaction: each, was_complete: (old @matcher).offers_all(each) })
+    }
+  }
 
-// This and `offer_slowly` have no vector loops. `simd` keeps them out of line, so that the rest of
-// `offer` is small enough to be inlined.
-simd fn Engine.recheck(edit self, take complete: Complete) {
-  @clock += 1
-  @ready.prefetch(complete.start + 2)
-  @interactions.prefetch(complete.start + 3)
-  while not complete.is_empty() { @requeue(complete.pop()) }
+  if not complete.is_empty() {
+    @agenda.recheck(complete, @interactions, @offsets, @readings)
+  }
 }
 
 simd fn Engine.offer_slowly(edit self, party: Party, steps: [Step], take readings: T)
     fails Refusal {
+  proved require Int(party) < @party_count()
+  claim @keeps_declarations(old self)
+  claim succeeds
+    == (Int(party) < @party_count() and every step in steps { @owner_of(step) == party })
+  claim if succeeds {
+    identical(@readings_of(party), some(readings)) and @has_replaced_offer(party, steps, old self)
+  } else {
+    identical(self, old self)
+  }
+
   for step in steps {
     if @party_of(step) != party { fail :step_of_another_party(step) }
   }
 
   @readings[Int(party)] = readings
   @matcher.set_offer(party, steps)
-  if @matcher.found.is_empty() { return }
-  @clock += 1
-  for index in 0..@matcher.found.size { @requeue(@matcher.found[index]) }
-}
-
-// Enables or disables a complete interaction. One that was enabled already keeps its age.
-inline fn Engine.requeue(edit self, found: Found) {
-  Found { interaction, was_complete } = found
-  if not @interactions[interaction].holds(@offsets, @readings) {
-    @ready.remove(interaction)
-  } else if not (was_complete and @ready.has(interaction)) {
-    @ready.add(interaction, @clock)
+  proof spares_strangers(old @matcher, @matcher, party, steps)
+  prove every each: u32 {
+    if @matcher.requires(each, party) and @matcher.offers_all(each) {
+      @matcher.found.has(Found { interaction: each, was_complete: (old @matcher).offers_all(each) })
+    }
   }
+
+  if @matcher.found.is_empty() { return }
+  @agenda.recheck_all(@matcher.found, @interactions, @offsets, @readings)
 }
 
 // Takes a party's offer back, and returns its readings, or none if it had no offer.
 pub fn Engine.withdraw(edit self, party: Party) -> T? {
   claim identical(result, (old self).readings_of(party)) and not @has_offer(party)
-  claim every other: Party {
-    other == party or identical(@readings_of(other), (old self).readings_of(other))
-  }
+  claim @has_replaced_offer(party, [], old self)
 
   if not @has_offer(party) { return none }
   @matcher.clear_offer(party)
@@ -261,15 +343,17 @@ pub fn Engine.has_offer(self, party: Party) -> Bool { @readings_of(party) is not
 pub fn Engine.has_any_offer(self) -> Bool { @readings.any(each => each is not none) }
 
 // An offer changes this if it leaves one of its party's interactions with all its steps on offer.
-internal fn Engine.now(self) -> Int { @clock }
+internal fn Engine.now(self) -> Int { @agenda.clock }
 
 pub fn Engine.party_count(self) -> Size { @readings.size }
 
 // Whether an interaction could fire now, if no rival went first.
 pub fn Engine.is_enabled(self, interaction: Interaction) -> Bool {
+  claim result == @can_fire(u32(interaction))
+
   Int(interaction) < @interactions.size
     and @matcher.is_complete(u32(interaction))
-    and @ready.has(u32(interaction))
+    and @agenda.ready.has(u32(interaction))
 }
 
 // Fires the enabled interaction of highest priority, or among equals the longest enabled, and uses
@@ -302,9 +386,7 @@ pub fn Engine.commit_next(edit self) -> Commit<T>? {
       or (result is some(commit) and commit.participants.any(each => each.party == party))
   }
 
-  interaction = try @ready.first(number => @matcher.is_complete(number))
-  @clock += 1
-  @ready.fire(interaction, @clock)
+  interaction = try @agenda.ready.first(number => @matcher.is_complete(number))
   @prefetch_behind(interaction)
   InteractionState { origin, first_offset, end_offset, first_listener, end_listener, .. } =
     @interactions[interaction]
@@ -331,6 +413,9 @@ pub fn Engine.commit_next(edit self) -> Commit<T>? {
     if @matcher.is_offered(seat.step) { participants.push(@use_offer(seat)) }
   }
 
+  prove not @is_offered(@required_of(interaction)[0])
+  @agenda.clock += 1
+  @agenda.ready.fire(interaction, @agenda.clock)
   Commit { interaction: Interaction(interaction), participants }
 }
 
@@ -349,11 +434,11 @@ spec fn Engine.has_given_up(self, participants: [Participant<T>], before: Engine
 // line, and then their parties once they're nearer. It takes two of each, since many tickets are
 // spent.
 inline fn Engine.prefetch_behind(self, interaction: u32) {
-  tickets = @ready.tickets_with(interaction)
+  tickets = @agenda.ready.tickets_with(interaction)
   if tickets.size < 12 { return }
   for ticket in tickets[10..12] {
     @interactions.prefetch(ticket.interaction)
-    @ready.prefetch(ticket.interaction)
+    @agenda.ready.prefetch(ticket.interaction)
   }
 
   for ticket in tickets[4..6] {
@@ -372,7 +457,7 @@ inline fn Engine.use_offer(edit self, seat: Seat) -> Participant<T> {
 
 // Looks among the parties that `commit_next` would take, so that a hub can turn one away first.
 internal fn Engine.next_participant_where(edit self, matches: fn(Party) -> Bool) -> Party? {
-  interaction = try @ready.first(number => @matcher.is_complete(number))
+  interaction = try @agenda.ready.first(number => @matcher.is_complete(number))
   state = @interactions[interaction]
   for offset in @offsets[state.first_offset..state.end_offset] {
     if matches(state.origin.plus(offset).party) { return state.origin.plus(offset).party }
@@ -391,10 +476,4 @@ pub fn Engine.commit_all(edit self) -> List<Commit<T>> {
   var commits = List<Commit<T>>()
   while @commit_next() is some(commit) { commits.push(commit) }
   commits
-}
-
-// Tests the condition of an interaction whose required steps are all on offer.
-inline fn InteractionState.holds(self, offsets: [Offset], by_party: [T?]) -> Bool {
-  condition = @condition else return true
-  condition(Readings { by_party, origin: @origin, offsets: offsets[@first_offset..@end_offset] })
 }
