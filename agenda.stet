@@ -11,6 +11,11 @@ type Agenda<T: Owned> {
   shown: ProofOnly<List<Snapshot<T>>> = proof_only([]),
 }
   claim @shown.size == @ready.count() and @ready.latest <= @clock
+  claim every each: u32 {
+    if each < @ready.count() {
+      @ready.rank(each).enabled_at <= @clock and @ready.rank(each).fired_at <= @clock
+    }
+  }
 
 type Snapshot<T: Owned> { by_party: List<T?> }
 

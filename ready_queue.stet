@@ -148,6 +148,9 @@ pub fn ReadyQueue.grow(edit self, priority: Int) {
 }
 
 pub fn ReadyQueue.has(self, interaction: u32) -> Bool {
+  require interaction < @members.size
+  claim never panics
+
   @members[interaction].enabled_at != not_queued
 }
 

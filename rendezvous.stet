@@ -93,7 +93,8 @@ pub type Engine<T: Owned> {
     }
   }
   claim every each: u32 { @is_up_to_date(each) }
-  claim every pub method { @keeps_declarations(old self) }
+  claim every pub method { @keeps_declarations(old self) and @keeps_ages(old self) }
+  claim every pub method except [commit_next, commit_all] { @keeps_turns(old self) }
 
 // Its required seats are `origin` plus each of some offsets. Interactions of the same shape, as in
 // zones that are laid out alike, share those, which keeps them in the cache. Matching ignores the
@@ -299,7 +300,7 @@ pub fn Engine.offer(edit self, party: Party, steps: [Step], take readings: T) fa
 simd fn Engine.offer_slowly(edit self, party: Party, steps: [Step], take readings: T)
     fails Refusal {
   proved require Int(party) < @party_count()
-  claim @keeps_declarations(old self)
+  claim @keeps_declarations(old self) and @keeps_ages(old self) and @keeps_turns(old self)
   claim succeeds
     == (Int(party) < @party_count() and every step in steps { @owner_of(step) == party })
   claim if succeeds {
@@ -361,16 +362,38 @@ pub fn Engine.is_enabled(self, interaction: Interaction) -> Bool {
 pub fn Engine.commit_next(edit self) -> Commit<T>? {
   claim if result is some(commit) { (old self).is_enabled(commit.interaction) }
 
-  // Every required party takes part, with the step that was declared for it.
-  claim if result is some(commit) {
-    declared = (old @interactions)[Int(commit.interaction)]
-    every index in declared.first_offset..declared.end_offset {
-      seat = declared.origin.plus((old @offsets)[index])
-      commit.participants.get(index - declared.first_offset) is some(each)
-        and each.party == seat.party
-        and each.step == seat.step
+  // Something fires if anything can, and nothing that can fire should have gone before it.
+  claim every rival: u32 {
+    if (old self).can_fire(rival) {
+      result is some(commit) and not (old self).outranks(rival, u32(commit.interaction))
     }
   }
+
+  // It goes behind all the others in the next exact tie.
+  claim every each: u32 {
+    if result is some(commit) and u32(commit.interaction) == each {
+      every other: u32 { @fired_at(each) > (old self).fired_at(other) }
+    } else {
+      @fired_at(each) == (old self).fired_at(each)
+    }
+  }
+
+  claim if result is some(commit) { (old self).allows(commit) }
+
+  // No listener that's offering its step is left out.
+  claim if result is some(commit) {
+    every step in (old self).listeners_of(u32(commit.interaction)) {
+      if (old self).is_offered(step) { commit.participants.any(each => each.step == step) }
+    }
+  }
+
+  claim if result is some(commit) {
+    @has_given_up(commit.participants, old self)
+  } else {
+    @keeps_offers(old self)
+  }
+
+  claim every each: u32 { (old self).can_fire(each) or not @can_fire(each) }
 
   // A commit exchanges only readings that were on offer, and none of them can be used again.
   claim if result is some(commit) {
@@ -388,46 +411,64 @@ pub fn Engine.commit_next(edit self) -> Commit<T>? {
 
   interaction = try @agenda.ready.first(number => @matcher.is_complete(number))
   @prefetch_behind(interaction)
-  InteractionState { origin, first_offset, end_offset, first_listener, end_listener, .. } =
-    @interactions[interaction]
-
-  var participants = List<Participant<T>>()
-  participants.reserve(end_offset - first_offset)
-  for index in first_offset..end_offset {
-    invariant participants.size == index - first_offset
-    invariant every done in first_offset..index {
-      participants[done - first_offset].party == origin.plus(@offsets[done]).party
-        and participants[done - first_offset].step == origin.plus(@offsets[done]).step
-    }
-
-    invariant index == first_offset or index <= @offsets.size
-    invariant @has_given_up(participants, old self)
-
-    participants.push(@use_offer(origin.plus(@offsets[index])))
-  }
-
-  for index in first_listener..end_listener {
-    invariant @has_given_up(participants, old self)
-
-    seat = @listeners[index]
-    if @matcher.is_offered(seat.step) { participants.push(@use_offer(seat)) }
-  }
-
+  spec chosen = self
+  participants = @gather(interaction)
   prove not @is_offered(@required_of(interaction)[0])
+  prove chosen.meets_condition(interaction, participants)
   @agenda.clock += 1
   @agenda.ready.fire(interaction, @agenda.clock)
   Commit { interaction: Interaction(interaction), participants }
 }
 
-// These participants' offers have gone since `before`, and no others have changed.
-spec fn Engine.has_given_up(self, participants: [Participant<T>], before: Engine<T>) -> Bool {
-  (every each in participants {
-    identical(some(each.readings), before.readings_of(each.party)) and not @has_offer(each.party)
-  })
-    and (every party: Party {
-      identical(@readings_of(party), before.readings_of(party))
-        or (not @has_offer(party) and participants.any(each => each.party == party))
-    })
+// Uses up the offers of an interaction's required parties, and of the listeners that are ready.
+inline fn Engine.gather(edit self, interaction: u32) -> List<Participant<T>> {
+  proved require @has_every_step(interaction)
+  claim @has_given_up(result, old self) and (old self).is_cast_of(interaction, result)
+  claim every step in @listeners_of(interaction) {
+    if (old self).is_offered(step) { result.any(each => each.step == step) }
+  }
+
+  InteractionState { origin, first_offset, end_offset, first_listener, end_listener, .. } =
+    @interactions[interaction]
+
+  spec required = @required_of(interaction)
+  spec listening = @listeners_of(interaction)
+  spec steps = required + listening
+  prove @has_seats(interaction)
+  var participants = List<Participant<T>>()
+  participants.reserve(end_offset - first_offset)
+  for index in first_offset..end_offset {
+    invariant participants.size == index - first_offset
+    invariant every done, each in participants { each.step == required[done] }
+    invariant @has_given_up(participants, old self)
+
+    prove @is_seat_for(origin.plus(@offsets[index]), required[index - first_offset])
+    participants.push(@use_offer(origin.plus(@offsets[index])))
+  }
+
+  for index in first_listener..end_listener {
+    invariant participants.size >= required.size
+    invariant every done, step in required { participants[done].step == step }
+    invariant every each in participants {
+      any done in 0..required.size + index - first_listener { steps[done] == each.step }
+    }
+
+    invariant every done in 0..index - first_listener {
+      if (old self).is_offered(listening[done]) {
+        participants.any(each => each.step == listening[done])
+      }
+    }
+
+    invariant @has_given_up(participants, old self)
+
+    seat = @listeners[index]
+    prove @is_seat_for(seat, listening[index - first_listener])
+    prove seat.step == steps[required.size + index - first_listener]
+    prove every each in participants { each.party != seat.party }
+    if @matcher.is_offered(seat.step) { participants.push(@use_offer(seat)) }
+  }
+
+  participants
 }
 
 // Interactions fire in no order of address, so this fetches those that are further back in the
@@ -473,7 +514,36 @@ internal fn Engine.next_participant_where(edit self, matches: fn(Party) -> Bool)
 // Fires interactions until none is enabled, and returns them in the order that they fired. They
 // have no party in common, so they can all be carried out at once.
 pub fn Engine.commit_all(edit self) -> List<Commit<T>> {
+  claim every each: u32 { not @can_fire(each) }
+  claim every commit in result {
+    (old self).can_fire(u32(commit.interaction))
+      and (old self).is_cast_of(u32(commit.interaction), commit.participants)
+  }
+
+  claim @has_given_up(result.flat_map(commit => commit.participants), old self)
+
   var commits = List<Commit<T>>()
-  while @commit_next() is some(commit) { commits.push(commit) }
+  loop {
+    invariant @keeps_declarations(old self)
+    invariant every each: u32 { (old self).can_fire(each) or not @can_fire(each) }
+    invariant every done in commits {
+      (old self).can_fire(u32(done.interaction))
+        and (old self).is_cast_of(u32(done.interaction), done.participants)
+    }
+
+    invariant @has_given_up(commits.flat_map(done => done.participants), old self)
+
+    spec before = self
+    commit = @commit_next() else break
+    proof gives_up_both(
+      old self,
+      before,
+      self,
+      commits.flat_map(done => done.participants),
+      commit.participants,
+    )
+    commits.push(commit)
+  }
+
   commits
 }

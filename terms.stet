@@ -82,3 +82,100 @@ spec fn Engine.has_shown_readings(self, interaction: u32) -> Bool {
     }
   }
 }
+
+// These two are times on the engine's own clock, and only their order means anything.
+spec fn Engine.enabled_at(self, interaction: u32) -> Int {
+  if @is_declared(interaction) { @agenda.ready.rank(interaction).enabled_at } else { 0 }
+}
+
+spec fn Engine.fired_at(self, interaction: u32) -> Int {
+  if @is_declared(interaction) { @agenda.ready.rank(interaction).fired_at } else { 0 }
+}
+
+// What stays enabled through a call keeps its time. What the call enables shares one time, which is
+// later than that of everything that was enabled before. So the earliest is the longest enabled.
+spec fn Engine.keeps_ages(self, before: Engine<T>) -> Bool {
+  every each: u32 {
+    if @can_fire(each) {
+      if before.can_fire(each) {
+        @enabled_at(each) == before.enabled_at(each)
+      } else {
+        @enabled_at(each) == @agenda.clock
+          and every older: u32 { before.enabled_at(older) < @enabled_at(each) }
+      }
+    }
+  }
+}
+
+spec fn Engine.keeps_turns(self, before: Engine<T>) -> Bool {
+  every each: u32 { @fired_at(each) == before.fired_at(each) }
+}
+
+// The spec's two rules, and then the two in NOTES.md for an exact tie.
+spec fn Engine.outranks(self, a: u32, b: u32) -> Bool {
+  if @priority_of(a) != @priority_of(b) { return @priority_of(a) > @priority_of(b) }
+  if @enabled_at(a) != @enabled_at(b) { return @enabled_at(a) < @enabled_at(b) }
+  if @fired_at(a) != @fired_at(b) { return @fired_at(a) < @fired_at(b) }
+  a < b
+}
+
+// Whether this commit could happen now, if no rival went first.
+spec fn Engine.allows(self, commit: Commit<T>) -> Bool {
+  interaction = u32(commit.interaction)
+  @can_fire(interaction)
+    and @is_cast_of(interaction, commit.participants)
+    and @meets_condition(interaction, commit.participants)
+}
+
+// These start with every required step, in order, and any other step is a listener's.
+spec fn Engine.is_cast_of(self, interaction: u32, participants: [Participant<T>]) -> Bool {
+  required = @required_of(interaction)
+  participants.size >= required.size
+    and (every at, step in required { participants[at].step == step })
+    and every each in participants {
+      required.has(each.step) or @listeners_of(interaction).has(each.step)
+    }
+}
+
+// Any condition is true of some `Readings` that has just the required participants' readings.
+spec fn Engine.meets_condition(self, interaction: u32, participants: [Participant<T>]) -> Bool {
+  require @is_declared(interaction), participants.size >= @required_of(interaction).size
+
+  state = @interactions[interaction]
+  condition = state.condition else return true
+  shown = Readings {
+    by_party: @agenda.shown[interaction].by_party,
+    origin: state.origin,
+    offsets: @offsets[state.first_offset..state.end_offset],
+  }
+
+  condition(shown)
+    and shown.count() == @required_of(interaction).size
+    and every at in 0..shown.count() { shown.has_at(at, participants[at].readings) }
+}
+
+spec fn Readings.has_at(self, position: Int, readings: T) -> Bool {
+  0 <= position < @offsets.size
+    and @by_party.get(Int(@origin.plus(@offsets[position]).party)) is some(some(found))
+    and identical(found, readings)
+}
+
+// These are different parties, each with a step and the readings that it was offering. Their offers
+// have gone since `before`, and no others have changed.
+spec fn Engine.has_given_up(self, participants: [Participant<T>], before: Engine<T>) -> Bool {
+  (every at, each in participants {
+    before.owner_of(each.step) == each.party
+      and before.is_offered(each.step)
+      and identical(some(each.readings), before.readings_of(each.party))
+      and not @has_offer(each.party)
+      and every earlier in 0..at { participants[earlier].party != each.party }
+  })
+    and (every party: Party {
+      identical(@readings_of(party), before.readings_of(party))
+        or participants.any(each => each.party == party)
+    })
+    and every step: Step {
+      @is_offered(step)
+        == (before.is_offered(step) and before.owner_of(step) is some(party) and @has_offer(party))
+    }
+}

@@ -82,3 +82,15 @@ proof fn spares_strangers(before: Matcher, after: Matcher, party: Party, steps: 
     after.requires(each, party) or after.offers_all(each) == before.offers_all(each)
   }
 }
+
+proof fn gives_up_both<T: Owned>(
+  start: Engine<T>,
+  middle: Engine<T>,
+  end: Engine<T>,
+  first: [Participant<T>],
+  second: [Participant<T>],
+) {
+  require middle.matcher.owners == start.matcher.owners
+  require middle.has_given_up(first, start), end.has_given_up(second, middle)
+  claim end.has_given_up(first + second, start)
+}
