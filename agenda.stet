@@ -40,6 +40,7 @@ simd fn Agenda.recheck(
   }
 
   claim every each: u32 { has_either(complete, each) or @keeps(each, old self) }
+  claim before Agenda.requeue(found: next) { complete.has(next) }
 
   var left = complete
   @clock += 1
@@ -84,6 +85,8 @@ inline fn Agenda.recheck_all(
   claim every each: u32 {
     (any other in found { other.interaction == each }) or @keeps(each, old self)
   }
+
+  claim before Agenda.requeue(found: each) { found.has(each) }
 
   @clock += 1
   for at, next in found {

@@ -1,6 +1,6 @@
 // A multiway rendezvous engine. Parties offer the steps that they can take, and an interaction
 // is enabled when all of its required steps are on offer and its condition holds. The engine never
-// waits and uses no port.
+// waits and uses no port. terms.stet defines the words in its claims.
 
 pub module
 
@@ -59,6 +59,7 @@ pub fn Readings.count(self) -> Size { @offsets.size }
 
 pub fn Readings.at(self, position: Int) -> read T {
   require 0 <= position < @count()
+  claim @has_at(position, result)
 
   @by_party[Int(@origin.plus(@offsets[position]).party)] else panic("a required party has an offer")
 }
@@ -123,7 +124,11 @@ fn Seat.minus(self, origin: Seat) -> Offset {
   Offset { parties: u32(@party) -% u32(origin.party), steps: u32(@step) -% u32(origin.step) }
 }
 
-pub fn Engine.new() -> Engine<T> { Engine {} }
+pub fn Engine.new() -> Engine<T> {
+  claim result.party_count() == 0 and every each: u32 { not result.is_declared(each) }
+
+  Engine {}
+}
 
 pub fn Engine.add_party(edit self) -> Party fails Refusal {
   claim @keeps_offers(old self)
@@ -197,11 +202,8 @@ pub fn Engine.add_interaction(
   // Every interaction has a seat, so all these numbers fit too.
   interaction = u32(@interactions.size)
   origin = seats[0]
-  first_offset = store_shape(
-    edit @offsets,
-    @interactions,
-    seats[..required.size].map(seat => seat.minus(origin)),
-  )
+  shape = seats[..required.size].map(seat => seat.minus(origin))
+  first_offset = store_shape(edit @offsets, @interactions, shape)
   first_listener = u32(@listeners.size)
   @listeners.extend(seats[required.size..])
   @interactions.push(InteractionState {
@@ -222,6 +224,7 @@ pub fn Engine.add_interaction(
     @agenda.requeue(Found { interaction, was_complete: false }, @interactions, @offsets, @readings)
   }
 
+  proof conditions_see_the_same(old self, @offsets)
   Interaction(interaction)
 }
 
@@ -282,6 +285,10 @@ pub fn Engine.offer(edit self, party: Party, steps: [Step], take readings: T) fa
     identical(self, old self)
   }
 
+  // It only rechecks interactions that require its party.
+  claim before Agenda.requeue(found: found) { (old @matcher).requires(found.interaction, party) }
+  claim never uses InteractionState.holds except [Agenda.requeue]
+
   if Int(party) >= @readings.size { fail :unknown_party(party) }
   complete = @matcher.quick_offer(party, steps) else return @offer_slowly(party, steps, readings)
   @readings[Int(party)] = readings
@@ -308,6 +315,8 @@ simd fn Engine.offer_slowly(edit self, party: Party, steps: [Step], take reading
   } else {
     identical(self, old self)
   }
+
+  claim before Agenda.requeue(found: found) { (old @matcher).requires(found.interaction, party) }
 
   for step in steps {
     if @party_of(step) != party { fail :step_of_another_party(step) }
@@ -366,6 +375,16 @@ pub fn Engine.commit_next(edit self) -> Commit<T>? {
   claim every rival: u32 {
     if (old self).can_fire(rival) {
       result is some(commit) and not (old self).outranks(rival, u32(commit.interaction))
+    }
+  }
+
+  // The harm, in the spec's words: nothing loses its chance to a lower priority or a younger equal.
+  claim every loser: u32 {
+    if (old self).can_fire(loser) and not @can_fire(loser) {
+      result is some(commit)
+        and @priority_of(u32(commit.interaction)) >= @priority_of(loser)
+        and (@priority_of(u32(commit.interaction)) > @priority_of(loser)
+          or (old self).enabled_at(u32(commit.interaction)) <= (old self).enabled_at(loser))
     }
   }
 
@@ -498,6 +517,9 @@ inline fn Engine.use_offer(edit self, seat: Seat) -> Participant<T> {
 
 // Looks among the parties that `commit_next` would take, so that a hub can turn one away first.
 internal fn Engine.next_participant_where(edit self, matches: fn(Party) -> Bool) -> Party? {
+  claim @keeps_offers(old self) and @keeps_declarations(old self)
+  claim @keeps_ages(old self) and @keeps_turns(old self)
+
   interaction = try @agenda.ready.first(number => @matcher.is_complete(number))
   state = @interactions[interaction]
   for offset in @offsets[state.first_offset..state.end_offset] {

@@ -94,3 +94,19 @@ proof fn gives_up_both<T: Owned>(
   require middle.has_given_up(first, start), end.has_given_up(second, middle)
   claim end.has_given_up(first + second, start)
 }
+
+// Storing another shape doesn't change what the earlier interactions' conditions see.
+proof fn conditions_see_the_same<T: Owned>(before: Engine<T>, offsets: [Offset]) {
+  require before.offsets.is_prefix_of(offsets)
+  claim every each: u32 {
+    if before.is_declared(each) {
+      before.interactions[each].accepts(offsets, before.agenda.shown[each].by_party)
+        == before.interactions[each].accepts(before.offsets, before.agenda.shown[each].by_party)
+    }
+  } by {
+    state = before.interactions[each]
+    prove before.has_seats(each)
+    prove offsets[state.first_offset..state.end_offset]
+      == before.offsets[state.first_offset..state.end_offset]
+  }
+}
