@@ -31,6 +31,8 @@ Both threads print `[35, 36]`. `meet` either returns a commit, whose step the ca
 
 By default an interaction fires on the offer that enables it, so priority only decides among those that one offer enables. With `hub.new(engine, :on_commit)`, offers gather until some thread calls `District.commit()`. `District.close()` ends every wait. demo/main.stet runs a shopping district that way, with a fan, two dampers, a door and an alarm panel.
 
+One participant wakes the others, and if it crashes they hear of their commit up to 10 ms late. `hub.new(engine, nap: 2ms)` changes that limit.
+
 Conditions run under the hub's lock. Keep them short, and know that a panic in one ends the process.
 
 ## The engine alone
@@ -49,7 +51,7 @@ Conditions run under the hub's lock. Keep them short, and know that a panic in o
 NOTES.md says how conflicts and exact ties are settled.
 
 ## Speed
-An offer looks only at interactions that require its party. It's quickest if a party's steps are declared in a row, and its interactions close together, as when a district is declared zone by zone. matcher.stet says why.
+An offer looks only at interactions that require its party. It's quickest if a party's steps are declared in a row, and its interactions close together, as when a district is declared zone by zone. matcher.stet and windows.stet say why.
 
 bench/district.stet runs a district on four cores. Times through a hub vary a lot from run to run, and are mostly spent on its lock and on switching threads. At `:on_commit` a thread of its own commits as often as it can.
 
@@ -72,16 +74,31 @@ These are from bench/main.stet, and include each offer's share of the commits.
 | One party in 1,000 pairs, with every partner ready | 7 µs, as its offer enables them all |
 
 ## What's proved
-These are about the engine's calls that return, and are checked with Int readings.
-- What fires is an interaction that `is_enabled` said was enabled.
-- A commit includes every required party that the engine recorded for its interaction, each with its recorded step. Recording them is only tested.
-- A commit hands out only readings that were on offer, and those offers are then gone. Every other party keeps its readings.
-- A withdrawal returns the party's readings and removes them, and leaves everyone else's.
-- A refused offer or interaction changes nothing.
-- The order that ranks interactions puts higher priority first and then the earlier time of enabling, and has no ties or cycles. That the engine's queue follows that order is only tested.
+These hold of the engine after any series of calls, however its interactions are matched. The claims are in rendezvous.stet, and terms.stet defines their words.
+- **Declaring.** An interaction has the required steps, listeners, priority and condition that it was given, and no later call changes them.
+- **Offering.** A party is offering just the steps and readings of its last offer, until that's used or withdrawn. An offer or a withdrawal leaves other parties alone, and a withdrawal returns the readings.
+- **Refusing.** A declaration or an offer is refused only if it's invalid or the ids have run out, and then it changes nothing.
+- **Enabled.** `is_enabled` is true just when all the required steps are on offer and the condition was true of their readings. It's never out of date with those readings.
+- **All or none.** A commit has every required party with its declared step, and every listener that was offering its step. It has nobody else, and nobody twice.
+- **Once.** Each step and each reading in a commit was on offer, and those offers are then gone. Every other offer stays.
+- **Conditions.** What `commit_next` fires has a condition that was true of the very readings that its required parties exchange.
+- **Priority and age.** `commit_next` fires the enabled interaction of highest priority, and among equals the longest enabled. An interaction keeps its age for as long as it stays enabled, and one that's newly enabled is younger than all that were already. Exact ties go as NOTES.md says.
+- **Progress.** `commit_next` returns none only if nothing is enabled. `commit_all` leaves nothing enabled, and its commits have no party in common.
+- **Rechecking.** An offer tests conditions, and requeues, only for interactions that require its party.
+
+The proofs stop here:
+- They're about calls that return. That the engine doesn't panic or loop forever is only tested, and its indexes and sums are checked at run time.
+- A condition is lent every party's readings. `Readings.at` is proved to give it the required party's, and only private fields keep it from the rest.
+- They're checked for Int readings, and for the readings and conditions of the demo, the benchmarks and the scripts.
 
 ## What's only tested
-- Which interactions are enabled and since when, that the best of them is the one that fires, and which listeners join. tests/model.tests compares these with a plain version, on random networks and on a small district.
-- All of the hub: that everyone or no one hears of a commit when timeouts race with it, in simulation and on real threads, that a controller which crashed while waiting is left out, and how long a crash can delay the others. One that crashes after its commit can't be made to take its step.
+- That `commit_all` lists its commits in the order that they fired. tests/model.tests compares the whole engine with a plain version, on random networks and on a small district.
+- Which refusal a bad call gets and its text, and the helpers `Readings.all`, `Commit.participant` and `has_any_offer`.
+- That matching is quick. test/large.stet runs networks of a million parties, in each way of matching.
+- All of the hub:
+  - Everyone or no one hears of a commit when timeouts race with it, in simulation and on real threads.
+  - No wake is lost. test/wakes.stet runs real threads with naps too long to hide one.
+  - A timeout is never early, a spin is short, and `close` ends every wait at once.
+  - Controllers that crashed while waiting are left out, and a crash delays the others by at most a nap. One that crashes after its commit can't be made to take its step.
 
-The engine's own indexes are checked at run time.
+That a hub's engine starts with no offers is checked at run time.
