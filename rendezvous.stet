@@ -224,7 +224,18 @@ pub fn Engine.add_interaction(
     @agenda.requeue(Found { interaction, was_complete: false }, @interactions, @offsets, @readings)
   }
 
-  proof conditions_see_the_same(old self, @offsets)
+  // The earlier interactions are as they were, and so are still up to date.
+  proof {
+    conditions_see_the_same(old self, @offsets)
+    prove every each: u32 {
+      if each < interaction {
+        @agenda.keeps(each, old @agenda)
+          and identical(@interactions[each], (old @interactions)[each])
+          and @has_every_step(each) == (old self).has_every_step(each)
+      }
+    }
+  }
+
   Interaction(interaction)
 }
 
