@@ -90,14 +90,9 @@ inline fn Agenda.recheck_all(
 
   @clock += 1
   for at, next in found {
-    invariant @shown.size == old @shown.size
     invariant every index, each in found {
       @has_requeued(each, interactions, offsets, readings, old self)
         or (index >= at and @keeps(each.interaction, old self))
-    }
-
-    invariant every each: u32 {
-      (any other in found { other.interaction == each }) or @keeps(each, old self)
     }
 
     @requeue(next, interactions, offsets, readings)

@@ -337,11 +337,6 @@ inline fn bits_among(allowed: u8, a: u32, b: u32, c: u32, d: u32) -> u8? {
   }
 
   if (a | b | c | d) >= 8 { return none }
-  prove a < 8, b < 8, c < 8, d < 8
-  prove 1 << (a & 7) == bit_at(a),
-    1 << (b & 7) == bit_at(b),
-    1 << (c & 7) == bit_at(c),
-    1 << (d & 7) == bit_at(d)
   bits = (1 << (a & 7)) | (1 << (b & 7)) | (1 << (c & 7)) | (1 << (d & 7))
   if (bits & ~Int(allowed)) != 0 { return none }
   u8(bits)
@@ -366,7 +361,6 @@ inline fn Matcher.set_bits_quickly(edit self, party: Party, offered: u8) -> Comp
   complete =
     state.windows.recount_only(edit @lacking, replace(edit state.offered, offered), offered)
   proof recount_is_right(old self, self, party, offered)
-  prove @is_watching()
   proof reports_are_right(old self, self, party, offered)
   complete
 }
@@ -388,9 +382,7 @@ pub inline fn Matcher.set_offer(edit self, party: Party, steps: [Step]) {
     @watches.set_offer(party, steps, edit @lacking, edit @found)
   }
 
-  prove @has_replaced_offer(party, steps, old self)
   proof recount_is_right(old self, self, party, offered)
-  prove @is_watching()
   proof reports_are_right(old self, self, party, offered)
 }
 

@@ -324,8 +324,12 @@ fn Line.break_tie(self, members: [Member], fired_at: [Int], is_complete: fn(u32)
     invariant best.interaction < members.size and is_complete(best.interaction)
     invariant best.priority == @priority and best.fired_at == fired_at[best.interaction]
     invariant best.enabled_at == @tickets[@front].enabled_at
+
+    // The best so far has a good ticket.
     invariant best.enabled_at == members[best.interaction].enabled_at
-    invariant @awaits(best.interaction, best.enabled_at)
+      and @awaits(best.interaction, best.enabled_at)
+
+    // None of those passed has waited longer for its turn.
     invariant every done in @front..at {
       other = @tickets[done]
       if other.can_fire(members, is_complete) {

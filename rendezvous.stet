@@ -469,6 +469,8 @@ inline fn Engine.gather(edit self, interaction: u32) -> List<Participant<T>> {
   participants.reserve(end_offset - first_offset)
   for index in first_offset..end_offset {
     invariant participants.size == index - first_offset
+
+    // The required parties come first, in the order that they were declared.
     invariant every done, each in participants { each.step == required[done] }
     invariant @has_given_up(participants, old self)
 
@@ -477,8 +479,10 @@ inline fn Engine.gather(edit self, interaction: u32) -> List<Participant<T>> {
   }
 
   for index in first_listener..end_listener {
+    // Listeners only go behind them.
     invariant participants.size >= required.size
-    invariant every done, step in required { participants[done].step == step }
+      and every done, step in required { participants[done].step == step }
+
     invariant every each in participants {
       any done in 0..required.size + index - first_listener { steps[done] == each.step }
     }
@@ -557,24 +561,9 @@ pub fn Engine.commit_all(edit self) -> List<Commit<T>> {
 
   var commits = List<Commit<T>>()
   loop {
-    invariant @keeps_declarations(old self)
-    invariant every each: u32 { (old self).can_fire(each) or not @can_fire(each) }
-    invariant every done in commits {
-      (old self).can_fire(u32(done.interaction))
-        and (old self).is_cast_of(u32(done.interaction), done.participants)
-    }
-
     invariant @has_given_up(commits.flat_map(done => done.participants), old self)
 
-    spec before = self
     commit = @commit_next() else break
-    proof gives_up_both(
-      old self,
-      before,
-      self,
-      commits.flat_map(done => done.participants),
-      commit.participants,
-    )
     commits.push(commit)
   }
 

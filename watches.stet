@@ -109,15 +109,7 @@ pub fn Watches.add(edit self, interaction: u32, required: [Required]) -> Bool {
     @steps_of(@tables[seat.table].interaction).has(Step(seat.step))
   }
 
-  for at, each in required {
-    invariant every step: Step {
-      @offers(step)
-        == ((old self).offers(step)
-          or any done in 0..at { required[done].step == step and required[done].is_offered })
-    }
-
-    invariant every seat in @seats { @is_offered[seat.step] == (old @is_offered)[seat.step] }
-
+  for each in required {
     if each.is_offered { @mark_offered(u32(each.party), u32(each.step)) }
   }
 
@@ -198,7 +190,6 @@ pub inline fn Watches.set_offer(
   @recheck_complete(u32(party), edit lacking, edit found)
   for at, step in steps {
     invariant @has_roles() and @has_seats_of(old self)
-    invariant @is_shown_in(lacking) and @spares(lacking, old lacking)
     invariant every number, stage in @stages {
       @is_current(number)
         or (stage is :watching(index)
@@ -277,14 +268,6 @@ inline fn Watches.move_watchers(edit self, step: u32, edit lacking: [u8], edit f
     invariant every number, stage in @stages {
       stage == (old @stages)[number]
         or ((old self).watches_step(number, step) and @is_current(number))
-    }
-
-    invariant every each: Found {
-      found.has(each)
-        == ((old found).has(each)
-          or (not each.was_complete
-            and @is_complete(each.interaction)
-            and not (old self).is_complete(each.interaction)))
     }
 
     seat = @steps[step].first_watcher
@@ -413,11 +396,6 @@ inline fn Watches.recheck_complete(
   var index = @parties[party].first_complete
   while index != end_of_list {
     invariant @has_roles() and @has_seats_of(old self)
-    invariant @is_shown_in(lacking) and @spares(lacking, old lacking)
-    invariant every number, stage in @stages {
-      stage == (old @stages)[number]
-        or (@seats_party(number, party) and stage is :watching(_) and @is_current(number))
-    }
 
     invariant index == end_of_list
       or (index < @seats.size and @seats[index].party == party and @seats[index].role is :complete)

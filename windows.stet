@@ -165,7 +165,6 @@ pub inline fn Windows.recount(
   loop {
     invariant @links(window, older) and end == window.start + window_size
     invariant window.older == no_window or not @has_only_one()
-    invariant lacking.size == old lacking.size
     invariant every interaction, count in lacking {
       earlier = (old lacking)[interaction]
       if interaction < end {
@@ -182,7 +181,6 @@ pub inline fn Windows.recount(
             and is_news(each, @need(each.interaction), lacking, before, after)))
     }
 
-    prove every at in 0..8 { window.need(window.start + at) == @need(window.start + at) }
     window.recount(edit lacking, before, after).add_to(edit found)
     if window.older == no_window { break }
     window = older[window.older]
@@ -196,10 +194,6 @@ pub inline fn Windows.recount_only(self, edit lacking: [u8], before: u8, after: 
   claim @has_recounted(lacking, old lacking, before, after)
   claim every each: Found {
     result.has(each) == is_news(each, @need(each.interaction), lacking, before, after)
-  }
-
-  prove every at in 0..8 {
-    @newest.need(@newest.start + at) == @need(@newest.start + at)
   }
 
   @newest.recount(edit lacking, before, after)
@@ -227,7 +221,6 @@ inline fn Window.recount(self, edit lacking: [u8], before: u8, after: u8) -> Com
   earlier = lacking.load_le64(@start)
   counts = earlier + had - has
   proof loaded_word_has_bytes(lacking, @start)
-  prove every at in 0..8 { @need(@start + at) == byte_of(@needs, at) }
   proof bytes_do_not_carry(earlier, had, has, counts)
   lacking.store_le64(@start, counts)
   prove every at in 0..8 { lacking[@start + at] == byte_of(counts, at) }

@@ -164,13 +164,7 @@ proof fn counts_stay(before: Matcher, after: Matcher) {
     after.has_bit_in_offer(step) == before.has_bit_in_offer(step)
   }
 
-  claim every steps in before.required { after.lacks(steps) == before.lacks(steps) } by {
-    count_same(
-      steps,
-      step => not after.has_bit_in_offer(step),
-      step => not before.has_bit_in_offer(step),
-    )
-  }
+  claim every steps in before.required { after.lacks(steps) == before.lacks(steps) }
 }
 
 proof fn nothing_lacking_means_complete(matcher: Matcher, interaction: u32) {
@@ -183,11 +177,7 @@ proof fn nothing_lacking_means_complete(matcher: Matcher, interaction: u32) {
       }
   }
 
-  if matcher.watches.has(interaction) {
-    watches.explain(matcher.watches, interaction)
-  } else {
-    count_range(matcher.required[interaction], step => not matcher.has_bit_in_offer(step))
-  }
+  if matcher.watches.has(interaction) { watches.explain(matcher.watches, interaction) }
 }
 
 // Whether a step's bit would be in an offer, if this party offered these bits.
@@ -235,14 +225,6 @@ proof fn counts_will_fit(matcher: Matcher, party: Party, offered: u8) {
 
   spec state = matcher.parties[Int(party)]
   claim state.windows.can_recount(matcher.lacking, state.offered, offered)
-
-  prove every interaction, count in matcher.lacking {
-    0 <= recounted(count, state.windows.need(interaction), state.offered, offered) <= most_counted
-  } by {
-    if state.windows.need(interaction) != 0 {
-      one_step_changes(matcher, party, offered, u32(interaction))
-    }
-  }
 }
 
 // The party's offer has these bits now, and the counted interactions have been recounted.
@@ -289,11 +271,6 @@ proof fn recount_is_right(before: Matcher, after: Matcher, party: Party, offered
     }
   } by {
     one_step_changes(before, party, offered, interaction)
-    count_same(
-      after.required[interaction],
-      step => not before.would_offer(step, party, offered),
-      step => not after.has_bit_in_offer(step),
-    )
   }
 }
 

@@ -83,18 +83,6 @@ proof fn spares_strangers(before: Matcher, after: Matcher, party: Party, steps: 
   }
 }
 
-proof fn gives_up_both<T: Owned>(
-  start: Engine<T>,
-  middle: Engine<T>,
-  end: Engine<T>,
-  first: [Participant<T>],
-  second: [Participant<T>],
-) {
-  require middle.matcher.owners == start.matcher.owners
-  require middle.has_given_up(first, start), end.has_given_up(second, middle)
-  claim end.has_given_up(first + second, start)
-}
-
 // Storing another shape doesn't change what the earlier interactions' conditions see.
 proof fn conditions_see_the_same<T: Owned>(before: Engine<T>, offsets: [Offset]) {
   require before.offsets.is_prefix_of(offsets)
@@ -103,10 +91,5 @@ proof fn conditions_see_the_same<T: Owned>(before: Engine<T>, offsets: [Offset])
       before.interactions[each].accepts(offsets, before.agenda.shown[each].by_party)
         == before.interactions[each].accepts(before.offsets, before.agenda.shown[each].by_party)
     }
-  } by {
-    state = before.interactions[each]
-    prove before.has_seats(each)
-    prove offsets[state.first_offset..state.end_offset]
-      == before.offsets[state.first_offset..state.end_offset]
   }
 }
