@@ -198,7 +198,12 @@ test "an offer tests no stranger's condition, however the interactions are match
         if group.has(party) { engine.interactions[number].condition = none }
       }
 
+      was_enabled = List.filled_by(groups.size, at => engine.is_enabled(Interaction(u32(at))))
       engine.offer(Party(u32(party)), steps[party][rng.below(2)..], 0)
+      for number, group in groups {
+        expect group.has(party)
+          or engine.is_enabled(Interaction(u32(number))) == was_enabled[number]
+      }
 
       // Nothing but an offer has a reason to test one.
       for edit interaction in engine.interactions { interaction.condition = never_tested }
