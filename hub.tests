@@ -239,6 +239,23 @@ test "a timeout is kept, whether it ends before, with or after a nap"
   expect attend(0, 0, timeout) == :missed(:timed_out) and Clock.monotonic() - start == timeout
 }
 
+test "a timeout is kept, though another task held the thread for most of it"
+    with Meeting = new(engine_of(2, [[0, 1]])) {
+  sim.set_max_delay(0ms)
+  start = Clock.monotonic()
+  _ = tasks.all(
+    () => {
+      expect attend(0, 0, 1s) == :missed(:timed_out)
+      expect Clock.monotonic() - start == 1s
+    },
+    () => {
+      _ = tasks.sleep(1ms)
+      expect Meeting.has_offer(Party(0))
+      sim.block_core(900ms)
+    },
+  )
+}
+
 test "a stray wake never makes a timeout early, or later than by a nap" {
   sim.set_max_delay(0ms)
   timeout = each(5ms, 10ms, 11ms, 1s)
