@@ -256,6 +256,57 @@ test "a timeout is kept, though another task held the thread for most of it"
   )
 }
 
+// A turn of another task on a waiting party's thread. Its times are in ticks.
+data Turn { wakes_party: Bool, busy: u8, rest: u8 }
+
+const tick = 2ms
+
+// Returns the times at which each turn took the thread and gave it back.
+fn take_turns(
+  turns: [Turn],
+  wake: tasks.Notify,
+  start: MonotonicTime,
+) -> List<(Duration, Duration)> {
+  turns.map(turn => {
+    from = Clock.monotonic() - start
+    if turn.wakes_party { wake.wake_all() }
+    sim.block_core(tick * turn.busy)
+    _ = tasks.sleep(tick + tick * turn.rest)
+    (from, from + tick * turn.busy)
+  })
+}
+
+test "a meet times out as soon as its time is up and its thread is free" (
+  ticks: u8,
+  nap_ms: i8?,
+  is_spinning: Bool,
+  turns: [Turn; 4],
+) {
+  sim.set_max_delay(0ms)
+  timeout = tick * ticks + tick / 2  // So that it never ties with a turn.
+  nap = nap_ms.map(ms => 1ms * ms) else forever
+  var hub = new(engine_of(2, [[0, 1]]), each(Pace.all), nap)
+  wake = hub.mailboxes[0].wake
+  while is_spinning and hub.mailboxes[0].budgets[Int(Awaited.parties)].grant(4000) == 0 {}
+
+  with Meeting = take hub {
+    start = Clock.monotonic()
+    (waited, busy) = tasks.all(
+      () => {
+        expect attend(0, 0, timeout) == :missed(:timed_out) and not Meeting.has_offer(Party(0))
+        Clock.monotonic() - start
+      },
+      () => {
+        _ = tasks.sleep(0s)
+        expect Meeting.has_offer(Party(0))
+        take_turns(turns, wake, start)
+      },
+    )
+
+    expect waited == (busy.first_where(((from, to)) => from < timeout < to)?.1 else timeout)
+  }
+}
+
 test "a stray wake never makes a timeout early, or later than by a nap" {
   sim.set_max_delay(0ms)
   timeout = each(5ms, 10ms, 11ms, 1s)
