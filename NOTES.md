@@ -23,5 +23,5 @@
 - A party can be in one call of `meet` at a time. A second fails as `party_is_busy`, unless the first one's unit of work was stopped.
 - A commit wins over a timeout, a cancel or a close that arrives with it. A task that's already canceled makes no offer.
 - A party that has waited less than a *nap* may be woken by another party's thread. If that one crashes or is kept busy, the party hears of its commit when the nap is up. That's 10 ms, unless `hub.new` is given another `nap`.
-- A `meet` never times out early. It can be late by 1 ms if its thread was spinning, and by up to a nap after a stray wake. Other tasks that keep its thread busy add to that.
+- A timeout runs from when the offer is made, and is never early. Timers go in whole milliseconds. If other tasks hold the thread when the time is up, `meet` takes its offer back as soon as they let go, and until then the offer can still be used.
 - A party that has waited 64 times may spin for about 0.1 ms before it sleeps, and goes on doing so only while its answers usually come in that time. Its thread's other tasks run meanwhile.

@@ -106,7 +106,8 @@ pub fn new<T: Owned>(
 }
 
 // Offers to take any one of `steps`, and waits until an interaction uses the offer. All of its
-// participants get the same commit, and each is then bound to take its step.
+// participants get the same commit, and each is then bound to take its step. The timeout runs from
+// when the offer is made.
 //
 // Giving up and committing exclude each other. So if the interaction fires just as the timeout, a
 // cancel or `close` arrives, this still returns the commit.
@@ -123,19 +124,19 @@ pub fn meet<T: Owned>(
     :waiting(key, granted, longest) => (key, granted, min(timeout, longest))
   }
 
-  (end, spun) = if nap > 0s {
-    spinning.wait(wake, spins, nap)
-  } else {
-    (tasks.WaitEnd.timed_out, u16(0))
-  }
+  // The spin, the nap and the sleep share one deadline, since any of them may end early or late.
+  tasks.limit_waits(timeout, () => {
+    (end, spun) = if nap > 0s {
+      spinning.wait(wake, spins, nap)
+    } else {
+      (tasks.WaitEnd.timed_out, u16(0))
+    }
 
-  if hub.end_nap(party, end, spun) is some(answer) { return answer.pass_on() }
-
-  // A stray wake doesn't say how much of the nap was left, so it counts as none of the timeout.
-  time_left = if end is :timed_out and timeout != forever { timeout - nap } else { timeout }
-  is_answered = end is not :canceled and wake.wait_until(time_left, () => hub.is_answered(party))
-  if hub.leave(party) is some(answer) { return answer.pass_on() }
-  fail if is_answered { Missed.closed } else { interruption() }
+    if hub.end_nap(party, end, spun) is some(answer) { return answer.pass_on() }
+    is_answered = end is not :canceled and wake.wait_until(forever, () => hub.is_answered(party))
+    if hub.leave(party) is some(answer) { return answer.pass_on() }
+    fail if is_answered { Missed.closed } else { interruption() }
+  })
 }
 
 fn interruption() -> Missed {

@@ -307,7 +307,7 @@ test "a meet times out as soon as its time is up and its thread is free" (
   }
 }
 
-test "a stray wake never makes a timeout early, or later than by a nap" {
+test "a stray wake makes a timeout neither early nor late" {
   sim.set_max_delay(0ms)
   timeout = each(5ms, 10ms, 11ms, 1s)
   delay = each(1ms, 4ms, 9ms, 500ms)
@@ -318,7 +318,7 @@ test "a stray wake never makes a timeout early, or later than by a nap" {
     _ = tasks.all(
       () => {
         expect attend(0, 0, timeout) == :missed(:timed_out)
-        expect timeout <= Clock.monotonic() - start <= timeout + 10ms
+        expect Clock.monotonic() - start == timeout
       },
       () => for _ in 0..3 {
         _ = tasks.sleep(delay)
