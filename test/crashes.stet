@@ -1,5 +1,6 @@
 // One panic stops a great many waiting controllers. The hub drops their offers under its lock, so
 // a search that began again for each of them would hold everyone else up for minutes.
+import random
 import rendezvous { Engine, Party, Step }
 import tasks
 import ../hub
@@ -11,22 +12,16 @@ const crashed_count = 200_000
 // It takes some milliseconds, so this leaves room for a busy machine.
 const patience = 3s
 
-fn step(number: Int) -> Step { Step(u32(number)) }
-
-// Returns how many took part in the party's commit, or 0 if it had none.
-fn attend(party: Int, timeout: Duration) -> Int {
-  commit = hub.meet(Meeting, Party(u32(party)), [step(party)], 0, timeout) catch hub.Missed(_) {
-    return 0
-  }
-
-  commit.participants.size
+// Returns how many took part in the party's commit.
+fn attend(party: Int) -> Int {
+  hub.meet(Meeting, Party(u32(party)), [Step(u32(party))], 0).participants.size
 }
 
 // Every party but the first waits in one unit of work, which is then stopped.
 fn crash_the_others() {
   _ = tasks.isolated(
     () => tasks.all(
-      () => tasks.each_index(crashed_count, other => { _ = attend(other + 1, forever) }),
+      () => tasks.each_index(crashed_count, other => { _ = attend(other + 1) }),
       () => {
         for other in 1..=crashed_count {
           while not Meeting.has_offer(Party(u32(other))) and tasks.sleep(1ms) is :woke {}
@@ -40,15 +35,48 @@ fn crash_the_others() {
   }
 }
 
-fn main() {
-  var engine = Engine<Int>.new()
+// What the parties that crash are to the one that's left.
+type Role = listeners | equal_partners | ranked_partners | one_group | mixed
+
+// Party 0 is in every interaction, and the first is the only one that needs nobody else.
+fn declare(role: Role) -> Engine<Int> {
+  var engine = Engine<Int>.new(), rng = random.new(1)
   steps = List.filled_by(crashed_count + 1, _ => engine.add_step(engine.add_party()))
-  _ = engine.add_interaction(steps[..1], listeners: steps[1..])
-  with Meeting = hub.new(engine) {
-    crash_the_others()
-    start = Clock.monotonic()
-    if attend(0, 0s) != 1 { panic("the one party that's left should fire alone") }
-    took = Clock.monotonic() - start
-    if took > patience { panic("leaving out the listeners that crashed took {took}") }
+  others = steps[1..]
+  _ = engine.add_interaction(steps[..1], if role is :listeners | :mixed { others } else { [] }, -1)
+  match role {
+    :listeners => {}
+    :equal_partners => for other in others { _ = engine.add_interaction([steps[0], other]) }
+    :ranked_partners => for rank, other in others {
+      _ = engine.add_interaction([steps[0], other], priority: rank)
+    }
+    :one_group => _ = engine.add_interaction(steps)
+    :mixed => for group in others.chunks(4) {
+      required = 1 + rng.below(group.size)
+      _ = engine.add_interaction([steps[0]] + group[..required], group[required..], rng.below(3))
+    }
+  }
+
+  engine
+}
+
+fn main() {
+  for role in Role.all {
+    for pace in hub.Pace.all {
+      Console.print("{role}, {pace}")
+      with Meeting = hub.new(declare(role), pace) {
+        crash_the_others()
+        start = Clock.monotonic()
+        met = tasks.cancel_when(
+          () => attend(0),
+          () => {
+            while tasks.sleep(1ms) is :woke { _ = Meeting.commit() }
+          },
+        )
+
+        if met != 1 { panic("the one party that's left should fire alone") }
+        if Clock.monotonic() - start > patience { panic("the crash held up the party that's left") }
+      }
+    }
   }
 }
