@@ -261,10 +261,9 @@ fn Hub.choose_herald(self, commit: Commit<T>) -> Party {
 
 // A party that has been stopped can't take its step, so the others mustn't take theirs with it.
 fn Hub.commit_next_among_living(edit self) -> Commit<T>? {
-  while @engine.next_participant_where(party => @mailboxes[Int(party)].is_abandoned())
-      is some(gone) {
-    _ = @leave(gone)
+  loop {
+    gone = @engine.contenders_where(party => @mailboxes[Int(party)].is_abandoned())
+    if gone.is_empty() { return @engine.commit_next() }
+    for party in gone { _ = @leave(party) }
   }
-
-  @engine.commit_next()
 }

@@ -204,9 +204,11 @@ test "a listener that crashed is left out" {
 }
 
 test "a commit leaves out every controller that crashed, and nobody else" {
+  are_tied = each(false, true)
   var engine = engine_of(5, [])
   for partner in [1, 2] {
-    _ = engine.add_interaction([Step(0), Step(u32(partner))], [Step(3), Step(4)], -partner)
+    priority = if are_tied { 0 } else { -partner }
+    _ = engine.add_interaction([Step(0), Step(u32(partner))], [Step(3), Step(4)], priority)
   }
 
   _ = engine.add_interaction([Step(0)], [Step(3), Step(4)], -3)

@@ -232,6 +232,12 @@ pub fn ReadyQueue.tickets_with(self, interaction: u32) -> [Ticket] {
   line.tickets[line.front..]
 }
 
+// Returns those of them that are no younger than this one, which `first` has just returned.
+pub fn ReadyQueue.tickets_tied_with(self, best: u32) -> [Ticket] {
+  tickets = @tickets_with(best)
+  tickets[..tickets.partition_point(ticket => ticket.enabled_at <= @members[best].enabled_at)]
+}
+
 pub fn ReadyQueue.prefetch(self, interaction: Int) { @members.prefetch(interaction) }
 
 fn Ticket.is_good(self, members: [Member]) -> Bool {

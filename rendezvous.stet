@@ -530,22 +530,37 @@ inline fn Engine.use_offer(edit self, seat: Seat) -> Participant<T> {
   Participant { party: seat.party, step: seat.step, readings }
 }
 
-// Looks among the parties that `commit_next` would take, so that a hub can turn one away first.
-internal fn Engine.next_participant_where(edit self, matches: fn(Party) -> Bool) -> Party? {
+// Looks among the parties that `commit_next` would take, so that a hub can turn some away first.
+// If it finds any, it also looks among the interactions that are tied with theirs, so that the tie
+// needn't be broken again for each. A party may be listed twice.
+internal fn Engine.contenders_where(edit self, matches: fn(Party) -> Bool) -> List<Party> {
   claim @keeps_offers(old self) and @keeps_declarations(old self)
   claim @keeps_ages(old self) and @keeps_turns(old self)
 
-  interaction = try @agenda.ready.first(number => @matcher.is_complete(number))
+  best = @agenda.ready.first(number => @matcher.is_complete(number)) else return []
+  var found = @parties_where(best, matches)
+  if found.is_empty() { return found }
+  for ticket in @agenda.ready.tickets_tied_with(best) {
+    if ticket.interaction != best { found.append(@parties_where(ticket.interaction, matches)) }
+  }
+
+  found
+}
+
+// Looks among an interaction's required parties, and the listeners that are ready.
+inline fn Engine.parties_where(self, interaction: u32, matches: fn(Party) -> Bool) -> List<Party> {
   state = @interactions[interaction]
+  var found = List<Party>()
   for offset in @offsets[state.first_offset..state.end_offset] {
-    if matches(state.origin.plus(offset).party) { return state.origin.plus(offset).party }
+    party = state.origin.plus(offset).party
+    if matches(party) { found.push(party) }
   }
 
   for seat in @listeners[state.first_listener..state.end_listener] {
-    if @matcher.is_offered(seat.step) and matches(seat.party) { return seat.party }
+    if @matcher.is_offered(seat.step) and matches(seat.party) { found.push(seat.party) }
   }
 
-  none
+  found
 }
 
 // Fires interactions until none is enabled, and returns them in the order that they fired. They
