@@ -83,6 +83,7 @@ These hold of the engine after any series of calls, however its interactions are
 - **Once.** Each step and each reading in a commit was on offer, and those offers are then gone. Every other offer stays.
 - **Conditions.** What `commit_next` fires has a condition that was true of the very readings that its required parties exchange.
 - **Priority and age.** `commit_next` fires the enabled interaction of highest priority, and among equals the longest enabled. An interaction keeps its age for as long as it stays enabled, and one that's newly enabled is younger than all that were already. Exact ties go as NOTES.md says.
+- **Batches.** `commit_all` lists its commits in that same order, and a listener goes to the first of them that wants it. Whatever was enabled either fires, or loses a required party to one that goes before it.
 - **Progress.** `commit_next` returns none only if nothing is enabled. `commit_all` leaves nothing enabled, and its commits have no party in common.
 - **Rechecking.** An offer tests conditions, and requeues, only for interactions that require its party.
 
@@ -92,7 +93,7 @@ The proofs stop here:
 - They're checked for Int readings, and for the readings and conditions of the demo, the benchmarks and the scripts.
 
 ## What's only tested
-- That `commit_all` lists its commits in the order that they fired. tests/model.tests compares the whole engine with a plain version, on random networks and on a small district.
+- That the whole engine agrees with a plain version. tests/model.tests compares them on random networks and on a small district.
 - Which refusal a bad call gets and its text, and the helpers `Readings.all`, `Commit.participant` and `has_any_offer`.
 - That matching is quick. test/large.stet runs networks of a million parties, in each way of matching.
 - All of the hub:

@@ -574,9 +574,38 @@ pub fn Engine.commit_all(edit self) -> List<Commit<T>> {
 
   claim @has_given_up(result.flat_map(commit => commit.participants), old self)
 
+  // The best goes first, and no listener that's ready is passed over.
+  claim (old self).are_in_order(result) and (old self).have_their_listeners(result)
+
+  // The harm: whatever was enabled has fired, or has lost a party to one that it doesn't outrank.
+  claim every loser: u32 {
+    if (old self).can_fire(loser) {
+      any commit in result { (old self).gives_way(loser, commit) }
+    }
+  }
+
   var commits = List<Commit<T>>()
   loop {
     invariant @has_given_up(commits.flat_map(done => done.participants), old self)
+    invariant @keeps_declarations(old self) and @matcher.owners == (old @matcher).owners
+    invariant (old self).are_in_order(commits) and (old self).have_their_listeners(commits)
+    invariant every step: Step {
+      if (old self).is_offered(step) and not @is_offered(step) {
+        any done in 0..commits.size { (old self).takes_owner_of(commits[done], step) }
+      }
+    }
+
+    // What's still enabled has the rank that it had, which is behind all that have fired.
+    invariant every each: u32 {
+      if @can_fire(each) {
+        (old self).can_fire(each)
+          and @enabled_at(each) == (old self).enabled_at(each)
+          and @fired_at(each) == (old self).fired_at(each)
+          and every done in commits { not (old self).outranks(each, u32(done.interaction)) }
+      } else if (old self).can_fire(each) {
+        any done in commits { (old self).gives_way(each, done) }
+      }
+    }
 
     commit = @commit_next() else break
     commits.push(commit)

@@ -119,6 +119,36 @@ spec fn Engine.outranks(self, a: u32, b: u32) -> Bool {
   a < b
 }
 
+spec fn Engine.are_in_order(self, commits: [Commit<T>]) -> Bool {
+  every later in 0..commits.size {
+    every earlier in 0..later {
+      not @outranks(u32(commits[later].interaction), u32(commits[earlier].interaction))
+    }
+  }
+}
+
+// A listener that's offering its step is left out only if an earlier commit takes its offer.
+spec fn Engine.have_their_listeners(self, commits: [Commit<T>]) -> Bool {
+  every at, commit in commits {
+    every step in @listeners_of(u32(commit.interaction)) {
+      if @is_offered(step) {
+        commit.participants.any(each => each.step == step)
+          or any earlier in 0..at { @takes_owner_of(commits[earlier], step) }
+      }
+    }
+  }
+}
+
+// The commit takes a party that the interaction requires, and has no worse a right to it.
+spec fn Engine.gives_way(self, interaction: u32, commit: Commit<T>) -> Bool {
+  not @outranks(interaction, u32(commit.interaction))
+    and any step in @required_of(interaction) { @takes_owner_of(commit, step) }
+}
+
+spec fn Engine.takes_owner_of(self, commit: Commit<T>, step: Step) -> Bool {
+  commit.participants.any(each => @owner_of(step) == each.party)
+}
+
 // Whether this commit could happen now, if no rival went first.
 spec fn Engine.allows(self, commit: Commit<T>) -> Bool {
   interaction = u32(commit.interaction)
