@@ -356,6 +356,7 @@ inline fn Matcher.set_bits_quickly(edit self, party: Party, offered: u8) -> Comp
       }
   }
 
+  // No count leaves its byte, so one addition can update them all.
   proof counts_will_fit(self, party, offered)
   edit state = @parties[Int(party)]
   complete =

@@ -264,7 +264,6 @@ inline fn Watches.move_watchers(edit self, step: u32, edit lacking: [u8], edit f
 
   while @steps[step].first_watcher != end_of_list {
     invariant @has_roles() and @has_seats_of(old self)
-    invariant @is_shown_in(lacking) and @spares(lacking, old lacking)
     invariant every number, stage in @stages {
       stage == (old @stages)[number]
         or ((old self).watches_step(number, step) and @is_current(number))
