@@ -5,6 +5,10 @@
 - **What is a conflict?** Two interactions conflict if they would use the same party's offer, as a required party or as a listener. So an interaction of higher priority takes a willing listener, even if a lower one requires that party.
 - **Who wins if one offer enables two equals at once?** The one that fired less recently, and then the one that was declared first. Going by declaration alone would starve the later one.
 - **What does a condition see?** Only the required parties' readings, so a listener can never hold an interaction up.
+- **Who should hear of a controller that crashes after its commit, before `meet` returns?** Today nobody does. The others take their steps, and when it starts again its commit is thrown away, so the devices can disagree. Its next `meet` could fail with the commit that it missed, but every caller would have to handle that.
+- **May a panic in a condition end the process?** At a hub it does, even inside `tasks.isolated`, since conditions run under the lock. Running them outside it would cost a copy of the readings and a second turn at the lock.
+- **Should an engine refuse another engine's ids?** Today it takes them for its own parties and steps of the same numbers. Telling them apart would make ids larger, and need a name for each engine.
+- **Do tens of thousands of parties ever share one interaction, or wait for one partner?** Matching is slow for those two shapes, as README.md says under Speed. Each would need another way of matching.
 
 ## Rules that must always hold
 1. An interaction happens for all its required parties or for none. A controller that's told that it timed out took part in nothing.

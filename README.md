@@ -48,7 +48,7 @@ Conditions run under the hub's lock. Keep them short, and know that a panic in o
 | `commit_all()` | Fires until none is enabled. The commits have no party in common. |
 | `is_enabled(interaction)`, `has_offer(party)`, `readings_of(party)` | Look without changing anything. |
 
-NOTES.md says how conflicts and exact ties are settled.
+Use each id only with the engine that it came from, since another would take it for one of its own. NOTES.md says how conflicts and exact ties are settled.
 
 ## Speed
 An offer looks only at interactions that require its party. It's quickest if a party's steps are declared in a row, and its interactions close together, as when a district is declared zone by zone. matcher.stet and windows.stet say why.
@@ -72,6 +72,8 @@ These are from bench/main.stet, and include each offer's share of the commits.
 | 200,000 parties in random threes | 600 ns, or 800 if every priority is different |
 | One party in 1,000,000 pairs, with one partner ready | 35 ns |
 | One party in 1,000 pairs, with every partner ready | 7 µs, as its offer enables them all |
+
+Two shapes get slow at tens of thousands of parties. An offer pays for every interaction that it enables, so serving 80,000 ready partners one by one takes 40 s. And a call that completes or breaks up an interaction pays for all its parties, so if each of 80,000 in one interaction withdraws and offers again, that takes 12 s. Replacing an offer, with no withdrawal and no condition, avoids the second.
 
 ## What's proved
 These hold of the engine after any series of calls, however its interactions are matched. The claims are in rendezvous.stet, and terms.stet defines their words.
@@ -99,7 +101,8 @@ The proofs stop here:
 - All of the hub:
   - Everyone or no one hears of a commit when timeouts race with it, in simulation and on real threads.
   - No wake is lost. test/wakes.stet runs real threads with naps too long to hide one.
-  - A timeout is never early, a spin is short, and `close` ends every wait at once.
-  - Controllers that crashed while waiting are left out, and a crash delays the others by at most a nap. One that crashes after its commit can't be made to take its step.
+  - A timeout comes as soon as its time is up and its thread is free, a spin is short, and `close` ends every wait at once.
+  - Controllers that crashed while waiting are left out, and a crash delays the others by at most a nap, plus about 0.1 µs for each offer that it leaves behind. test/crashes.stet stops 200,000 at once.
+  - One that crashes after its commit can't be made to take its step, and nobody is told.
 
 That a hub's engine starts with no offers is checked at run time.
