@@ -437,3 +437,39 @@ test "parties that meet often enough to spin miss no commit, and still time out"
     expect outcome == :missed(:canceled) and not Meeting.has_offer(Party(2))
   }
 }
+
+// The party waits in a unit of work, which is stopped as soon as `meanwhile` returns. Nothing else
+// runs between the two, so the party can't fetch a commit that `meanwhile` made.
+fn crash_after(party: Int, readings: Int, meanwhile: concurrent fn()) {
+  sim.allow_panics(1)
+  _ = tasks.isolated(
+    () => tasks.all(
+      () => attend(party, readings),
+      () => after(1s, () => {
+        meanwhile()
+        panic("bug")
+      }),
+    )
+  ) catch tasks.StopReport(_) {
+    return
+  }
+
+  panic("the work should have been stopped")
+}
+
+const fan = 0
+const damper = 1
+
+fn crash_damper_after_commit() {
+  crash_after(damper, 36, () => { expect attend(fan, 35) == :met(Interaction(0), [35, 36]) })
+}
+
+test "a controller that starts again is told of the commit that it missed"
+    with Meeting = new(engine_of(2, [[0, 1]])) {
+  crash_damper_after_commit()
+  told = "{meet(Meeting, Party(damper), [Step(damper)], 40, 5s).participants.size} met" catch e {
+    "{e}"
+  }
+
+  expect told == "the party took part in an interaction before it was stopped"
+}
