@@ -39,6 +39,17 @@ Missed is Shown {
   }
 }
 
+// A commit that used the party's last offer, whose controller was stopped before `meet` returned.
+// The others have taken their steps, so whoever gets this is bound to take the party's. That step
+// may not be among those that it meant to offer now.
+pub data EarlierCommit<T: Owned> { commit: Frozen<Commit<T>> }
+
+EarlierCommit<T: Owned> is Shown {
+  fn text(self) -> Text {
+    "the party took part in an interaction before it was stopped"
+  }
+}
+
 pub port type Hub<T: Owned> {
   engine: Engine<T>,
   pace: Pace,
@@ -117,7 +128,7 @@ pub fn meet<T: Owned>(
   steps: [Step],
   take readings: T,
   timeout: Duration = forever,
-) -> Frozen<Commit<T>> fails Refusal | Missed uses tasks {
+) -> Frozen<Commit<T>> fails Refusal | Missed | EarlierCommit<T> uses tasks {
   if not tasks.may_wait() { fail interruption() }
   (wake, spins, nap) = match hub.post(party, steps, readings) {
     :committed(answer) => return answer.pass_on()

@@ -15,18 +15,29 @@ fn engine_of(party_count: Size, groups: List<List<u32>>) -> Engine<Int> {
   engine
 }
 
-type Outcome = met(Interaction, List<Int>) | missed(Missed) | refused(Refusal)
+type Outcome =
+  | met(Interaction, List<Int>)
+  | caught_up(Interaction, List<Int>)
+  | missed(Missed)
+  | refused(Refusal)
 
 fn attend(party: Int, readings: Int, timeout: Duration = forever) -> Outcome {
-  commit = meet(Meeting, Party(u32(party)), [Step(u32(party))], readings, timeout) catch e {
+  attend_with(party, [Step(u32(party))], readings, timeout)
+}
+
+fn attend_with(party: Int, steps: [Step], readings: Int, timeout: Duration = forever) -> Outcome {
+  commit = meet(Meeting, Party(u32(party)), steps, readings, timeout) catch e {
     return match e {
+      EarlierCommit(earlier) => :caught_up(earlier.commit.interaction, exchanged(earlier.commit))
       Missed(why) => :missed(why)
       Refusal(why) => :refused(why)
     }
   }
 
-  :met(commit.interaction, commit.participants.map(each => each.readings))
+  :met(commit.interaction, exchanged(commit))
 }
+
+fn exchanged(commit: Commit<Int>) -> List<Int> { commit.participants.map(each => each.readings) }
 
 fn after(delay: Duration, f: fn() -> Outcome) -> Outcome {
   _ = tasks.sleep(delay)
@@ -472,4 +483,112 @@ test "a controller that starts again is told of the commit that it missed"
   }
 
   expect told == "the party took part in an interaction before it was stopped"
+}
+
+fn once_canceled_if(is_canceled: Bool, f: fn() -> Outcome) -> Outcome {
+  if is_canceled {
+    tasks.cancel_when(() => after(forever, f), () => {})
+  } else {
+    f()
+  }
+}
+
+// One call of `meet` by a controller, and when a panic stops it if it hasn't returned. Times are in
+// milliseconds, and are few, so that stops often fall just after commits.
+data Call { pause: Instant, timeout: Instant, stop: Instant?, manner: Manner }
+
+type Instant = u8 where it < 4
+type Manner = ordinary | canceled | invalid
+
+// What each call was told, or none if it was stopped inside `meet`. A panic that comes just after
+// `meet` has returned would lose the unit's own result.
+shared port Told = Ledger { record, outcomes }
+
+type Ledger { by_serial: List<Outcome?> = List.filled(4 * turns_each, none) }
+
+fn Ledger.record(edit self, serial: Int, take outcome: Outcome) { @by_serial[serial] = outcome }
+
+fn Ledger.outcomes(self) -> List<Outcome?> { @by_serial }
+
+fn Call.make(self, party: Int, serial: Int) {
+  _ = tasks.sleep(1ms * @pause)
+  steps = [Step(u32(if @manner is :invalid { party + 1 } else { party }))]
+  _ = tasks.isolated(
+    () => tasks.cancel_when(
+      () => once_canceled_if(@manner is :canceled, () => {
+        outcome = attend_with(party, steps, serial, 1ms * @timeout)
+        Told.record(serial, outcome)
+        outcome
+      }),
+      () => if tasks.sleep(@stop.map(ms => 1ms * ms) else forever) is :woke { panic("bug") },
+    )
+  ) catch tasks.StopReport(_) {
+    return
+  }
+}
+
+// Each party makes some calls, and then one that nothing stops.
+const turns_each = 5
+
+// Every call's readings are its position in `outcomes`, where each party's calls are in a row.
+// Returns how many commits there were.
+fn expect_each_commit_given_once(outcomes: [Outcome?]) -> Int {
+  var commits = Set<List<Int>>()
+  for serial, outcome in outcomes {
+    some(:met(interaction, serials) | :caught_up(interaction, serials)) = outcome else continue
+    given_to = serials.map(offer => {
+      if outcomes[offer] is not none {
+        expect outcomes[offer] == Outcome.met(interaction, serials)
+        return offer
+      }
+
+      // Calls that were stopped before they reached the hub don't count.
+      next =
+        offer + (outcomes[offer..].find_where(each => each is not none) else panic("no last call"))
+      expect outcomes[next] == Outcome.caught_up(interaction, serials)
+      next
+    })
+
+    expect given_to.has(serial)
+    commits.add(serials)
+  }
+
+  commits.size
+}
+
+test "however controllers are stopped, each participant is given a commit once, and nobody else is" (
+  calls: [[Call; turns_each - 1]; 4],
+  is_paced: Bool,
+  closes_after: u8,
+) {
+  sim.set_max_delay(0ms)
+  sim.allow_panics(4 * turns_each)
+  var engine = engine_of(4, [[0, 1], [0, 2], [1, 2, 3]])
+  _ = engine.add_interaction([Step(3)], listeners: [Step(0), Step(1)])
+  with Meeting = new(engine, if is_paced { :on_commit } else { :at_once }), Told = Ledger {} {
+    simulate(only: [], () => {
+      (fired, _) = tasks.all(
+        () => {
+          var count = 0
+          for _ in 0..4 + closes_after % 32 {
+            _ = tasks.sleep(1ms)
+            count += Meeting.commit()
+          }
+
+          Meeting.close()
+          count
+        },
+        () => tasks.each_index(
+          4,
+          party => for turn in 0..turns_each {
+            last = Call { pause: 0, timeout: 0, stop: none, manner: :ordinary }
+            (calls[party].get(turn) else last).make(party, party * turns_each + turn)
+          },
+        ),
+      )
+
+      given = expect_each_commit_given_once(Told.outcomes())
+      if is_paced { expect given == fired }
+    })
+  }
 }
