@@ -5,7 +5,6 @@
 - **What is a conflict?** Two interactions conflict if they would use the same party's offer, as a required party or as a listener. So an interaction of higher priority takes a willing listener, even if a lower one requires that party.
 - **Who wins if one offer enables two equals at once?** The one that fired less recently, and then the one that was declared first. Going by declaration alone would starve the later one.
 - **What does a condition see?** Only the required parties' readings, so a listener can never hold an interaction up.
-- **Who should hear of a controller that crashes after its commit, before `meet` returns?** Today nobody does. The others take their steps, and when it starts again its commit is thrown away, so the devices can disagree. Its next `meet` could fail with the commit that it missed, but every caller would have to handle that.
 - **May a panic in a condition end the process?** At a hub it does, even inside `tasks.isolated`, since conditions run under the lock. Running them outside it would cost a copy of the readings and a second turn at the lock.
 - **Should an engine refuse another engine's ids?** Today it takes them for its own parties and steps of the same numbers. Telling them apart would make ids larger, and need a name for each engine.
 - **Do tens of thousands of parties ever share one interaction, or wait for one partner?** Matching is slow for those two shapes, as README.md says under Speed. Each would need another way of matching.
@@ -18,6 +17,8 @@
 5. Equal priorities are settled in favor of the longest enabled.
 6. Nobody waits for nothing: a commit leaves no interaction enabled, and leaves out no listener that's offering its step.
 7. An offer rechecks only interactions that require its party.
+8. Every participant of a commit is given it exactly once, by the `meet` that made the offer or, if that was stopped, by its party's next `meet`.
+9. No party is given a commit that it wasn't in.
 
 ## Other rules
 - An interaction keeps its age while a party replaces its offer, as long as it stays enabled. A withdrawal or a false condition resets it, and so does a `meet` that times out.
@@ -26,6 +27,7 @@
 - Parties, steps and interactions can be added to an engine at any time, but not once a hub has it. A hub only takes an engine that has no offers, and panics otherwise.
 - A party can be in one call of `meet` at a time. A second fails as `party_is_busy`, unless the first one's unit of work was stopped.
 - A commit wins over a timeout, a cancel or a close that arrives with it. A task that's already canceled makes no offer.
+- An offer that was still unused when its controller stopped is dropped, and leaves nothing to hand over. The others never wait for a restart.
 - A party that has waited less than a *nap* may be woken by another party's thread. If that one crashes or is kept busy, the party hears of its commit when the nap is up. That's 10 ms, unless `hub.new` is given another `nap`.
 - A timeout runs from when the offer is made, and is never early. Timers go in whole milliseconds. If other tasks hold the thread when the time is up, `meet` takes its offer back as soon as they let go, and until then the offer can still be used.
 - A party that has waited 64 times may spin for about 0.1 ms before it sleeps, and goes on doing so only while its answers usually come in that time. Its thread's other tasks run meanwhile.

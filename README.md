@@ -27,13 +27,27 @@ fn main() {
   }
 }
 ```
-Both threads print `[35, 36]`. `meet` either returns a commit, whose step the caller is then bound to take, or fails with its offer unused. If you offered several steps, `commit.participant(party)` says which to take.
+Both threads print `[35, 36]`. `meet` either returns a commit, whose step the caller is then bound to take, or fails with its offer unused or never made. If you offered several steps, `commit.participant(party)` says which to take.
 
 By default an interaction fires on the offer that enables it, so priority only decides among those that one offer enables. With `hub.new(engine, :on_commit)`, offers gather until some thread calls `District.commit()`. `District.close()` ends every wait. demo/main.stet runs a shopping district that way, with a fan, two dampers, a door and an alarm panel.
 
 One participant wakes the others, and if it crashes they hear of their commit up to 10 ms late. `hub.new(engine, nap: 2ms)` changes that limit.
 
 Conditions run under the hub's lock. Keep them short, and know that a panic in one ends the process.
+
+### Starting again
+A panic or a limit can stop a controller after its interaction has fired, but before `meet` returns. The hub keeps that commit for as long as it takes. The party's next `meet`, from any thread, makes no offer and fails at once with `hub.EarlierCommit`, even if the hub is closed or the call is canceled or invalid. It's given once, and the caller is bound to take its step in it, which may not be among those that it meant to offer now. So a controller catches up like this:
+```stet
+loop {
+  commit = hub.meet(District, party, steps, sense()) catch hub.EarlierCommit(earlier) {
+    earlier.commit
+  }
+
+  share = commit.participant(party) else panic("a commit includes whoever gets it")
+  take_step(share.step)
+}
+```
+The hub can't know whether a controller took its step once `meet` has given it the commit, in either way. If it's stopped after that, the commit isn't given again.
 
 ## The engine alone
 `Engine<T>` needs no threads or permissions, so a simulation can drive it directly.
@@ -103,6 +117,6 @@ The proofs stop here:
   - No wake is lost. test/wakes.stet runs real threads with naps too long to hide one.
   - A timeout comes as soon as its time is up and its thread is free, a spin is short, and `close` ends every wait at once.
   - Controllers that crashed while waiting are left out, and a crash delays the others by at most a nap, plus about 0.1 µs for each offer that it leaves behind. test/crashes.stet stops 200,000 at once.
-  - One that crashes after its commit can't be made to take its step, and nobody is told.
+  - Every participant is given its commit exactly once, even if it's stopped inside `meet`, and nobody else is. test/restarts.stet restarts a controller 1,000 times on real threads.
 
 That a hub's engine starts with no offers is checked at run time.

@@ -97,6 +97,7 @@ fn Answer.pass_on(take self) -> Frozen<Commit<T>> {
 }
 
 // A panic or a limit can stop a unit of work in the middle of its wait, and it then never leaves.
+// Any commit stays in the mailbox until the party's next call.
 fn Mailbox.is_abandoned(self) -> Bool { @waiter is some(unit) and unit.has_ended() }
 
 // What an offer led to: an interaction at once, or a key to wait on and how long to spin and nap.
@@ -121,7 +122,8 @@ pub fn new<T: Owned>(
 // when the offer is made.
 //
 // Giving up and committing exclude each other. So if the interaction fires just as the timeout, a
-// cancel or `close` arrives, this still returns the commit.
+// cancel or `close` arrives, this still returns the commit. If the caller is stopped before it can,
+// the party's next call makes no offer, and fails with an `EarlierCommit` whatever else is wrong.
 pub fn meet<T: Owned>(
   hub: port Hub<T>,
   party: Party,
@@ -129,7 +131,11 @@ pub fn meet<T: Owned>(
   take readings: T,
   timeout: Duration = forever,
 ) -> Frozen<Commit<T>> fails Refusal | Missed | EarlierCommit<T> uses tasks {
-  if not tasks.may_wait() { fail interruption() }
+  if not tasks.may_wait() {
+    hub.catch_up(party)
+    fail interruption()
+  }
+
   (wake, spins, nap) = match hub.post(party, steps, readings) {
     :committed(answer) => return answer.pass_on()
     :waiting(key, granted, longest) => (key, granted, min(timeout, longest))
@@ -172,12 +178,10 @@ pub fn Hub.has_offer(self, party: Party) -> Bool uses tasks {
 }
 
 internal fn Hub.post(edit self, party: Party, steps: [Step], take readings: T) -> Posted<T>
-    fails Refusal | Missed uses tasks {
+    fails Refusal | Missed | EarlierCommit<T> uses tasks {
+  @catch_up(party)
   if @is_closed { fail Missed.closed }
-  if @mailboxes.get(Int(party)) is some(earlier) and earlier.waiter is not none {
-    if not earlier.is_abandoned() { fail Missed.party_is_busy }
-    _ = @leave(party)
-  }
+  if @mailboxes.get(Int(party))?.waiter is not none { fail Missed.party_is_busy }
 
   before = @engine.now()
   @engine.offer(party, steps, readings)
@@ -190,6 +194,15 @@ internal fn Hub.post(edit self, party: Party, steps: [Step], take readings: T) -
   mailbox.awaits = if @pace is :on_commit and @engine.now() != before { :commit } else { :parties }
   spins = mailbox.budgets[Int(mailbox.awaits)].grant(mailbox.awaits.spins)
   :waiting(mailbox.wake, spins, @nap)
+}
+
+// Ends the wait of a controller that was stopped, and fails with its commit if the offer was used.
+internal fn Hub.catch_up(edit self, party: Party) fails EarlierCommit<T> uses tasks {
+  edit mailbox = @mailboxes.get(Int(party)) else return
+  if not mailbox.is_abandoned() { return }
+  _ = @engine.withdraw(party)
+  mailbox.waiter = none
+  if mailbox.commit.take() is some(commit) { fail EarlierCommit { commit } }
 }
 
 // Ends the wait if the offer was used. Otherwise the party will be woken directly from now on.
@@ -271,10 +284,11 @@ fn Hub.choose_herald(self, commit: Commit<T>) -> Party {
 }
 
 // A party that has been stopped can't take its step, so the others mustn't take theirs with it.
+// Its mailbox is left alone, since it may have been stopped just after an earlier commit.
 fn Hub.commit_next_among_living(edit self) -> Commit<T>? {
   loop {
     gone = @engine.contenders_where(party => @mailboxes[Int(party)].is_abandoned())
     if gone.is_empty() { return @engine.commit_next() }
-    for party in gone { _ = @leave(party) }
+    for party in gone { _ = @engine.withdraw(party) }
   }
 }

@@ -475,6 +475,8 @@ fn crash_damper_after_commit() {
   crash_after(damper, 36, () => { expect attend(fan, 35) == :met(Interaction(0), [35, 36]) })
 }
 
+const missed_commit = Outcome.caught_up(Interaction(0), [35, 36])
+
 test "a controller that starts again is told of the commit that it missed"
     with Meeting = new(engine_of(2, [[0, 1]])) {
   crash_damper_after_commit()
@@ -483,6 +485,140 @@ test "a controller that starts again is told of the commit that it missed"
   }
 
   expect told == "the party took part in an interaction before it was stopped"
+}
+
+test "a missed commit is given at once and only once, on any thread and however much later"
+    with Meeting = new(engine_of(2, [[0, 1]])) {
+  sim.set_max_delay(0ms)
+  crash_damper_after_commit()
+  _ = tasks.sleep(each(0s, 1000h))
+  start = Clock.monotonic()
+  thread = each(0, 1)
+  cores.each(2, n => if n == thread { expect attend(damper, 40, 5s) == missed_commit })
+  expect Clock.monotonic() == start and not Meeting.has_offer(Party(damper))
+
+  (first, second) = tasks.all(() => attend(damper, 41), () => after(1s, () => attend(fan, 42)))
+  expect first == :met(Interaction(0), [42, 41]) and second == first
+}
+
+test "catching up makes no offer" with Meeting = new(engine_of(2, [[0, 1]])) {
+  crash_damper_after_commit()
+  outcomes = tasks.all(() => attend(fan, 50, 1s), () => after(500ms, () => attend(damper, 40, 5s)))
+  expect outcomes == (:missed(:timed_out), missed_commit)
+}
+
+test "an offer that was unused when its controller stopped leaves nothing to hand over"
+    with Meeting = new(engine_of(2, [[0, 1]])) {
+  crash_while_waiting(damper)
+  expect attend(fan, 35, 1s) == :missed(:timed_out)
+  (first, second) = tasks.all(() => attend(damper, 40), () => after(1s, () => attend(fan, 42)))
+  expect first == :met(Interaction(0), [42, 40]) and second == first
+}
+
+test "a missed commit has the step that was offered then, even if everyone in it was stopped" {
+  var engine = Engine<Int>.new()
+  parties = [engine.add_party(), engine.add_party()]
+  open = parties.map(party => engine.add_step(party))
+  shut = parties.map(party => engine.add_step(party))
+  opening = engine.add_interaction(open)
+  _ = engine.add_interaction(shut)
+  with Meeting = new(engine, :on_commit) {
+    sim.allow_panics(1)
+    _ = tasks.isolated(
+      () => tasks.all(
+        () => tasks.map([fan, damper], party => attend_with(party, [open[party]], party + 1)),
+        () => after(1s, () => {
+          expect Meeting.commit() == 1
+          panic("bug")
+        }),
+      )
+    ) catch tasks.StopReport(_) {}
+
+    for number, party in parties {
+      commit = meet(Meeting, party, [shut[number]], 0, 1s) catch EarlierCommit(earlier) {
+        expect earlier.commit.interaction == opening and exchanged(earlier.commit) == [1, 2]
+        expect earlier.commit.participant(party)?.step == open[number]
+        continue
+      }
+
+      panic("{exchanged(commit)} passed for a fresh commit")
+    }
+
+    expect Meeting.commit() == 0
+  }
+}
+
+test "a missed commit outlasts the hub's closing" with Meeting = new(engine_of(2, [[0, 1]])) {
+  crash_damper_after_commit()
+  Meeting.close()
+  expect attend(damper, 40) == missed_commit and attend(damper, 40) == :missed(:closed)
+}
+
+type Hindrance = canceled | past_deadline | no_time | wrong_step
+
+fn Hindrance.attend(self) -> Outcome {
+  match self {
+    :canceled => once_canceled_if(true, () => attend(damper, 40))
+    :past_deadline => tasks.limit_waits(0s, () => attend(damper, 40))
+    :no_time => attend_with(damper, [], 40, 0s)
+    :wrong_step => attend_with(damper, [Step(fan)], 40)
+  }
+}
+
+test "a missed commit comes before a cancel, a timeout or a refusal"
+    with Meeting = new(engine_of(2, [[0, 1]])) {
+  hindrance = each(Hindrance.all)
+  crash_damper_after_commit()
+  expect hindrance.attend() == missed_commit
+  expect hindrance.attend() == match hindrance {
+    :canceled => Outcome.missed(:canceled)
+    :past_deadline | :no_time => :missed(:timed_out)
+    :wrong_step => :refused(:step_of_another_party(Step(fan)))
+  }
+}
+
+test "a listener is given the commit that it missed, and no later one" {
+  panel = 1
+  var engine = engine_of(2, [])
+  alone = engine.add_interaction([Step(fan)], listeners: [Step(u32(panel))])
+  with Meeting = new(engine) {
+    crash_after(panel, 0, () => { expect attend(fan, 5) == :met(alone, [5, 0]) })
+    expect attend(fan, 6) == :met(alone, [6])
+    expect attend(panel, 0, 1s) == :caught_up(alone, [5, 0])
+    expect attend(panel, 0, 1s) == :missed(:timed_out)
+  }
+}
+
+test "a second caller can't take the commit of a controller that's alive"
+    with Meeting = new(engine_of(2, [[0, 1]])) {
+  sim.set_max_delay(0ms)
+  (first, second) = tasks.all(
+    () => attend(damper, 36),
+    () => after(1s, () => {
+      expect attend(fan, 35) == :met(Interaction(0), [35, 36])
+      expect tasks.limit_waits(0s, () => attend(damper, 40)) == :missed(:timed_out)
+      attend(damper, 40)
+    }),
+  )
+
+  expect first == :met(Interaction(0), [35, 36]) and second == :missed(:party_is_busy)
+}
+
+// Another thread can stop controllers between two of a coordinator's commits, under the one lock.
+test "a commit is kept for a controller that's stopped while its old tie is being broken" {
+  // Party 3's offer enables a tie, from which the urgent interaction then takes party 1.
+  var engine = engine_of(4, [[3, 0], [3, 1], [3, 2]])
+  urgent = engine.add_interaction([Step(1)], priority: 1)
+  var hub = new(engine, :on_commit)
+  for party in 0..4 { _ = hub.post(Party(u32(party)), [Step(u32(party))], party) }
+  hub.deliver(Frozen.of(hub.commit_next_among_living() else panic("it's enabled")), caller: none)
+
+  ended = tasks.isolated(() => tasks.current_unit())
+  for party in [0, 1] { hub.mailboxes[party].waiter = ended }
+  expect hub.commit() == 1
+  with Meeting = take hub {
+    expect attend(1, 9, 0s) == :caught_up(urgent, [1]) and attend(0, 9, 0s) == :missed(:timed_out)
+  }
 }
 
 fn once_canceled_if(is_canceled: Bool, f: fn() -> Outcome) -> Outcome {
