@@ -93,7 +93,17 @@ fn stop_once(pace: hub.Pace, limits: tasks.Limits, party_count: Size) {
 }
 
 fn main() {
-  for size in 0..100 {
-    stop_once(:at_once, tasks.Limits { memory: 100_000 + 1000 * size }, 2)
+  for pace in hub.Pace.all {
+    Console.print("{pace}, memory")
+    for size in 0..100 {
+      stop_once(pace, tasks.Limits { memory: 100_000 + 1000 * size }, 2)
+    }
+
+    Console.print("{pace}, CPU time")
+    for _ in 0..100 { stop_once(pace, tasks.Limits { cpu: :total(2ms) }, 2) }
+
+    // Waking so many takes far longer than a limit waits for.
+    Console.print("{pace}, a crowd")
+    for _ in 0..2 { stop_once(pace, tasks.Limits { cpu: :total(2ms) }, 400_000) }
   }
 }
