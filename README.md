@@ -117,6 +117,6 @@ The proofs stop here:
   - No wake is lost. test/wakes.stet runs real threads with naps too long to hide one.
   - A timeout comes as soon as its time is up and its thread is free, a spin is short, and `close` ends every wait at once.
   - Controllers that crashed while waiting are left out, and a crash delays the others by at most a nap, plus about 0.1 µs for each offer that it leaves behind. test/crashes.stet stops 200,000 at once.
-  - Every participant is given its commit exactly once, even if it's stopped inside `meet`, and nobody else is. test/restarts.stet restarts a controller 1,000 times on real threads.
+  - Every participant is given its commit exactly once, even if it's stopped inside `meet`, and nobody else is. test/restarts.stet restarts a controller 1,000 times on real threads, and test/limits.stet stops one by limits on memory and CPU time.
 
 That a hub's engine starts with no offers is checked at run time.

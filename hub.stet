@@ -91,10 +91,23 @@ const longest_nap = 10ms
 // The party that fetches an answer has to wake those in `to_wake`.
 internal type Answer<T: Owned> { commit: Frozen<Commit<T>>, to_wake: List<tasks.Notify> }
 
-fn Answer.pass_on(take self) -> Frozen<Commit<T>> {
-  for wake in @to_wake { wake.wake_all() }
-  take @commit
+// More wakes than this might outlast a `Grace`. The commit then stays in its mailbox until they've
+// been made, which costs one more turn at the lock.
+const most_quick_wakes = 32
+
+fn pass_on<T: Owned>(hub: port Hub<T>, party: Party, take answer: Answer<T>) -> Frozen<Commit<T>> {
+  for wake in answer.to_wake { wake.wake_all() }
+  if answer.to_wake.size > most_quick_wakes { hub.empty_mailbox(party) }
+  take answer.commit
 }
+
+// A limit could stop a caller after it has fetched its commit and before `meet` returns it. But a
+// unit of work that may own a value with a cleanup runs on until it next waits or edits the hub,
+// for up to about 1 ms and 32 KB (`stet doc 7.7`). So `meet` builds one. It mustn't hold it to the
+// end, since the unit can be stopped as the cleanup runs.
+unique type Grace {} cleanup do_nothing()
+
+fn do_nothing() {}
 
 // A panic or a limit can stop a unit of work in the middle of its wait, and it then never leaves.
 // Any commit stays in the mailbox until the party's next call.
@@ -131,13 +144,14 @@ pub fn meet<T: Owned>(
   take readings: T,
   timeout: Duration = forever,
 ) -> Frozen<Commit<T>> fails Refusal | Missed | EarlierCommit<T> uses tasks {
+  Grace {}.cancel_cleanup()
   if not tasks.may_wait() {
     hub.catch_up(party)
     fail interruption()
   }
 
   (wake, spins, nap) = match hub.post(party, steps, readings) {
-    :committed(answer) => return answer.pass_on()
+    :committed(answer) => return pass_on(hub, party, answer)
     :waiting(key, granted, longest) => (key, granted, min(timeout, longest))
   }
 
@@ -149,9 +163,9 @@ pub fn meet<T: Owned>(
       (tasks.WaitEnd.timed_out, u16(0))
     }
 
-    if hub.end_nap(party, end, spun) is some(answer) { return answer.pass_on() }
+    if hub.end_nap(party, end, spun) is some(answer) { return pass_on(hub, party, answer) }
     is_answered = end is not :canceled and wake.wait_until(forever, () => hub.is_answered(party))
-    if hub.leave(party) is some(answer) { return answer.pass_on() }
+    if hub.leave(party) is some(answer) { return pass_on(hub, party, answer) }
     fail if is_answered { Missed.closed } else { interruption() }
   })
 }
@@ -206,16 +220,15 @@ internal fn Hub.catch_up(edit self, party: Party) fails EarlierCommit<T> uses ta
 }
 
 // Ends the wait if the offer was used. Otherwise the party will be woken directly from now on.
-internal fn Hub.end_nap(edit self, party: Party, end: tasks.WaitEnd, spun: u16) -> Answer<T>? {
+internal fn Hub.end_nap(edit self, party: Party, end: tasks.WaitEnd, spun: u16) -> Answer<T>?
+    uses tasks {
   edit mailbox = @mailboxes[Int(party)]
   mailbox.budgets[Int(mailbox.awaits)].settle(mailbox.awaits.spins, spun)
   mailbox.sleep = :asleep
-  var answer = try @fetch(party)
+  answer = try @fetch(party)
   if @pace is :on_commit {
     // If nobody woke this party, then one of those that were counted may never come.
     @parties_coming = if end is :woke { max(@parties_coming - 1, 0) } else { 0 }
-    answer.to_wake.extend(@heralds_to_wake)
-    @heralds_to_wake.clear()
   }
 
   answer
@@ -224,7 +237,7 @@ internal fn Hub.end_nap(edit self, party: Party, end: tasks.WaitEnd, spun: u16) 
 internal fn Hub.is_answered(self, party: Party) -> Bool { not @engine.has_offer(party) }
 
 // Ends a wait, in one step under the lock: either the offer was used, or now it never will be.
-internal fn Hub.leave(edit self, party: Party) -> Answer<T>? {
+internal fn Hub.leave(edit self, party: Party) -> Answer<T>? uses tasks {
   _ = @engine.withdraw(party)
   @mailboxes[Int(party)].waiter = none
   @fetch(party)
@@ -244,7 +257,20 @@ fn Hub.fetch(edit self, party: Party) -> Answer<T>? {
     }
   }
 
+  to_wake.extend(@heralds_to_wake)
+  @heralds_to_wake.clear()
+  if to_wake.size > most_quick_wakes {
+    @mailboxes[Int(party)].commit = commit
+    @mailboxes[Int(party)].waiter = tasks.current_unit()
+  }
+
   Answer { commit, to_wake }
+}
+
+// Ends the wait of a party that had many to wake, and already has its answer.
+internal fn Hub.empty_mailbox(edit self, party: Party) {
+  @mailboxes[Int(party)].commit = none
+  @mailboxes[Int(party)].waiter = none
 }
 
 // The caller is the party whose offer led to this, and which isn't asleep. Nothing was enabled

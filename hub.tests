@@ -728,3 +728,24 @@ test "however controllers are stopped, each participant is given a commit once, 
     })
   }
 }
+
+test "a herald that has few or many to wake is given its commit once" {
+  count = most_quick_wakes + each(0..4)
+  everyone = List.filled_by(count, party => party)
+  with Meeting = new(engine_of(count, [everyone.map(party => u32(party))]), each(Pace.all)) {
+    sim.set_max_delay(0ms)
+    for _ in 0..2 {
+      start = Clock.monotonic()
+      (outcomes, _) = tasks.all(
+        () => tasks.map(everyone, party => tasks.isolated(() => attend(party, party))),
+        () => {
+          _ = tasks.sleep(1ms)
+          Meeting.commit()
+        },
+      )
+
+      expect outcomes.all(outcome => outcome == :met(Interaction(0), everyone))
+      expect Clock.monotonic() - start == 1ms
+    }
+  }
+}
