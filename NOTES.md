@@ -1,13 +1,7 @@
 # Notes
 
 ## Open questions about the spec
-- **When does matching happen?** If every offer were matched on arrival, no interaction would stay enabled, and "longest enabled" would mean nothing. So the engine keeps offering and committing apart. Threads choose: commit after each offer, which is the default, or when a coordinator says so.
-- **What is a conflict?** Two interactions conflict if they would use the same party's offer, as a required party or as a listener. So an interaction of higher priority takes a willing listener, even if a lower one requires that party.
-- **Who wins if one offer enables two equals at once?** The one that fired less recently, and then the one that was declared first. Going by declaration alone would starve the later one.
-- **What does a condition see?** Only the required parties' readings, so a listener can never hold an interaction up.
-- **May a panic in a condition end the process?** At a hub it does, even inside `tasks.isolated`, since conditions run under the lock. Running them outside it would cost a copy of the readings and a second turn at the lock.
-- **Should an engine refuse another engine's ids?** Today it takes them for its own parties and steps of the same numbers. Telling them apart would make ids larger, and need a name for each engine.
-- **Do tens of thousands of parties ever share one interaction, or wait for one partner?** Matching is slow for those two shapes, as README.md says under Speed. Each would need another way of matching.
+None.
 
 ## Rules that must always hold
 1. An interaction happens for all its required parties or for none. A controller that's told that it timed out took part in nothing.
@@ -21,6 +15,13 @@
 9. No party is given a commit that it wasn't in.
 
 ## Other rules
+- Offering and committing are apart, so that an interaction can stay enabled and grow older. A hub commits after each offer, which is the default, or when a coordinator says so.
+- Two interactions conflict if they would use the same party's offer, as a required party or as a listener. So an interaction of higher priority takes a willing listener, even if a lower one requires that party.
+- Exact ties take turns. If one offer enables two equals at once, the one that fired less recently wins, and then the one that was declared first.
+- A condition sees only the required parties' readings, so a listener can never hold an interaction up.
+- A panic in a condition ends the process at a hub, even inside `tasks.isolated`.
+- An engine needn't recognize another engine's ids. It takes them for its own parties and steps of the same numbers.
+- Matching may be slow when tens of thousands of parties share one interaction, or wait for one partner.
 - An interaction keeps its age while a party replaces its offer, as long as it stays enabled. A withdrawal or a false condition resets it, and so does a `meet` that times out.
 - An offer of no steps is accepted and matches nothing. A step that's repeated in an offer counts once.
 - An interaction needs a required party, and can't name a party twice, even as a listener.
