@@ -1,7 +1,7 @@
 # Notes
 
 ## Open questions about the spec
-None.
+- At the patient pace, a stopped controller "delays the others by at most one patience and a nap". Is that for each wait, or in all? It's taken to be for each wait. Being stopped doesn't make a party late, so once its offer is dropped, the next interaction may be held for it too, as for any party that's away.
 
 ## Rules that must always hold
 1. An interaction happens for all its required parties or for none. A controller that's told that it timed out took part in nothing.
@@ -9,16 +9,18 @@ None.
 3. An interaction fires only if its condition holds of the readings that it exchanges.
 4. An interaction never fires while a conflicting one of higher priority is enabled.
 5. Equal priorities are settled in favor of the longest enabled.
-6. Nobody waits for nothing: a commit leaves no interaction enabled, and leaves out no listener that's offering its step.
-7. An offer rechecks only interactions that require its party.
+6. Nobody waits for nothing: a commit leaves out no listener that's offering its step, and only the patient pace's holds can leave an interaction enabled after one.
+7. An offer tests only the conditions of interactions that require its party. At the patient pace, its cost doesn't grow with the zones that have nothing to do with it, and waiting keeps no core busy.
 8. Every participant of a commit is given it exactly once, by the `meet` that made the offer or, if that was stopped, by its party's next `meet`.
 9. No party is given a commit that it wasn't in.
+10. At the patient pace, until its patience runs out or a coordinator commits, an interaction never fires before its rivals have had their chance, or without a listener that's away and isn't late.
+11. No interaction is held beyond the patience, and whatever is free to fire does so with no further call.
 
 ## Other rules
-- Offering and committing are apart, so that an interaction can stay enabled and grow older. A hub commits after each offer, which is the default, or when a coordinator says so.
+- Offering and committing are apart, so that an interaction can stay enabled and grow older. A hub commits after each offer, which is the default, when a coordinator says so, or at the patient pace.
 - Two interactions conflict if they would use the same party's offer, as a required party or as a listener. So an interaction of higher priority takes a willing listener, even if a lower one requires that party.
 - Exact ties take turns. If one offer enables two equals at once, the one that fired less recently wins, and then the one that was declared first.
-- A condition sees only the required parties' readings, so a listener can never hold an interaction up.
+- A condition sees only the required parties' readings, so a listener can never keep an interaction from being enabled.
 - A panic in a condition ends the process at a hub, even inside `tasks.isolated`.
 - An engine needn't recognize another engine's ids. It takes them for its own parties and steps of the same numbers.
 - Matching may be slow when tens of thousands of parties share one interaction, or wait for one partner.
@@ -28,7 +30,21 @@ None.
 - Parties, steps and interactions can be added to an engine at any time, but not once a hub has it. A hub only takes an engine that has no offers, and panics otherwise.
 - A party can be in one call of `meet` at a time. A second fails as `party_is_busy`, unless the first one's unit of work was stopped.
 - A commit wins over a timeout, a cancel or a close that arrives with it. A task that's already canceled makes no offer.
-- An offer that was still unused when its controller stopped is dropped, and leaves nothing to hand over. The others never wait for a restart.
+- An offer that was still unused when its controller stopped is dropped, and leaves nothing to hand over. The others never wait for a restart, except as the patient pace waits for any party that's away.
 - A party that has waited less than a *nap* may be woken by another party's thread. If that one crashes or is kept busy, the party hears of its commit when the nap is up. That's 10 ms, unless `hub.new` is given another `nap`.
 - A timeout runs from when the offer is made, and is never early. Timers go in whole milliseconds. If other tasks hold the thread when the time is up, `meet` takes its offer back as soon as they let go, and until then the offer can still be used.
 - A party that has waited 64 times may spin for about 0.1 ms before it sleeps, and goes on doing so only while its answers usually come in that time. Its thread's other tasks run meanwhile.
+
+### The patient pace
+A party is *away* while it has no offer.
+- An interaction's *rival* has a higher priority, and requires one of its required parties. It's *possible* if some of its required parties are away, none of those is late, and the rest are offering their steps in it.
+- A newly enabled interaction is held until the first moment when it has no possible rival, and isn't held for rivals again while it stays enabled. The moment between an offer and what it fires counts.
+- An interaction is also held whenever one of its listeners is away and isn't late. A listener that's offering only other steps isn't waited for.
+- Both holds end for good once it has been enabled for the patience, which may be forever. With a patience of zero or less, the hub acts as at the default pace.
+- The away parties that it was then still held for become *late*, each until its next offer. A call that's refused, or that catches up, isn't an offer. Nobody starts out late. Interactions that one offer enabled run out of patience together.
+- An interaction that isn't held fires at once, unless a conflicting enabled one goes before it. Then it waits, even past its own patience. A held interaction is still enabled, and keeps its age.
+- If several are free at once, the best fires first, and the rest are then looked at again. So one may be held for a listener that has just left in another.
+- Whatever a timeout or a cancel frees fires at once. Closing the hub fires nothing. If a timeout is as long as the patience, the patience of what that offer enabled runs out first.
+- A coordinator's commit fires all that's enabled, held or not, and makes nobody late.
+- A stopped controller is away, and the hub notices within a patience.
+- The patience is never cut short, and its timers go in whole milliseconds. If the thread whose offer enabled an interaction is kept busy, another of its parties ends the hold, up to a nap and 2 ms late. If all their threads are, it ends when one lets go.
