@@ -154,6 +154,18 @@ pub fn ReadyQueue.has(self, interaction: u32) -> Bool {
   @members[interaction].enabled_at != not_queued
 }
 
+pub fn ReadyQueue.rank_now(self, interaction: u32) -> Rank {
+  claim result == @rank(interaction)
+
+  Member { line, enabled_at } = @members[interaction]
+  Rank {
+    priority: @lines[line].priority,
+    enabled_at,
+    fired_at: @fired_at[interaction],
+    interaction,
+  }
+}
+
 // Puts an interaction at the back of its line, even if it's queued already. `now` is positive,
 // never goes back, and has moved on if this interaction was added before.
 pub inline fn ReadyQueue.add(edit self, interaction: u32, now: Int) {

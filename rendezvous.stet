@@ -4,7 +4,7 @@
 
 pub module
 
-part agenda, terms, proofs/rendezvous
+part agenda, choosing, terms, proofs/rendezvous
 
 import ./matcher { Matcher }
 import ./ready_queue { Rank, ReadyQueue }
@@ -111,7 +111,7 @@ type InteractionState<T: Owned> {
 } where first_offset < end_offset, first_listener <= end_listener
 
 // One party's place in one interaction.
-type Seat { party: Party, step: Step }
+internal data Seat { party: Party, step: Step }
 
 // The distance between two seats, which wraps around if it's negative.
 type Offset { parties: u32, steps: u32 }

@@ -313,3 +313,39 @@ test "a step that's added to a party with many interactions counts as the earlie
     }
   }
 }
+
+test "an offer can list what it enables, which leaves out a false condition" {
+  var engine = engine_of(3)
+  alone = engine.add_interaction(steps_of([0]))
+  _ = engine.add_interaction(steps_of([0, 1]), condition: is_never_true)
+  pair = engine.add_interaction(steps_of([1, 0]))
+  _ = engine.add_interaction(steps_of([0, 2]))
+  _ = engine.add_interaction(steps_of([1]), listeners: steps_of([0]))
+  engine.arrive([1], 0)
+  expect engine.offer_and_list(Party(0), steps_of([0, 0]), 0).sorted() == [u32(alone), u32(pair)]
+  expect engine.offer_and_list(Party(2), [], 0) == []
+  expect engine.offer_and_list(Party(3), [], 0) fails :unknown_party(Party(3))
+}
+
+fn is_never_true(_readings: Readings<Int>) -> Bool { false }
+
+test "a chosen interaction fires ahead of a better one, and goes behind in the next tie" {
+  var engine = engine_of(3)
+  first = u32(engine.add_interaction(steps_of([0]), listeners: steps_of([1])))
+  second = u32(engine.add_interaction(steps_of([0])))
+  urgent = engine.add_interaction(steps_of([2]), priority: 1)
+  engine.arrive([0, 1, 2], 5)
+  expect engine.rank_of(first).goes_before(engine.rank_of(second))
+  expect engine.commit_chosen(first).participants.map(each => Int(each.party)) == [0, 1]
+  expect engine.is_enabled(urgent) and not engine.has_offer_of(Step(1))
+
+  engine.arrive([0], 6)
+  expect engine.fired() == [urgent, Interaction(second)]
+}
+
+test "a cast has an interaction's parties in the order that they were declared" {
+  var engine = engine_of(3)
+  _ = engine.add_interaction(steps_of([2, 0]), listeners: steps_of([1]))
+  seats = [0, 1, 2].map(number => Seat { party: Party(u32(number)), step: Step(u32(number)) })
+  expect engine.casts() == [Cast { required: [seats[2], seats[0]], listeners: [seats[1]] }]
+}
