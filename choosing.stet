@@ -5,6 +5,12 @@ part of rendezvous
 // The parties of an interaction, each with its step in it.
 internal data Cast { required: List<Seat>, listeners: List<Seat> }
 
+internal fn Cast.size(self) -> Int { @required.size + @listeners.size }
+
+internal fn Cast.seat(self, position: Int) -> Seat {
+  @required.get(position) else @listeners[position - @required.size]
+}
+
 internal fn Engine.casts(self) -> List<Cast> {
   @interactions.map(state => Cast {
     required: @offsets[state.first_offset..state.end_offset].map(each => state.origin.plus(each)),

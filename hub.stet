@@ -14,15 +14,20 @@
 
 pub module
 
+part holds, patience
+
 import tasks
-import ./rendezvous { Commit, Engine, Party, Refusal, Step }
+import ./ready_queue { Rank }
+import ./rendezvous { Cast, Commit, Engine, Interaction, Party, Refusal, Seat, Step }
 import ./spinning { Budget }
 
 // When interactions fire.
 // - `at_once`: on the offer that enables them. Priority decides among those that one offer enables.
 // - `on_commit`: when some thread calls `commit`, as at each tick of a simulation. Priority and age
 //   decide among all that were enabled since, and listeners have until then to arrive.
-pub type Pace = at_once | on_commit
+// - `patient`: as soon as no party that's away could change the outcome, or else once they've been
+//   enabled for this long, the *patience*. With none, or less, it's the same as `at_once`.
+pub type Pace = at_once | on_commit | patient(Duration)
 
 // Why `meet` returned without an interaction. In each case its offer is gone, and was never used.
 // `party_is_busy` means that another call of `meet` for the same party hasn't returned yet.
@@ -55,6 +60,7 @@ pub port type Hub<T: Owned> {
   pace: Pace,
   nap: Duration,
   mailboxes: List<Mailbox<T>>,  // By party.
+  holds: Holds,                 // Empty unless the pace is patient.
   is_closed: Bool = false,
 
   // A coordinator's commit runs wholly under the lock. So if parties are on their way to fetch its
@@ -113,8 +119,11 @@ fn do_nothing() {}
 // Any commit stays in the mailbox until the party's next call.
 fn Mailbox.is_abandoned(self) -> Bool { @waiter is some(unit) and unit.has_ended() }
 
-// What an offer led to: an interaction at once, or a key to wait on and how long to spin and nap.
-internal type Posted<T: Owned> = committed(Answer<T>) | waiting(tasks.Notify, u16, Duration)
+// What an offer led to: an interaction at once, or a wait.
+internal type Posted<T: Owned> = committed(Answer<T>) | waiting(Wait)
+
+// A key to wait on, and how long to spin and nap.
+internal type Wait { wake: tasks.Notify, spins: u16, nap: Duration, pace: Pace }
 
 // Takes over an engine whose parties and interactions have all been declared. It mustn't have any
 // offers, since no thread would be waiting to take their steps. `nap` is the longest that a
@@ -127,7 +136,9 @@ pub fn new<T: Owned>(
   require not engine.has_any_offer()
 
   mailboxes = List.filled_by(engine.party_count(), _ => Mailbox<T> { wake: tasks.Notify.new() })
-  Hub { engine, pace, nap, mailboxes }
+  kept = if pace is :patient(patience) and patience <= 0s { Pace.at_once } else { pace }
+  holds = if kept is :patient(_) { Holds.of(engine) } else { Holds {} }
+  Hub { engine, pace: kept, nap, mailboxes, holds }
 }
 
 // Offers to take any one of `steps`, and waits until an interaction uses the offer. All of its
@@ -150,24 +161,28 @@ pub fn meet<T: Owned>(
     fail interruption()
   }
 
-  (wake, spins, nap) = match hub.post(party, steps, readings) {
+  wait = match hub.post(party, steps, readings) {
     :committed(answer) => return pass_on(hub, party, answer)
-    :waiting(key, granted, longest) => (key, granted, min(timeout, longest))
+    :waiting(granted) => granted
   }
+
+  if wait.pace is :patient(patience) { return wait_patiently(hub, party, wait, patience, timeout) }
 
   // The spin, the nap and the sleep share one deadline, since any of them may end early or late.
   tasks.limit_waits(timeout, () => {
-    (end, spun) = if nap > 0s {
-      spinning.wait(wake, spins, nap)
-    } else {
-      (tasks.WaitEnd.timed_out, u16(0))
-    }
-
+    (end, spun) = wait.take_nap(timeout)
     if hub.end_nap(party, end, spun) is some(answer) { return pass_on(hub, party, answer) }
-    is_answered = end is not :canceled and wake.wait_until(forever, () => hub.is_answered(party))
+    is_answered =
+      end is not :canceled and wait.wake.wait_until(forever, () => hub.is_answered(party))
     if hub.leave(party) is some(answer) { return pass_on(hub, party, answer) }
     fail if is_answered { Missed.closed } else { interruption() }
   })
+}
+
+// Returns how the nap ended, and how many spins it used.
+inline fn Wait.take_nap(self, timeout: Duration) -> (tasks.WaitEnd, u16) {
+  length = min(timeout, @nap)
+  if length > 0s { spinning.wait(@wake, @spins, length) } else { (:timed_out, 0) }
 }
 
 fn interruption() -> Missed {
@@ -175,14 +190,19 @@ fn interruption() -> Missed {
 }
 
 // Fires interactions until none is enabled, wakes their participants, and returns how many fired.
-pub fn Hub.commit(edit self) -> Int uses tasks { @deliver_commits(caller: none) }
+// That includes those that are held.
+pub fn Hub.commit(edit self) -> Int uses tasks {
+  count = @deliver_commits(caller: none)
+  @fire_what_is_free(caller: none)  // Nothing is, but the next offer shouldn't pay to find out.
+  count
+}
 
 // Withdraws every offer. The calls of `meet` that are waiting, and all later ones, fail as
 // `closed`.
 pub fn Hub.close(edit self) uses tasks {
   @is_closed = true
-  for party, mailbox in @mailboxes {
-    if @engine.withdraw(Party(u32(party))) is not none { mailbox.wake.wake_all() }
+  for party in 0..@mailboxes.size {
+    if @withdraw(Party(u32(party))) { @mailboxes[party].wake.wake_all() }
   }
 }
 
@@ -198,8 +218,12 @@ internal fn Hub.post(edit self, party: Party, steps: [Step], take readings: T) -
   if @mailboxes.get(Int(party))?.waiter is not none { fail Missed.party_is_busy }
 
   before = @engine.now()
-  @engine.offer(party, steps, readings)
-  if @pace is :at_once { _ = @deliver_commits(caller: party) }
+  if @pace is :patient(patience) {
+    @offer_patiently(party, steps, readings, patience)
+  } else {
+    @engine.offer(party, steps, readings)
+    if @pace is :at_once { _ = @deliver_commits(caller: party) }
+  }
 
   if @fetch(party) is some(answer) { return :committed(answer) }
   edit mailbox = @mailboxes[Int(party)]
@@ -207,14 +231,14 @@ internal fn Hub.post(edit self, party: Party, steps: [Step], take readings: T) -
   mailbox.sleep = :napping
   mailbox.awaits = if @pace is :on_commit and @engine.now() != before { :commit } else { :parties }
   spins = mailbox.budgets[Int(mailbox.awaits)].grant(mailbox.awaits.spins)
-  :waiting(mailbox.wake, spins, @nap)
+  :waiting(Wait { wake: mailbox.wake, spins, nap: @nap, pace: @pace })
 }
 
 // Ends the wait of a controller that was stopped, and fails with its commit if the offer was used.
 internal fn Hub.catch_up(edit self, party: Party) fails EarlierCommit<T> uses tasks {
-  edit mailbox = @mailboxes.get(Int(party)) else return
-  if not mailbox.is_abandoned() { return }
-  _ = @engine.withdraw(party)
+  if not (@mailboxes.get(Int(party)) else return).is_abandoned() { return }
+  if @withdraw(party) { @fire_what_is_free(caller: none) }
+  edit mailbox = @mailboxes[Int(party)]
   mailbox.waiter = none
   if mailbox.commit.take() is some(commit) { fail EarlierCommit { commit } }
 }
@@ -238,9 +262,16 @@ internal fn Hub.is_answered(self, party: Party) -> Bool { not @engine.has_offer(
 
 // Ends a wait, in one step under the lock: either the offer was used, or now it never will be.
 internal fn Hub.leave(edit self, party: Party) -> Answer<T>? uses tasks {
-  _ = @engine.withdraw(party)
+  if @withdraw(party) { @fire_what_is_free(caller: none) }
   @mailboxes[Int(party)].waiter = none
   @fetch(party)
+}
+
+// Returns whether the party had an offer.
+fn Hub.withdraw(edit self, party: Party) -> Bool {
+  if @engine.withdraw(party) is none { return false }
+  if @pace is :patient(_) { @note_departure(party) }
+  true
 }
 
 // Takes a party's commit, if it has one, which ends its wait. A herald's list is made here, so that
@@ -287,6 +318,10 @@ fn Hub.deliver_commits(edit self, caller: Party?) -> Int {
 
 // Wakes the participants that are asleep, and has the herald wake those that are napping.
 fn Hub.deliver(edit self, commit: Frozen<Commit<T>>, caller: Party?) {
+  if @pace is :patient(_) {
+    for participant in commit.participants { @note_departure(participant.party) }
+  }
+
   herald = caller else @choose_herald(commit)
   var napping: Size = 0
   for participant in commit.participants {
@@ -300,7 +335,7 @@ fn Hub.deliver(edit self, commit: Frozen<Commit<T>>, caller: Party?) {
   Mailbox { wake, sleep, .. } = @mailboxes[Int(herald)]
   if caller is not none or sleep is :asleep { return }
   if @parties_coming > 0 { @heralds_to_wake.push(wake) } else { wake.wake_all() }
-  @parties_coming += napping
+  if @pace is :on_commit { @parties_coming += napping }
 }
 
 // The last to arrive is the likeliest to be awake.
@@ -315,6 +350,6 @@ fn Hub.commit_next_among_living(edit self) -> Commit<T>? {
   loop {
     gone = @engine.contenders_where(party => @mailboxes[Int(party)].is_abandoned())
     if gone.is_empty() { return @engine.commit_next() }
-    for party in gone { _ = @engine.withdraw(party) }
+    for party in gone { _ = @withdraw(party) }
   }
 }

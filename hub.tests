@@ -4,6 +4,8 @@ import ./rendezvous { Interaction }
 
 locked port Meeting = Hub<Int>
 
+const paces: List<Pace> = [:at_once, :on_commit, :patient(15ms)]
+
 // Each party has one step, which has the party's own number. Each group is an interaction.
 fn engine_of(party_count: Size, groups: List<List<u32>>) -> Engine<Int> {
   var engine = Engine<Int>.new()
@@ -100,7 +102,7 @@ test "closing ends every wait, but a commit before it stands"
 
 test "closing ends a wait at once, however long it has lasted" {
   delay = each(1ms, longest_nap - 1ms, longest_nap + 1ms, 1s)
-  with Meeting = new(engine_of(3, [[0, 1, 2]]), each(Pace.all)) {
+  with Meeting = new(engine_of(3, [[0, 1, 2]]), each(paces)) {
     sim.set_max_delay(0ms)
     start = Clock.monotonic()
     _ = tasks.all(
@@ -226,7 +228,7 @@ test "a commit leaves out every controller that crashed, and nobody else" {
   living = [0, 1, 2, 3, 4].filter(party => party == 0 or each(false, true))
   partner = living.first_where(party => party is 1 | 2) else 3
   expected = living.filter(party => party is not 1 | 2 or party == partner)
-  with Meeting = new(engine, each(Pace.all)) {
+  with Meeting = new(engine, each(paces)) {
     for party in 1..5 {
       if not living.has(party) { crash_while_waiting(party) }
     }
@@ -298,7 +300,7 @@ test "a meet times out as soon as its time is up and its thread is free" (
   sim.set_max_delay(0ms)
   timeout = tick * ticks + tick / 2  // So that it never ties with a turn.
   nap = nap_ms.map(ms => 1ms * ms) else forever
-  var hub = new(engine_of(2, [[0, 1]]), each(Pace.all), nap)
+  var hub = new(engine_of(2, [[0, 1]]), each(paces), nap)
   wake = hub.mailboxes[0].wake
   while is_spinning and hub.mailboxes[0].budgets[Int(Awaited.parties)].grant(4000) == 0 {}
 
@@ -342,7 +344,7 @@ test "a stray wake makes a timeout neither early nor late" {
 }
 
 test "a commit reaches every party at once, however long each has waited" {
-  pace = each(Pace.all)
+  pace = each(paces)
   delays = [each(0ms, 18ms), each(0ms, 18ms), 19ms]
   with Meeting = new(engine_of(3, [[0, 1, 2]]), pace) {
     sim.set_max_delay(0ms)
@@ -354,7 +356,7 @@ test "a commit reaches every party at once, however long each has waited" {
       },
       () => tasks.each_index(3, party => {
         expect after(delays[party], () => attend(party, party)) == :met(Interaction(0), [0, 1, 2])
-        expect Clock.monotonic() - start == if pace is :at_once { 19ms } else { 20ms }
+        expect Clock.monotonic() - start == if pace is :on_commit { 20ms } else { 19ms }
       }),
     )
   }
@@ -430,7 +432,7 @@ test "a hub's own nap is how long a wake that's lost goes unnoticed" {
 }
 
 test "parties that meet often enough to spin miss no commit, and still time out" {
-  pace = each(Pace.all)
+  pace = each(paces)
   with Meeting = new(engine_of(3, [[0, 1, 2]]), pace) {
     tasks.cancel_when(
       () => tasks.each_index(3, party => {
@@ -732,7 +734,7 @@ test "however controllers are stopped, each participant is given a commit once, 
 test "a herald that has few or many to wake is given its commit once" {
   count = most_quick_wakes + each(0..4)
   everyone = List.filled_by(count, party => party)
-  with Meeting = new(engine_of(count, [everyone.map(party => u32(party))]), each(Pace.all)) {
+  with Meeting = new(engine_of(count, [everyone.map(party => u32(party))]), each(paces)) {
     sim.set_max_delay(0ms)
     for _ in 0..2 {
       start = Clock.monotonic()

@@ -548,7 +548,11 @@ internal fn Engine.contenders_where(edit self, matches: fn(Party) -> Bool) -> Li
 }
 
 // Looks among an interaction's required parties, and the listeners that are ready.
-inline fn Engine.parties_where(self, interaction: u32, matches: fn(Party) -> Bool) -> List<Party> {
+internal inline fn Engine.parties_where(
+  self,
+  interaction: u32,
+  matches: fn(Party) -> Bool,
+) -> List<Party> {
   state = @interactions[interaction]
   var found = List<Party>()
   for offset in @offsets[state.first_offset..state.end_offset] {

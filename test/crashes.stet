@@ -62,7 +62,7 @@ fn declare(role: Role) -> Engine<Int> {
 
 fn main() {
   for role in Role.all {
-    for pace in hub.Pace.all {
+    for pace in [hub.Pace.at_once, :on_commit] {
       Console.print("{role}, {pace}")
       with Meeting = hub.new(declare(role), pace) {
         crash_the_others()

@@ -1,0 +1,174 @@
+// Decides what fires at the patient pace, by the rules in NOTES.md.
+//
+// Each party has a *stake* in every enabled interaction that names it, so a change is followed from
+// party to party, and never looks at the rest of the hub. A party's *leader* is the best of those
+// that would use its offer. An interaction that isn't held is free once it leads all its parties.
+
+part of hub
+
+type Holds {
+  parties: List<PartyHolds> = [],
+  interactions: List<Hold> = [],
+  touched: List<Party> = [],        // Their leaders may have changed, or have been let go.
+  candidates: Heap<Rank> = Heap(),  // The leaders that may be free.
+}
+
+type PartyHolds {
+  stakes: Map<u32, Stake> = Map(),  // By interaction.
+  leader: u32? = none,
+  is_late: Bool = false,
+  is_touched: Bool = false,
+}
+
+// `due` is when the party next sees to the interaction, by its own count (patience.stet).
+type Stake { step: Step, due: Duration? = none }
+
+// All but the cast mean something only while the interaction is enabled.
+type Hold { cast: Cast, rank: Rank, has_patience: Bool = false, is_candidate: Bool = false }
+
+fn Holds.of<T: Owned>(engine: Engine<T>) -> Holds {
+  var holds = Holds { parties: List.filled(engine.party_count(), PartyHolds {}) }
+  for cast in engine.casts() {
+    holds.interactions.push(Hold { cast, rank: engine.rank_of(u32(holds.interactions.size)) })
+  }
+
+  holds
+}
+
+fn Holds.touch(edit self, party: Party) {
+  if not replace(edit @parties[Int(party)].is_touched, true) { @touched.push(party) }
+}
+
+// An interaction can't be free unless it leads its first party, so it's enough to look there.
+fn Holds.reconsider(edit self, interaction: u32) {
+  @touch(@interactions[interaction].cast.required[0].party)
+}
+
+// For a party that has come, gone or become late.
+fn Holds.reconsider_stakes(edit self, party: Party) {
+  for at in 0..@parties[Int(party)].stakes.size {
+    @reconsider(@parties[Int(party)].stakes.key_at(at))
+  }
+
+  @touch(party)
+}
+
+fn Holds.enable(edit self, rank: Rank) {
+  interaction = rank.interaction
+  @interactions[interaction].rank = rank
+  @interactions[interaction].has_patience = true
+  for at in 0..@interactions[interaction].cast.size() {
+    Seat { party, step } = @interactions[interaction].cast.seat(at)
+    @parties[Int(party)].stakes[interaction] = Stake { step }
+    @touch(party)
+  }
+}
+
+fn Holds.disable(edit self, interaction: u32) {
+  for at in 0..@interactions[interaction].cast.size() {
+    party = @interactions[interaction].cast.seat(at).party
+    @parties[Int(party)].stakes.swap_remove(interaction)
+    @touch(party)
+  }
+}
+
+fn Hub.is_enabled(self, interaction: u32) -> Bool { @engine.is_enabled(Interaction(interaction)) }
+
+fn Hub.is_awaited(self, party: Party) -> Bool {
+  not @has_offer(party) and not @holds.parties[Int(party)].is_late
+}
+
+fn Hub.is_held(self, interaction: u32) -> Bool {
+  hold = @holds.interactions[interaction]
+  hold.has_patience and hold.cast.listeners.any(seat => @is_awaited(seat.party))
+}
+
+// The party has just made an offer, which enabled these interactions.
+fn Hub.note_arrival(edit self, party: Party, enabled: [u32]) {
+  @holds.parties[Int(party)].is_late = false
+  for interaction in enabled { @holds.enable(@engine.rank_of(interaction)) }
+  @holds.reconsider_stakes(party)
+}
+
+// The party's offer has just been used or withdrawn.
+fn Hub.note_departure(edit self, party: Party) {
+  for interaction in @holds.parties[Int(party)].stakes.keys() {
+    if not @is_enabled(interaction) { @holds.disable(interaction) }
+  }
+
+  @holds.reconsider_stakes(party)
+}
+
+// Ends these interactions' holds for good. Nobody becomes late until all have been looked at, so
+// their order doesn't matter.
+fn Hub.lose_patience(edit self, interactions: [u32]) {
+  var late = Set<Party>()
+  for interaction in interactions {
+    if not replace(edit @holds.interactions[interaction].has_patience, false) { continue }
+    for seat in @holds.interactions[interaction].cast.listeners {
+      if @is_awaited(seat.party) { late.add(seat.party) }
+    }
+
+    @holds.reconsider(interaction)
+  }
+
+  for party in late {
+    @holds.parties[Int(party)].is_late = true
+    @holds.reconsider_stakes(party)
+  }
+}
+
+// The caller is the party whose offer led to this. It needn't be in what fires.
+fn Hub.fire_what_is_free(edit self, caller: Party?) {
+  while @next_candidate() is some(interaction) {
+    if not @is_free(interaction) or @drop_stopped(interaction) { continue }
+    commit = Frozen.of(@engine.commit_chosen(interaction))
+    is_callers = commit.participants.any(each => caller == each.party)
+    @deliver(commit, if is_callers { caller } else { none })
+  }
+}
+
+// Withdraws the offers that stopped controllers left in an interaction, and says if there were any.
+fn Hub.drop_stopped(edit self, interaction: u32) -> Bool {
+  gone = @engine.parties_where(interaction, party => @mailboxes[Int(party)].is_abandoned())
+  for party in gone { _ = @withdraw(party) }
+  not gone.is_empty()
+}
+
+// The best goes first, since it may take a party that another has to wait for.
+fn Hub.next_candidate(edit self) -> u32? {
+  while @holds.touched.pop() is some(party) {
+    leader = @leader_of(party)
+    @holds.parties[Int(party)].leader = leader
+    @holds.parties[Int(party)].is_touched = false
+    edit hold = @holds.interactions[leader else continue]
+    if not replace(edit hold.is_candidate, true) {
+      @holds.candidates.push(hold.rank, Rank.goes_before)
+    }
+  }
+
+  interaction = (try @holds.candidates.pop(Rank.goes_before)).interaction
+  @holds.interactions[interaction].is_candidate = false
+  interaction
+}
+
+fn Hub.leader_of(self, party: Party) -> u32? {
+  if not @engine.has_offer(party) { return none }
+  var best: Rank? = none
+  for interaction, stake in @holds.parties[Int(party)].stakes {
+    rank = @holds.interactions[interaction].rank
+    if best is some(other) and other.goes_before(rank) { continue }
+    if @engine.has_offer_of(stake.step) { best = rank }
+  }
+
+  best?.interaction
+}
+
+fn Hub.is_free(self, interaction: u32) -> Bool {
+  cast = @holds.interactions[interaction].cast
+  cast.required.all(seat => @holds.parties[Int(seat.party)].leader == interaction)
+    and not @is_held(interaction)
+    and cast.listeners.all(seat => {
+      @holds.parties[Int(seat.party)].leader == interaction or not @engine.has_offer_of(seat.step)
+    })
+}

@@ -1,0 +1,68 @@
+// Offers and waits at the patient pace. There's no coordinator, so the parties keep the time.
+//
+// An interaction is enabled by an offer, and lasts no longer than that offer does. So its patience
+// runs out when that party has waited for the patience. Each party counts the time from its own
+// offer by adding up its timers, since a clock would need another grant from every user of a hub.
+
+part of hub
+
+fn Hub.offer_patiently(edit self, party: Party, steps: [Step], take readings: T, patience: Duration)
+    fails Refusal {
+  enabled = @engine.offer_and_list(party, steps, readings)
+  @note_arrival(party, enabled)
+  for _, edit stake in @holds.parties[Int(party)].stakes { stake.due = patience }
+  @fire_what_is_free(caller: party)
+}
+
+// Waits as `meet` does, and sees to the party's interactions when the patience is up.
+fn wait_patiently<T: Owned>(
+  hub: port Hub<T>,
+  party: Party,
+  wait: Wait,
+  patience: Duration,
+  timeout: Duration,
+) -> Frozen<Commit<T>> fails Missed {
+  var why = Missed.closed
+  early = tasks.limit_waits(timeout, () => {
+    commit = tasks.limit_waits(patience, () => {
+      (end, spun) = wait.take_nap(timeout)
+      if hub.end_nap(party, end, spun) is some(answer) { return some(pass_on(hub, party, answer)) }
+      _ = wait.wake.wait_until(forever, () => hub.is_answered(party))
+      none
+    })
+
+    if commit is none and not wait_on(hub, party, wait.wake, patience) { why = interruption() }
+    commit
+  })
+
+  if early is some(commit) { return commit }
+
+  // A commit wins over a timeout that arrives with it.
+  if why is :timed_out and timeout >= patience and not tasks.is_canceled() {
+    hub.keep_time(party, patience)
+  }
+
+  pass_on(hub, party, hub.leave(party) else fail why)
+}
+
+// Goes on after the first patience. Returns false if it's interrupted before it's answered.
+fn wait_on<T: Owned>(
+  hub: port Hub<T>,
+  party: Party,
+  wake: tasks.Notify,
+  patience: Duration,
+) -> Bool {
+  if not tasks.is_canceled() { hub.keep_time(party, patience) }
+  wake.wait_until(forever, () => hub.is_answered(party))
+}
+
+// The party has waited for at least `time`.
+internal fn Hub.keep_time(edit self, party: Party, time: Duration) uses tasks {
+  if @is_answered(party) { return }
+  stakes = @holds.parties[Int(party)].stakes
+  @lose_patience(stakes.filter_map((interaction, stake) => {
+    if (try stake.due) <= time { interaction } else { none }
+  }))
+
+  @fire_what_is_free(caller: none)
+}

@@ -1,0 +1,99 @@
+// Examples of the patient pace. Times are in milliseconds, and the patience is 100 unless it's
+// given.
+import rendezvous { Engine, Step }
+import ./calls { Call, Ending, Script }
+
+data Rule { required: List<Int>, listeners: List<Int> = [], priority: Int = 0 }
+
+// Each party has one step, which has the party's own number.
+fn engine_of(party_count: Size, rules: [Rule]) -> Engine<Int> {
+  var engine = Engine<Int>.new()
+  for _ in 0..party_count { _ = engine.add_step(engine.add_party()) }
+  for rule in rules {
+    _ = engine.add_interaction(ids(rule.required), ids(rule.listeners), rule.priority)
+  }
+
+  engine
+}
+
+fn ids(steps: [Int]) -> List<Step> { steps.map(step => Step(u32(step))) }
+
+// The party offers its one step, and its number as the reading.
+fn offer(party: Int, at: Int) -> Call { Call { at, party, steps: [party], reading: party } }
+
+fn got(at: Int, interaction: Int, readings: List<Int>) -> (Int, Ending) {
+  (at, :got(interaction, readings))
+}
+
+fn timed_out(at: Int) -> (Int, Ending) { (at, :missed(:timed_out)) }
+
+const left_waiting: (Int, Ending) = (1000, :missed(:closed))
+
+fn play(take engine: Engine<Int>, calls: List<Call>) -> List<(Int, Ending)> {
+  Script { calls }.play(engine).endings
+}
+
+// Party 0 acts alone, and party 1 listens.
+fn overheard() -> Engine<Int> { engine_of(2, [Rule { required: [0], listeners: [1] }]) }
+
+test "fans that share a listener take turns with it, and don't hold up a third" {
+  heard = [0, 1].map(fan => Rule { required: [fan], listeners: [3] })
+  fans = [(0, 0), (1, 10), (2, 15)].map(((fan, at)) => Call { ..offer(fan, at), reading: fan + 1 })
+  panels = [20, 50].map(at => Call { ..offer(3, at), reading: 0 })
+  (first, second) = (got(20, 0, [1, 0]), got(50, 1, [2, 0]))
+  expect play(engine_of(4, heard + [Rule { required: [2] }]), fans + panels)
+    == [first, second, got(15, 2, [3]), first, second]
+}
+
+test "a listener that's offering only other steps isn't waited for" {
+  expect play(overheard(), [offer(0, 0), Call { ..offer(1, 30), steps: [] }])
+    == [got(30, 0, [0]), left_waiting]
+}
+
+test "a listener that never came is late until its next offer, which a refused call isn't" {
+  refused = Call { ..offer(1, 105), steps: [0] }
+  glance = Call { ..offer(1, 120), timeout: 0 }
+  expect play(overheard(), [offer(0, 0), refused, offer(0, 110), glance, offer(0, 130)])
+    == [got(100, 0, [0]), (105, :refused), got(110, 0, [0]), timed_out(120), got(230, 0, [0])]
+}
+
+test "the patience may be none, less, shorter than a nap or forever" {
+  (patience, at) = each((0s, 0), (-1s, 0), (1us, 1), (3ms, 3), (forever, 900), (forever * 9, 900))
+  script = Script {
+    calls: [offer(0, 0), Call { ..offer(1, 900), steps: [], timeout: 0 }],
+    patience,
+  }
+
+  expect script.play(overheard()).endings[0] == got(at, 0, [0])
+}
+
+test "a timeout as long as the patience lets it run out, and a shorter one makes nobody late" {
+  expect play(overheard(), [Call { ..offer(0, 0), timeout: 100 }]) == [got(100, 0, [0])]
+  expect play(overheard(), [Call { ..offer(0, 0), timeout: 99 }, offer(0, 110)])
+    == [timed_out(99), got(210, 0, [0])]
+}
+
+test "what's blocked waits past its own patience, and a timeout or a cancel frees it at once" {
+  // Party 0's own interaction is held for party 2 until 100, and the better one for party 3.
+  engine = engine_of(4, [
+    Rule { required: [0], listeners: [2] },
+    Rule { required: [1], listeners: [0, 3], priority: 1 },
+  ])
+
+  better = offer(1, 50)
+  expect play(engine, [offer(0, 0), better]) == [got(150, 1, [1, 0]), got(150, 1, [1, 0])]
+  expect play(engine, [offer(0, 0), Call { ..better, timeout: 70 }])
+    == [got(120, 0, [0]), timed_out(120)]
+  expect play(engine, [offer(0, 0), Call { ..better, canceled_at: 120 }])
+    == [got(120, 0, [0]), (120, :missed(:canceled))]
+}
+
+test "a party that becomes late frees whatever else was held for it" {
+  engine = engine_of(3, [0, 1].map(party => Rule { required: [party], listeners: [2] }))
+  expect play(engine, [offer(0, 0), offer(1, 60)]) == [got(100, 0, [0]), got(100, 1, [1])]
+}
+
+test "a coordinator's commit fires what's held, and makes nobody late" {
+  record = Script { calls: [offer(0, 0), offer(0, 150)], commit_at: 80 }.play(overheard())
+  expect record.fired == 1 and record.endings == [got(80, 0, [0]), got(250, 0, [0])]
+}
