@@ -14,6 +14,8 @@ type Holds {
 }
 
 type PartyHolds {
+  required_by: List<u32> = [],      // The highest priority comes first.
+  watched: Set<u32> = Set(),        // Those of them that have watchers (rivals.stet).
   stakes: Map<u32, Stake> = Map(),  // By interaction.
   leader: u32? = none,
   is_late: Bool = false,
@@ -23,13 +25,25 @@ type PartyHolds {
 // `due` is when the party next sees to the interaction, by its own count (patience.stet).
 type Stake { step: Step, due: Duration? = none }
 
-// All but the cast mean something only while the interaction is enabled.
-type Hold { cast: Cast, rank: Rank, has_patience: Bool = false, is_candidate: Bool = false }
+type Hold {
+  cast: Cast,
+  rank: Rank,  // As of when it was last enabled.
+  has_patience: Bool = false,
+  rival: u32? = none,  // The one that it watches, while it's held for rivals.
+  watchers: Set<u32> = Set(),
+  is_candidate: Bool = false,
+}
 
 fn Holds.of<T: Owned>(engine: Engine<T>) -> Holds {
   var holds = Holds { parties: List.filled(engine.party_count(), PartyHolds {}) }
   for cast in engine.casts() {
-    holds.interactions.push(Hold { cast, rank: engine.rank_of(u32(holds.interactions.size)) })
+    interaction = u32(holds.interactions.size)
+    for seat in cast.required { holds.parties[Int(seat.party)].required_by.push(interaction) }
+    holds.interactions.push(Hold { cast, rank: engine.rank_of(interaction) })
+  }
+
+  for edit party in holds.parties {
+    party.required_by.sort_with((a, b) => engine.rank_of(a).priority > engine.rank_of(b).priority)
   }
 
   holds
@@ -65,6 +79,7 @@ fn Holds.enable(edit self, rank: Rank) {
 }
 
 fn Holds.disable(edit self, interaction: u32) {
+  @unwatch(interaction)
   for at in 0..@interactions[interaction].cast.size() {
     party = @interactions[interaction].cast.seat(at).party
     @parties[Int(party)].stakes.swap_remove(interaction)
@@ -80,7 +95,8 @@ fn Hub.is_awaited(self, party: Party) -> Bool {
 
 fn Hub.is_held(self, interaction: u32) -> Bool {
   hold = @holds.interactions[interaction]
-  hold.has_patience and hold.cast.listeners.any(seat => @is_awaited(seat.party))
+  hold.rival is not none
+    or (hold.has_patience and hold.cast.listeners.any(seat => @is_awaited(seat.party)))
 }
 
 // The party has just made an offer, which enabled these interactions.
@@ -88,6 +104,10 @@ fn Hub.note_arrival(edit self, party: Party, enabled: [u32]) {
   @holds.parties[Int(party)].is_late = false
   for interaction in enabled { @holds.enable(@engine.rank_of(interaction)) }
   @holds.reconsider_stakes(party)
+
+  var unsettled = copy enabled
+  @rule_out_rivals(party, edit unsettled)
+  @hold_for_rivals(unsettled)
 }
 
 // The party's offer has just been used or withdrawn.
@@ -102,20 +122,25 @@ fn Hub.note_departure(edit self, party: Party) {
 // Ends these interactions' holds for good. Nobody becomes late until all have been looked at, so
 // their order doesn't matter.
 fn Hub.lose_patience(edit self, interactions: [u32]) {
-  var late = Set<Party>()
+  var late = @awaited_for_rivals(interactions)
   for interaction in interactions {
     if not replace(edit @holds.interactions[interaction].has_patience, false) { continue }
     for seat in @holds.interactions[interaction].cast.listeners {
       if @is_awaited(seat.party) { late.add(seat.party) }
     }
 
+    @holds.unwatch(interaction)
     @holds.reconsider(interaction)
   }
 
+  var unsettled = List<u32>()
   for party in late {
     @holds.parties[Int(party)].is_late = true
     @holds.reconsider_stakes(party)
+    @rule_out_rivals(party, edit unsettled)
   }
+
+  @hold_for_rivals(unsettled)
 }
 
 // The caller is the party whose offer led to this. It needn't be in what fires.

@@ -14,7 +14,7 @@
 
 pub module
 
-part holds, patience
+part holds, patience, rivals
 
 import tasks
 import ./ready_queue { Rank }

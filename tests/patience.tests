@@ -1,6 +1,6 @@
 // Examples of the patient pace. Times are in milliseconds, and the patience is 100 unless it's
 // given.
-import rendezvous { Engine, Step }
+import rendezvous { Engine, Party, Readings, Step }
 import ./calls { Call, Ending, Script }
 
 data Rule { required: List<Int>, listeners: List<Int> = [], priority: Int = 0 }
@@ -37,8 +37,8 @@ fn play(take engine: Engine<Int>, calls: List<Call>) -> List<(Int, Ending)> {
 fn overheard() -> Engine<Int> { engine_of(2, [Rule { required: [0], listeners: [1] }]) }
 
 test "fans that share a listener take turns with it, and don't hold up a third" {
-  heard = [0, 1].map(fan => Rule { required: [fan], listeners: [3] })
-  fans = [(0, 0), (1, 10), (2, 15)].map(((fan, at)) => Call { ..offer(fan, at), reading: fan + 1 })
+  heard = [0, 1].map(n => Rule { required: [n], listeners: [3] })
+  fans = [(0, 0), (1, 10), (2, 15)].map(((n, at)) => Call { ..offer(n, at), reading: n + 1 })
   panels = [20, 50].map(at => Call { ..offer(3, at), reading: 0 })
   (first, second) = (got(20, 0, [1, 0]), got(50, 1, [2, 0]))
   expect play(engine_of(4, heard + [Rule { required: [2] }]), fans + panels)
@@ -96,4 +96,105 @@ test "a party that becomes late frees whatever else was held for it" {
 test "a coordinator's commit fires what's held, and makes nobody late" {
   record = Script { calls: [offer(0, 0), offer(0, 150)], commit_at: 80 }.play(overheard())
   expect record.fired == 1 and record.endings == [got(80, 0, [0]), got(250, 0, [0])]
+}
+
+const fan = 0
+const damper = 1
+const door = 2
+const panel = 3
+const trim_step = 4
+
+const purge = 0
+const trim = 1
+
+fn is_smoky(readings: Readings<Int>) -> Bool { readings.at(damper) > 10 }
+
+fn zone() -> Engine<Int> {
+  var engine = engine_of(4, [])
+  _ = engine.add_interaction(ids([fan, damper, door]), ids([panel]), 9, is_smoky)
+  _ = engine.add_interaction([engine.add_step(Party(fan))])
+  engine
+}
+
+fn fan_at(at: Int) -> Call { Call { at, party: fan, steps: [fan, trim_step], reading: 1 } }
+
+fn damper_at(at: Int) -> Call { Call { ..offer(damper, at), reading: 30 } }
+
+fn door_at(at: Int) -> Call { Call { ..offer(door, at), reading: 3 } }
+
+fn panel_at(at: Int) -> Call { Call { ..offer(panel, at), reading: 0 } }
+
+fn trimmed(at: Int) -> (Int, Ending) { got(at, trim, [1]) }
+
+test "the trim is held until the purge has had its chance" {
+  expect play(zone(), [panel_at(0), fan_at(0), damper_at(20), door_at(40)])
+    == List.filled(4, got(40, purge, [1, 30, 3, 0]))
+}
+
+test "the trim fires as soon as the purge's condition turns out to be false" {
+  expect play(zone(), [panel_at(0), fan_at(0), Call { ..damper_at(20), reading: 5 }, door_at(40)])
+    == [left_waiting, trimmed(40), left_waiting, left_waiting]
+}
+
+test "the trim fires as soon as the damper offers without its step" {
+  expect play(zone(), [panel_at(0), fan_at(0), Call { ..damper_at(20), steps: [] }, door_at(40)])
+    == [left_waiting, trimmed(20), left_waiting, left_waiting]
+}
+
+test "with no patience, the trim fires at once" {
+  script = Script { calls: [panel_at(0), fan_at(0), damper_at(20), door_at(40)], patience: 0s }
+  expect script.play(zone()).endings == [left_waiting, trimmed(0), left_waiting, left_waiting]
+}
+
+test "a rival isn't waited for while any of its parties is late" {
+  glance = Call { ..door_at(140), timeout: 10 }
+  expect play(zone(), [fan_at(0), fan_at(110), damper_at(120), fan_at(130), glance, fan_at(160)])
+    == [trimmed(100), trimmed(110), left_waiting, trimmed(130), timed_out(150), trimmed(260)]
+}
+
+// The purge is then held for the panel until 160, and the trim waits behind it.
+fn three_offers() -> List<Call> { [fan_at(0), damper_at(20), door_at(60)] }
+
+test "the trim waits past its own patience while the purge is held for the panel" {
+  expect play(zone(), three_offers()) == List.filled(3, got(160, purge, [1, 30, 3]))
+  expect play(zone(), three_offers() + [panel_at(130)])
+    == List.filled(4, got(130, purge, [1, 30, 3, 0]))
+}
+
+test "when the door times out, the trim isn't held for the purge again" {
+  var calls = three_offers()
+  calls[door].timeout = 20
+  expect play(zone(), calls) == [trimmed(80), left_waiting, timed_out(80)]
+}
+
+test "when the fan times out, nothing fires" {
+  var calls = three_offers()
+  calls[fan].timeout = 80
+  expect play(zone(), calls) == [timed_out(80), left_waiting, left_waiting]
+}
+
+test "closing the hub fires neither the purge nor the trim" {
+  expect Script { calls: three_offers(), close_at: 80 }.play(zone()).endings
+    == List.filled(3, (80, Ending.missed(:closed)))
+}
+
+test "a coordinator's commit fires the purge without the panel" {
+  record = Script { calls: three_offers(), commit_at: 80 }.play(zone())
+  expect record.fired == 1 and record.endings == List.filled(3, got(80, purge, [1, 30, 3]))
+}
+
+fn is_never_true(_readings: Readings<Int>) -> Bool { false }
+
+test "two trims that waited for the same rival both fire, though the first makes it possible again" {
+  var engine = engine_of(2, [Rule { required: [0] }, Rule { required: [1] }])
+  joint = [0, 1].map(party => engine.add_step(Party(u32(party))))
+  _ = engine.add_interaction(joint, priority: 1, condition: is_never_true)
+  calls = [0, 1].map(party => Call { ..offer(party, 30 * party), steps: [party, party + 2] })
+  expect play(engine, calls) == [got(30, 0, [0]), got(30, 1, [1])]
+}
+
+test "the parties of every possible rival become late, and an equal is no rival" {
+  rivals = [1, 2].map(other => Rule { required: [0, other], priority: other })
+  engine = engine_of(4, [Rule { required: [0] }, Rule { required: [0, 3] }] + rivals)
+  expect play(engine, [offer(0, 0), offer(0, 110)]) == [got(100, 0, [0]), got(110, 0, [0])]
 }
