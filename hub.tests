@@ -153,12 +153,19 @@ test "a coordinator's commit picks the longest enabled"
 
 const rounds = 3
 
+// The paces, with a patience that's as short as the timeouts that race with it.
+table Racing | pace: Pace {
+  at_once    | :at_once
+  on_commit  | :on_commit
+  patient    | :patient(2ms)
+}
+
 test "when timeouts race with commits, all the parties hear of an interaction or none does" (
   timeouts: [u8; 4],
-  is_paced: Bool,
+  racing: Racing,
 ) {
   groups: List<List<u32>> = [[0, 1], [1, 2, 3], [0, 3]]
-  with Meeting = new(engine_of(4, groups), if is_paced { :on_commit } else { :at_once }) {
+  with Meeting = new(engine_of(4, groups), racing.pace) {
     simulate(only: [], () => {
       // Every offer's readings are its own serial number. The fifth thread is the coordinator.
       logs = cores.map([0, 1, 2, 3, 4], party => List.filled_by(rounds, round => {
@@ -696,21 +703,21 @@ fn expect_each_commit_given_once(outcomes: [Outcome?]) -> Int {
 
 test "however controllers are stopped, each participant is given a commit once, and nobody else is" (
   calls: [[Call; turns_each - 1]; 4],
-  is_paced: Bool,
+  racing: Racing,
   closes_after: u8,
 ) {
   sim.set_max_delay(0ms)
   sim.allow_panics(4 * turns_each)
   var engine = engine_of(4, [[0, 1], [0, 2], [1, 2, 3]])
   _ = engine.add_interaction([Step(3)], listeners: [Step(0), Step(1)])
-  with Meeting = new(engine, if is_paced { :on_commit } else { :at_once }), Told = Ledger {} {
+  with Meeting = new(engine, racing.pace), Told = Ledger {} {
     simulate(only: [], () => {
       (fired, _) = tasks.all(
         () => {
           var count = 0
-          for _ in 0..4 + closes_after % 32 {
+          for turn in 0..4 + closes_after % 32 {
             _ = tasks.sleep(1ms)
-            count += Meeting.commit()
+            if racing is not :patient or turn % 8 == 7 { count += Meeting.commit() }
           }
 
           Meeting.close()
@@ -726,7 +733,7 @@ test "however controllers are stopped, each participant is given a commit once, 
       )
 
       given = expect_each_commit_given_once(Told.outcomes())
-      if is_paced { expect given == fired }
+      if racing is :on_commit { expect given == fired }
     })
   }
 }

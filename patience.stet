@@ -3,15 +3,35 @@
 // An interaction is enabled by an offer, and lasts no longer than that offer does. So its patience
 // runs out when that party has waited for the patience. Each party counts the time from its own
 // offer by adding up its timers, since a clock would need another grant from every user of a hub.
+//
+// Any party may be stopped, so each one sees to its enabled interactions at least once in every
+// patience. A party that has none sleeps until one is enabled.
 
 part of hub
 
 fn Hub.offer_patiently(edit self, party: Party, steps: [Step], take readings: T, patience: Duration)
     fails Refusal {
-  enabled = @engine.offer_and_list(party, steps, readings)
+  var enabled = @engine.offer_and_list(party, steps, readings)
+  @drop_stopped_in(enabled)
+  enabled.retain(interaction => @is_enabled(interaction))
   @note_arrival(party, enabled)
   for _, edit stake in @holds.parties[Int(party)].stakes { stake.due = patience }
   @fire_what_is_free(caller: party)
+
+  for interaction in enabled {
+    if not @is_enabled(interaction) { continue }
+    asleep = @engine.parties_where(interaction, other => {
+      other != party and @mailboxes[Int(other)].sleep is :asleep
+    })
+
+    for other in asleep { @mailboxes[Int(other)].wake.wake_all() }
+  }
+}
+
+fn Hub.drop_stopped_in(edit self, interactions: [u32]) {
+  for interaction in interactions {
+    if @is_enabled(interaction) { _ = @drop_stopped(interaction) }
+  }
 }
 
 // Waits as `meet` does, and sees to the party's interactions when the patience is up.
@@ -39,7 +59,7 @@ fn wait_patiently<T: Owned>(
 
   // A commit wins over a timeout that arrives with it.
   if why is :timed_out and timeout >= patience and not tasks.is_canceled() {
-    hub.keep_time(party, patience)
+    _ = hub.keep_time(party, patience, patience)
   }
 
   pass_on(hub, party, hub.leave(party) else fail why)
@@ -52,17 +72,40 @@ fn wait_on<T: Owned>(
   wake: tasks.Notify,
   patience: Duration,
 ) -> Bool {
-  if not tasks.is_canceled() { hub.keep_time(party, patience) }
-  wake.wait_until(forever, () => hub.is_answered(party))
+  var time = patience
+  while not tasks.is_canceled() {
+    match hub.keep_time(party, time, patience) {
+      :answered => return true
+      :idle => _ = wake.wait(forever)
+      :due_at(due) => {
+        if tasks.limit_waits(
+          due - time,
+          () => wake.wait_until(forever, () => hub.is_answered(party)),
+        ) {
+          return true
+        }
+
+        time = due
+      }
+    }
+  }
+
+  hub.is_answered(party)
 }
 
-// The party has waited for at least `time`.
-internal fn Hub.keep_time(edit self, party: Party, time: Duration) uses tasks {
-  if @is_answered(party) { return }
-  stakes = @holds.parties[Int(party)].stakes
-  @lose_patience(stakes.filter_map((interaction, stake) => {
+internal type Duty = answered | idle | due_at(Duration)
+
+// Sees to the interactions of a party that has waited for at least `time`, and says when it next
+// has to.
+internal fn Hub.keep_time(edit self, party: Party, time: Duration, patience: Duration) -> Duty
+    uses tasks {
+  if @is_answered(party) { return :answered }
+  @drop_stopped_in(@holds.parties[Int(party)].stakes.keys())
+  @lose_patience(@holds.parties[Int(party)].stakes.filter_map((interaction, stake) => {
     if (try stake.due) <= time { interaction } else { none }
   }))
 
   @fire_what_is_free(caller: none)
+  if @is_answered(party) { return :answered }
+  if @holds.parties[Int(party)].stakes.is_empty() { :idle } else { :due_at(time + patience) }
 }

@@ -198,3 +198,46 @@ test "the parties of every possible rival become late, and an equal is no rival"
   engine = engine_of(4, [Rule { required: [0] }, Rule { required: [0, 3] }] + rivals)
   expect play(engine, [offer(0, 0), offer(0, 110)]) == [got(100, 0, [0]), got(110, 0, [0])]
 }
+
+test "a controller that's stopped is left out of the purge, and its next call is an ordinary one" {
+  unlucky = each(damper, door)
+  var calls = three_offers()
+  calls.push(Call { ..calls[unlucky], at: 200, timeout: 5 })
+  calls[unlucky].stopped_at = 80
+  endings = play(zone(), calls)
+  expect endings[fan] == trimmed(100) and endings[unlucky] == (80, Ending.stopped)
+  expect endings[damper + door - unlucky] == left_waiting and endings[3] == timed_out(205)
+}
+
+test "a listener notices within a patience that the only required party was stopped" {
+  engine =
+    engine_of(3, [Rule { required: [0], listeners: [1, 2], priority: 1 }, Rule { required: [1] }])
+
+  expect play(engine, [Call { ..offer(0, 0), stopped_at: 20 }, offer(1, 10)])[1] == got(110, 1, [1])
+}
+
+test "so does a party that had long been asleep, with nothing enabled" {
+  engine = engine_of(4, [
+    Rule { required: [0], listeners: [1, 2], priority: 1 },
+    Rule { required: [3], listeners: [1] },
+  ])
+
+  calls = [offer(1, 0), Call { ..offer(0, 500), stopped_at: 520 }, offer(3, 510)]
+  expect play(engine, calls) == [got(600, 1, [3, 1]), (520, :stopped), got(600, 1, [3, 1])]
+}
+
+test "a stopped controller's offer enables nothing, so the trim is held for it only once" {
+  calls = [Call { ..damper_at(0), stopped_at: 5 }, fan_at(10), door_at(100), fan_at(120)]
+  expect play(zone(), calls) == [(5, :stopped), trimmed(110), left_waiting, trimmed(120)]
+}
+
+test "a controller that starts again frees what its old offer held up, before it offers" {
+  var calls = three_offers() + [damper_at(90)]
+  calls[damper].stopped_at = 80
+  expect play(zone(), calls) == [trimmed(90), (80, :stopped), left_waiting, left_waiting]
+}
+
+test "a listener that was stopped is waited for like any that's away, and then is late" {
+  calls = [Call { ..offer(1, 0), stopped_at: 5 }, offer(0, 10), offer(0, 120)]
+  expect play(overheard(), calls) == [(5, :stopped), got(110, 0, [0]), got(120, 0, [0])]
+}
