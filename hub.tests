@@ -758,3 +758,37 @@ test "a herald that has few or many to wake is given its commit once" {
     }
   }
 }
+
+// A party that only posts its offer is like one whose thread is then kept busy.
+test "a hold ends neither early nor much late, though the thread that enabled it is kept busy" (
+  fan_ms: u8,
+  damper_ms: u8,
+  is_heard: Bool,
+) {
+  sim.set_max_delay(0ms)
+  patience = each(3ms, 100ms)
+
+  // The fan has an interaction of its own to time too. Parties 2 and 3 never come.
+  var engine = engine_of(4, [])
+  joint = if is_heard {
+    engine.add_interaction([Step(damper)], [Step(fan), Step(2)], 1)
+  } else {
+    engine.add_interaction([Step(damper), Step(fan)], [Step(2)], 1)
+  }
+
+  _ = engine.add_interaction([Step(fan)], [Step(3)])
+  enabled_at = 1ms * fan_ms + min(1ms * damper_ms, patience - 1ms)
+  with Meeting = new(engine, :patient(patience)) {
+    start = Clock.monotonic()
+    (outcome, _) = tasks.all(
+      () => after(1ms * fan_ms, () => attend(fan, 35)),
+      () => {
+        _ = tasks.sleep(enabled_at)
+        _ = Meeting.post(Party(damper), [Step(damper)], 36)
+      },
+    )
+
+    expect outcome == :met(joint, [36, 35])
+    expect patience <= Clock.monotonic() - start - enabled_at <= patience + longest_nap + 1ms
+  }
+}

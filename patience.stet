@@ -4,8 +4,9 @@
 // runs out when that party has waited for the patience. Each party counts the time from its own
 // offer by adding up its timers, since a clock would need another grant from every user of a hub.
 //
-// Any party may be stopped, so each one sees to its enabled interactions at least once in every
-// patience. A party that has none sleeps until one is enabled.
+// But that party's thread may be kept busy, so the others time the interaction too, from when they
+// hear of it. And any party may be stopped, so each one sees to its enabled interactions at least
+// once in every patience. A party that has none sleeps until one is enabled.
 
 part of hub
 
@@ -47,7 +48,7 @@ fn wait_patiently<T: Owned>(
     commit = tasks.limit_waits(patience, () => {
       (end, spun) = wait.take_nap(timeout)
       if hub.end_nap(party, end, spun) is some(answer) { return some(pass_on(hub, party, answer)) }
-      _ = wait.wake.wait_until(forever, () => hub.is_answered(party))
+      _ = wait.wake.wait_until(forever, () => hub.take_news(party, patience, patience))
       none
     })
 
@@ -78,13 +79,11 @@ fn wait_on<T: Owned>(
       :answered => return true
       :idle => _ = wake.wait(forever)
       :due_at(due) => {
-        if tasks.limit_waits(
-          due - time,
-          () => wake.wait_until(forever, () => hub.is_answered(party)),
-        ) {
-          return true
-        }
+        is_answered = tasks.limit_waits(due - time, () => {
+          wake.wait_until(forever, () => hub.take_news(party, due, patience))
+        })
 
+        if is_answered { return true }
         time = due
       }
     }
@@ -107,5 +106,27 @@ internal fn Hub.keep_time(edit self, party: Party, time: Duration, patience: Dur
 
   @fire_what_is_free(caller: none)
   if @is_answered(party) { return :answered }
-  if @holds.parties[Int(party)].stakes.is_empty() { :idle } else { :due_at(time + patience) }
+  if @holds.parties[Int(party)].stakes.is_empty() { return :idle }
+  var next = time + patience
+  for _, edit stake in @holds.parties[Int(party)].stakes {
+    due = if stake.due is some(later) and later > time { later } else { time + patience }
+    stake.due = due
+    next = min(next, due)
+  }
+
+  :due_at(next)
+}
+
+// Starts to time what other parties have enabled, and returns whether this one is answered. The
+// caller's deadline is when its count will reach `time`.
+internal fn Hub.take_news(edit self, party: Party, time: Duration, patience: Duration) -> Bool
+    uses tasks {
+  // This is read under the lock, so that it's after those offers. What's left of a deadline may be
+  // rounded up to a whole millisecond.
+  now = time - tasks.deadline_left() + 1ms
+  for _, edit stake in @holds.parties[Int(party)].stakes {
+    stake.due = stake.due else (now + patience)
+  }
+
+  @is_answered(party)
 }
