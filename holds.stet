@@ -27,9 +27,9 @@ type Stake { step: Step, due: Duration? = none }
 
 type Hold {
   cast: Cast,
-  rank: Rank,  // As of when it was last enabled.
-  has_patience: Bool = false,
-  rival: u32? = none,  // The one that it watches, while it's held for rivals.
+  rank: Rank,                 // As of when it was last enabled.
+  timed_from: Party? = none,  // The party whose offer enabled it, until its patience runs out.
+  rival: u32? = none,         // The one that it watches, while it's held for rivals.
   watchers: Set<u32> = Set(),
   is_candidate: Bool = false,
 }
@@ -67,10 +67,10 @@ fn Holds.reconsider_stakes(edit self, party: Party) {
   @touch(party)
 }
 
-fn Holds.enable(edit self, rank: Rank) {
+fn Holds.enable(edit self, rank: Rank, by_party: Party) {
   interaction = rank.interaction
   @interactions[interaction].rank = rank
-  @interactions[interaction].has_patience = true
+  @interactions[interaction].timed_from = by_party
   for at in 0..@interactions[interaction].cast.size() {
     Seat { party, step } = @interactions[interaction].cast.seat(at)
     @parties[Int(party)].stakes[interaction] = Stake { step }
@@ -96,13 +96,13 @@ fn Hub.is_awaited(self, party: Party) -> Bool {
 fn Hub.is_held(self, interaction: u32) -> Bool {
   hold = @holds.interactions[interaction]
   hold.rival is not none
-    or (hold.has_patience and hold.cast.listeners.any(seat => @is_awaited(seat.party)))
+    or (hold.timed_from is not none and hold.cast.listeners.any(seat => @is_awaited(seat.party)))
 }
 
 // The party has just made an offer, which enabled these interactions.
 fn Hub.note_arrival(edit self, party: Party, enabled: [u32]) {
   @holds.parties[Int(party)].is_late = false
-  for interaction in enabled { @holds.enable(@engine.rank_of(interaction)) }
+  for interaction in enabled { @holds.enable(@engine.rank_of(interaction), party) }
   @holds.reconsider_stakes(party)
 
   var unsettled = copy enabled
@@ -124,7 +124,7 @@ fn Hub.note_departure(edit self, party: Party) {
 fn Hub.lose_patience(edit self, interactions: [u32]) {
   var late = @awaited_for_rivals(interactions)
   for interaction in interactions {
-    if not replace(edit @holds.interactions[interaction].has_patience, false) { continue }
+    @holds.interactions[interaction].timed_from = none
     for seat in @holds.interactions[interaction].cast.listeners {
       if @is_awaited(seat.party) { late.add(seat.party) }
     }

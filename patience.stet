@@ -13,8 +13,7 @@ part of hub
 fn Hub.offer_patiently(edit self, party: Party, steps: [Step], take readings: T, patience: Duration)
     fails Refusal {
   var enabled = @engine.offer_and_list(party, steps, readings)
-  @drop_stopped_in(enabled)
-  enabled.retain(interaction => @is_enabled(interaction))
+  @drop_stopped_in(edit enabled)
   @note_arrival(party, enabled)
   for _, edit stake in @holds.parties[Int(party)].stakes { stake.due = patience }
   @fire_what_is_free(caller: party)
@@ -29,10 +28,13 @@ fn Hub.offer_patiently(edit self, party: Party, steps: [Step], take readings: T,
   }
 }
 
-fn Hub.drop_stopped_in(edit self, interactions: [u32]) {
+// Keeps only those that are still enabled afterward.
+fn Hub.drop_stopped_in(edit self, edit interactions: List<u32>) {
   for interaction in interactions {
     if @is_enabled(interaction) { _ = @drop_stopped(interaction) }
   }
+
+  interactions.retain(interaction => @is_enabled(interaction))
 }
 
 // Waits as `meet` does, and sees to the party's interactions when the patience is up.
@@ -99,11 +101,11 @@ internal type Duty = answered | idle | due_at(Duration)
 internal fn Hub.keep_time(edit self, party: Party, time: Duration, patience: Duration) -> Duty
     uses tasks {
   if @is_answered(party) { return :answered }
-  @drop_stopped_in(@holds.parties[Int(party)].stakes.keys())
-  @lose_patience(@holds.parties[Int(party)].stakes.filter_map((interaction, stake) => {
-    if (try stake.due) <= time { interaction } else { none }
-  }))
-
+  var own = @holds.parties[Int(party)].stakes.keys()
+  @drop_stopped_in(edit own)
+  var overdue = @holds.overdue(party, time)
+  @drop_stopped_in(edit overdue)
+  @lose_patience(overdue)
   @fire_what_is_free(caller: none)
   if @is_answered(party) { return :answered }
   if @holds.parties[Int(party)].stakes.is_empty() { return :idle }
@@ -115,6 +117,21 @@ internal fn Hub.keep_time(edit self, party: Party, time: Duration, patience: Dur
   }
 
   :due_at(next)
+}
+
+// Returns the interactions whose patience is up. Those that one offer enabled go together, even if
+// this party is in only some of them.
+fn Holds.overdue(self, party: Party, time: Duration) -> List<u32> {
+  var offerers = Set<Party>(), found = List<u32>()
+  for interaction, stake in @parties[Int(party)].stakes {
+    offerer = @interactions[interaction].timed_from else continue
+    if not (stake.due is some(due) and due <= time and offerers.add(offerer)) { continue }
+    for each, _ in @parties[Int(offerer)].stakes {
+      if @interactions[each].timed_from == offerer { found.push(each) }
+    }
+  }
+
+  found
 }
 
 // Starts to time what other parties have enabled, and returns whether this one is answered. The

@@ -241,3 +241,14 @@ test "a listener that was stopped is waited for like any that's away, and then i
   calls = [Call { ..offer(1, 0), stopped_at: 5 }, offer(0, 10), offer(0, 120)]
   expect play(overheard(), calls) == [(5, :stopped), got(110, 0, [0]), got(120, 0, [0])]
 }
+
+test "what one offer enabled runs out of patience together, whoever's timer comes first" {
+  engine = engine_of(4, [
+    Rule { required: [0, 1], listeners: [2] },
+    Rule { required: [1], listeners: [3] },
+  ])
+
+  // Party 0 times only the joint step, but party 3 has to become late too.
+  expect play(engine, [offer(0, each(0, 100, 200)), offer(1, 200), offer(1, 310)])
+    == [got(300, 0, [0, 1]), got(300, 0, [0, 1]), got(310, 1, [1])]
+}
