@@ -1,0 +1,246 @@
+// Compares a patient hub with a plain version that's written from the rules' words, and that looks
+// at every interaction after every change. Times are in milliseconds.
+import random
+import rendezvous { Engine, Party, Readings, Step }
+import ./calls { Call, Ending, Script }
+
+const steps_each = 2
+
+fn owner(step: Int) -> Int { step / steps_each }
+
+// A reading is its call's number times this, plus a level.
+const levels = 3
+
+// An interaction's condition is that its required readings' levels add up to at least `threshold`.
+data Rule {
+  required: List<Int>,
+  listeners: List<Int>,
+  priority: Int,
+  threshold: Int,
+  enabled_at: Int? = none,
+  fired: Int = 0,  // How many commits there had been, with its last.
+  awaits_rivals: Bool = false,
+  is_patient: Bool = false,
+}
+
+data Model {
+  rules: List<Rule>,
+  patience: Int,
+  now: Int = 0,
+  commits: Int = 0,
+  calls: List<Call> = [],
+  endings: List<(Int, Ending)> = [],  // By call.
+  offers: Map<Int, Int> = Map(),      // Each waiting party's call.
+  late: Set<Int> = Set(),
+}
+
+fn Model.is_offered(self, step: Int) -> Bool {
+  @offers.get(owner(step)) is some(call) and @calls[call].steps.has(step)
+}
+
+fn Model.reading(self, step: Int) -> Int { @calls[@offers[owner(step)]].reading }
+
+fn Model.is_enabled(self, rule: Rule) -> Bool {
+  rule.required.all(step => @is_offered(step))
+    and rule.required.sum(step => @reading(step) % levels) >= rule.threshold
+}
+
+fn Model.away(self, steps: [Int]) -> List<Int> {
+  steps.map(owner).filter(party => not @offers.has(party))
+}
+
+fn Model.possible_rivals(self, rule: Rule) -> List<Rule> {
+  @rules.filter(rival => {
+    away = @away(rival.required)
+    rival.priority > rule.priority
+      and rival.required.any(step => rule.required.map(owner).has(owner(step)))
+      and not away.is_empty()
+      and not away.any(party => @late.has(party))
+      and rival.required.all(step => away.has(owner(step)) or @is_offered(step))
+  })
+}
+
+// The away parties that an enabled interaction is held for.
+fn Model.held_for(self, rule: Rule) -> List<Int> {
+  if not rule.is_patient { return [] }
+  rivals: List<Rule> = if rule.awaits_rivals { @possible_rivals(rule) } else { [] }
+  rivals.flat_map(rival => @away(rival.required))
+    + @away(rule.listeners).filter(party => not @late.has(party))
+}
+
+fn Model.steps_taken(self, rule: Rule) -> List<Int> {
+  (rule.required + rule.listeners).filter(step => @is_offered(step))
+}
+
+fn Model.recheck_everything(edit self) {
+  for id in 0..@rules.size {
+    var rule = @rules[id]
+    if not @is_enabled(rule) {
+      rule.enabled_at = none
+    } else if rule.enabled_at is none {
+      rule = Rule { ..rule, enabled_at: @now, awaits_rivals: true, is_patient: true }
+    }
+
+    if @possible_rivals(rule).is_empty() { rule.awaits_rivals = false }
+    @rules[id] = rule
+  }
+}
+
+// The best comes first.
+fn Model.enabled(self) -> List<Int> {
+  List
+    .filled_by(@rules.size, id => id)
+    .filter(id => @rules[id].enabled_at is not none)
+    .sorted_by(id => (-@rules[id].priority, @rules[id].enabled_at else 0, @rules[id].fired, id))
+}
+
+fn Model.first_free(self) -> Int? {
+  var wanted = Set<Int>()
+  for id in @enabled() {
+    parties = @steps_taken(@rules[id]).map(owner)
+    if @held_for(@rules[id]).is_empty() and not parties.any(each => wanted.has(each)) { return id }
+    wanted.extend(parties)
+  }
+
+  none
+}
+
+fn Model.end(edit self, party: Int, ending: Ending) {
+  @endings[@offers.swap_remove(party) else panic("it's waiting")] = (@now, ending)
+}
+
+fn Model.fire(edit self, id: Int) {
+  steps = @steps_taken(@rules[id])
+  ending = Ending.got(id, steps.map(step => @reading(step)))
+  for step in steps { @end(owner(step), ending) }
+  @commits += 1
+  @rules[id].fired = @commits
+  @recheck_everything()
+}
+
+fn Model.settle(edit self) {
+  @recheck_everything()
+  while @first_free() is some(id) { @fire(id) }
+}
+
+fn Model.tick(edit self) {
+  @now += 1
+  due = @enabled().filter(id => @rules[id].enabled_at == @now - @patience)
+  if due.is_empty() { return }
+  @late.extend(due.flat_map(id => @held_for(@rules[id])))
+  for id in due { @rules[id].is_patient = false }
+  @settle()
+}
+
+fn Model.offer(edit self, party: Int, take steps: List<Int>, level: Int) {
+  @offers[party] = @calls.size
+  @calls.push(Call { at: @now, party, steps, reading: @calls.size * levels + level })
+  @endings.push((0, :refused))
+  @late.swap_remove(party)
+  @settle()
+}
+
+type Exit = timeout | cancel | stop
+
+fn Model.leave(edit self, party: Int, exit: Exit) {
+  edit call = @calls[@offers[party]]
+  match exit {
+    :timeout => call.timeout = @now - call.at
+    :cancel => call.canceled_at = @now
+    :stop => call.stopped_at = @now
+  }
+
+  @end(party, match exit {
+    :timeout => Ending.missed(:timed_out)
+    :cancel => :missed(:canceled)
+    :stop => :stopped
+  })
+
+  @settle()
+}
+
+fn random_rule(edit rng: random.Rng, party_count: Size) -> Rule {
+  var steps = List.filled_by(party_count, party => party * steps_each + rng.below(steps_each))
+  rng.shuffle(edit steps)
+  required_count = 1 + rng.below(min(party_count, 3))
+  Rule {
+    required: copy steps[..required_count],
+    listeners: copy steps[required_count..].first_items(rng.below(3)),
+    priority: rng.below(3),
+    threshold: rng.below(required_count + 1),
+  }
+}
+
+fn reaches(readings: Readings<Int>, threshold: Int) -> Bool {
+  var total = 0
+  for position in 0..readings.count() { total += readings.at(position) % levels }
+  total >= threshold
+}
+
+fn ids(steps: [Int]) -> List<Step> { steps.map(step => Step(u32(step))) }
+
+data Trial { engine: Engine<Int>, model: Model, script: Script, fired: Int? }
+
+// Something happens every 4 ms, and the patience always runs out between two of those, so that
+// nothing ties. The hub is closed a patience and a nap after the last.
+fn random_trial(seed: u32, exits: [Exit]) -> Trial {
+  var rng = random.new(seed), engine = Engine<Int>.new()
+  party_count = 2 + rng.below(6)
+  for _ in 0..party_count {
+    party = engine.add_party()
+    for _ in 0..steps_each { _ = engine.add_step(party) }
+  }
+
+  rules = List.filled_by(1 + rng.below(9), _ => random_rule(edit rng, party_count))
+  for rule in rules {
+    condition = reaches(_, rule.threshold)
+    _ = engine.add_interaction(ids(rule.required), ids(rule.listeners), rule.priority, condition)
+  }
+
+  var model = Model { rules, patience: 1 + 4 * rng.below(12) }, commit_at: Int? = none
+  commit_turn = rng.below(120)
+  var fired: Int? = none
+  for turn in 0..60 {
+    for _ in 0..4 { model.tick() }
+    party = rng.below(party_count)
+    if turn == commit_turn {
+      before = model.commits
+      while model.enabled().first() is some(id) { model.fire(id) }
+      commit_at = model.now
+      fired = model.commits - before
+    } else if not model.offers.has(party) {
+      own = List.filled_by(steps_each, step => party * steps_each + step)
+      model.offer(party, own.filter(_ => rng.below(5) > 0), rng.below(levels))
+    } else if rng.below(3) == 0 {
+      model.leave(party, exits[rng.below(exits.size)])
+    }
+  }
+
+  for _ in 0..model.patience + 10 { model.tick() }
+  for party in model.offers.keys() { model.end(party, :missed(:closed)) }
+  patience = 1ms * model.patience
+  script = Script { calls: model.calls, patience, commit_at, close_at: model.now }
+  Trial { engine, model, script, fired }
+}
+
+test "a patient hub agrees with a plain version" (seed: u32) {
+  Trial { engine, model, script, fired } = random_trial(seed, [:timeout, :cancel])
+  record = script.play(engine)
+  for at, ending in record.endings { expect ending == model.endings[at] }
+  expect record.fired == fired
+}
+
+// A stop is noticed late, so the plain version can't say what fires. These harms don't need it.
+test "a stopped controller's offer is never used, and leaves nobody waiting for nothing" (
+  seed: u32,
+) {
+  Trial { engine, model, script, .. } = random_trial(seed, Exit.all)
+  var left = Model { ..model, offers: Map() }
+  for call, (at, ending) in script.play(engine).endings {
+    if ending == :missed(:closed) { left.offers[script.calls[call].party] = call }
+    :got(_, readings) = ending else continue
+    expect readings.all(reading => (script.calls[reading / levels].stopped_at else at) >= at)
+  }
+
+  expect not left.rules.any(rule => left.is_enabled(rule))
+}
