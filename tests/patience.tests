@@ -252,3 +252,10 @@ test "what one offer enabled runs out of patience together, whoever's timer come
   expect play(engine, [offer(0, each(0, 100, 200)), offer(1, 200), offer(1, 310)])
     == [got(300, 0, [0, 1]), got(300, 0, [0, 1]), got(310, 1, [1])]
 }
+
+test "a listener's other step doesn't conflict with what's held" {
+  var engine = engine_of(3, [Rule { required: [0], listeners: [1, 2], priority: 1 }])
+  _ = engine.add_interaction([engine.add_step(Party(1))])
+  expect play(engine, [offer(0, 0), Call { ..offer(1, 10), steps: [3] }])
+    == [got(100, 0, [0]), got(10, 1, [1])]
+}
