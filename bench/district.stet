@@ -173,7 +173,7 @@ fn main() {
   if half != "hub" { timed("engine", () => simulate_ticks(2000, 3000)) }
   if half == "engine" { return }
   for zones in [1, 4] {
-    for pace in [hub.Pace.at_once, :on_commit] {
+    for pace in [hub.Pace.at_once, :on_commit, :patient(10ms)] {
       timed("hub {pace}, zones: {zones}", () => meet_on_threads(zones, pace, 100_000))
     }
   }

@@ -62,7 +62,7 @@ fn declare(role: Role) -> Engine<Int> {
 
 fn main() {
   for role in Role.all {
-    for pace in [hub.Pace.at_once, :on_commit] {
+    for pace in [hub.Pace.at_once, :on_commit, :patient(10ms)] {
       Console.print("{role}, {pace}")
       with Meeting = hub.new(declare(role), pace) {
         crash_the_others()
@@ -70,7 +70,8 @@ fn main() {
         met = tasks.cancel_when(
           () => attend(0),
           () => {
-            while tasks.sleep(1ms) is :woke { _ = Meeting.commit() }
+            while pace is not :patient(_) and tasks.sleep(1ms) is :woke { _ = Meeting.commit() }
+            _ = tasks.sleep(forever)
           },
         )
 

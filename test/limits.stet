@@ -93,7 +93,7 @@ fn stop_once(pace: hub.Pace, limits: tasks.Limits, party_count: Size) {
 }
 
 fn main() {
-  for pace in [hub.Pace.at_once, :on_commit] {
+  for pace in [hub.Pace.at_once, :on_commit, :patient(1s)] {
     Console.print("{pace}, memory")
     for size in 0..100 {
       stop_once(pace, tasks.Limits { memory: 100_000 + 1000 * size }, 2)

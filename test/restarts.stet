@@ -97,5 +97,5 @@ fn run(pace: hub.Pace) {
 }
 
 fn main() {
-  for pace in [hub.Pace.at_once, :on_commit] { run(pace) }
+  for pace in [hub.Pace.at_once, :on_commit, :patient(1ms)] { run(pace) }
 }

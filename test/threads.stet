@@ -75,5 +75,5 @@ fn race_at(pace: hub.Pace) {
 }
 
 fn main() {
-  for pace in [hub.Pace.at_once, :on_commit] { race_at(pace) }
+  for pace in [hub.Pace.at_once, :on_commit, :patient(1ms)] { race_at(pace) }
 }

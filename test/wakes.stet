@@ -76,7 +76,7 @@ fn run(pace: hub.Pace, nap: Duration, group_size: Size, group_count: Size) {
 }
 
 fn main() {
-  for pace in [hub.Pace.at_once, :on_commit] {
+  for pace in [hub.Pace.at_once, :on_commit, :patient(patience)] {
     for nap in [patience, 20us, 0s] {
       // A pair has the CPUs to spin, and several groups have heralds that wake each other.
       for (group_size, group_count) in [(2, 1), (3, 3)] {
