@@ -40,7 +40,6 @@ internal fn Engine.offer_and_list(
   steps: [Step],
   take readings: T,
 ) -> List<u32> fails Refusal {
-  claim @keeps_declarations(old self) and @keeps_ages(old self) and @keeps_turns(old self)
   claim succeeds
     == (Int(party) < @party_count() and every step in steps { @owner_of(step) == party })
   claim if succeeds {
@@ -62,11 +61,19 @@ internal fn Engine.offer_and_list(
 // Fires an enabled interaction, whether or not it's the best.
 internal fn Engine.commit_chosen(edit self, interaction: u32) -> Commit<T> {
   require @is_enabled(Interaction(interaction))
-  claim @keeps_declarations(old self) and @keeps_ages(old self)
   claim u32(result.interaction) == interaction and (old self).allows(result)
   claim @has_given_up(result.participants, old self)
   claim every step in (old self).listeners_of(interaction) {
     if (old self).is_offered(step) { result.participants.any(each => each.step == step) }
+  }
+
+  // It goes behind all the others in the next exact tie.
+  claim every each: u32 {
+    if each == interaction {
+      every other: u32 { @fired_at(each) > (old self).fired_at(other) }
+    } else {
+      @fired_at(each) == (old self).fired_at(each)
+    }
   }
 
   spec chosen = self

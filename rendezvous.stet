@@ -95,7 +95,7 @@ pub type Engine<T: Owned> {
   }
   claim every each: u32 { @is_up_to_date(each) }
   claim every pub method { @keeps_declarations(old self) and @keeps_ages(old self) }
-  claim every pub method except [commit_next, commit_all] { @keeps_turns(old self) }
+  claim every pub method except [commit_next, commit_all, commit_chosen] { @keeps_turns(old self) }
 
 // Its required seats are `origin` plus each of some offsets. Interactions of the same shape, as in
 // zones that are laid out alike, share those, which keeps them in the cache. Matching ignores the

@@ -17,7 +17,7 @@ table Device | reading: Int {
 const rounds = 100_000
 const other_zones = 2000
 
-fn is_smoky(readings: Readings<Int>) -> Bool { readings.at(Int(Device.damper)) > 10 }
+fn is_smoky(readings: Readings<Int>) -> Bool { not readings.all(level => level <= 10) }
 
 fn district(zones: Size) -> Engine<Int> {
   var engine = Engine<Int>.new()
