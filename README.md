@@ -29,11 +29,58 @@ fn main() {
 ```
 Both threads print `[35, 36]`. `meet` either returns a commit, whose step the caller is then bound to take, or fails with its offer unused or never made. If you offered several steps, `commit.participant(party)` says which to take.
 
-By default an interaction fires on the offer that enables it, so priority only decides among those that one offer enables. With `hub.new(engine, :on_commit)`, offers gather until some thread calls `District.commit()`. `District.close()` ends every wait. demo/main.stet runs a shopping district that way, with a fan, two dampers, a door and an alarm panel.
+`District.close()` ends every wait.
 
 One participant wakes the others, and if it crashes they hear of their commit up to 10 ms late. `hub.new(engine, nap: 2ms)` changes that limit.
 
 Conditions run under the hub's lock. Keep them short, and know that a panic in one ends the process.
+
+### Choosing a pace
+| Pace | An interaction fires | Choose it when |
+|-|-|-|
+| `:at_once`, the default | On the offer that enables it | Speed matters most, and the order of arrival may decide. Priority only decides among what one offer enables, and a listener has to be there already. |
+| `:on_commit` | When some thread calls `District.commit()` | Something already sets the beat, as in a simulation. demo/main.stet runs a shopping district that way. |
+| `:patient(100ms)` | Once no party that's away could change the outcome, or else when this *patience* runs out | Threads run freely, but priorities and listeners have to count. It needs no coordinator. |
+
+A party is *away* while it has no offer. Here a fan could trim its speed alone, but waits to see whether the damper will purge with it, and the purge waits for the panel:
+```stet
+import cores
+import local/rendezvous { Engine, Step }
+import local/rendezvous/hub
+
+locked port District = hub.Hub<Int>
+
+fn main() {
+  var engine = Engine<Int>.new()
+  parties = List.filled_by(3, _ => engine.add_party())  // A fan, a damper and a panel.
+  purge_steps = parties.map(party => engine.add_step(party))
+  trim_step = engine.add_step(parties[0])
+  _ = engine.add_interaction([trim_step])
+  purge = engine.add_interaction(purge_steps[..2], listeners: purge_steps[2..], priority: 9)
+
+  with District = hub.new(engine, :patient(1s)) {
+    cores.each(3, n => {
+      var steps: List<Step> = [purge_steps[n]]
+      if n == 0 { steps.push(trim_step) }
+      var purges = 0
+      for round in 0..1000 {
+        if hub.meet(District, parties[n], steps, round).interaction == purge { purges += 1 }
+      }
+
+      Console.print("thread {n} was in {purges} purges")
+    })
+  }
+}
+```
+All three threads are in 1000 purges.
+
+**Choose a patience** that's well above the longest that a healthy controller is away, counting its step and the time that a busy machine may leave it unscheduled, and below the delay that a step can bear. Nobody waits it out while everyone keeps coming back, so err on the long side.
+- A party that lets it run out is *late*, and isn't waited for again until its next offer. So a dead or idle controller costs one patience, and not one for every step.
+- A controller that has nothing to do can offer no steps, and then nobody waits for it.
+- Make timeouts longer than the patience, or a party may give up on a step that's only held. A step can wait longer still, behind a better one that's held.
+- With `forever`, a controller that never comes back holds up its partners until they give up or a coordinator commits. With zero or less, the hub acts as at the default pace.
+
+`District.commit()` fires all that's enabled, held or not. NOTES.md has the exact rules.
 
 ### Starting again
 A panic or a limit can stop a controller after its interaction has fired, but before `meet` returns. The hub keeps that commit for as long as it takes. The party's next `meet`, from any thread, makes no offer and fails at once with `hub.EarlierCommit`, even if the hub is closed or the call is canceled or invalid. It's given once, and the caller is bound to take its step in it, which may not be among those that it meant to offer now. So a controller catches up like this:
@@ -65,7 +112,7 @@ The hub can't know whether a controller took its step once `meet` has given it t
 Use each id only with the engine that it came from, since another would take it for one of its own. NOTES.md says how conflicts and exact ties are settled.
 
 ## Speed
-An offer looks only at interactions that require its party. It's quickest if a party's steps are declared in a row, and its interactions close together, as when a district is declared zone by zone. matcher.stet and windows.stet say why.
+An offer to the engine looks only at interactions that require its party. It's quickest if a party's steps are declared in a row, and its interactions close together, as when a district is declared zone by zone. matcher.stet and windows.stet say why.
 
 bench/district.stet runs a district on four cores. Times through a hub vary a lot from run to run, and are mostly spent on its lock and on switching threads. At `:on_commit` a thread of its own commits as often as it can.
 
@@ -89,6 +136,8 @@ These are from bench/main.stet, and include each offer's share of the commits.
 
 Two shapes get slow at tens of thousands of parties. An offer pays for every interaction that it enables, so serving 80,000 ready partners one by one takes 40 s. And a call that completes or breaks up an interaction pays for all its parties, so if each of 80,000 in one interaction withdraws and offers again, that takes 12 s. Replacing an offer, with no withdrawal and no condition, avoids the second.
 
+At the patient pace, a meeting of four costs about half as much again as at the default, and other zones add nothing, held or not. 100,000 rounds on four threads take 0.8 s, alone or among 2,000 zones whose fans are waiting, and the four zones above take 5 s. The two slow shapes show sooner, since an offer also pays for every enabled interaction that names its party, and for all the parties of a rival that's awaited. One listener serves 2,000 held interactions in 0.2 s, and 10,000 in 6 s.
+
 ## What's proved
 These hold of the engine after any series of calls, however its interactions are matched. The claims are in rendezvous.stet, and terms.stet defines their words.
 - **Declaring.** An interaction has the required steps, listeners, priority and condition that it was given, and no later call changes them.
@@ -104,6 +153,7 @@ These hold of the engine after any series of calls, however its interactions are
 - **Rechecking.** An offer tests conditions, and requeues, only for interactions that require its party.
 
 The proofs stop here:
+- A patient hub chooses for itself what fires. That its choice is enabled is checked on every call, and the commit is then proved to keep *All or none*, *Once* and *Conditions* (choosing.stet). The order and the timing of its choices are only tested.
 - They're about calls that return. That the engine doesn't panic or loop forever is only tested, and its indexes and sums are checked at run time.
 - A condition is lent every party's readings. `Readings.at` is proved to give it the required party's, and only private fields keep it from the rest.
 - They're checked for Int readings, and for the readings and conditions of the demo, the benchmarks and the scripts.
@@ -116,7 +166,8 @@ The proofs stop here:
   - Everyone or no one hears of a commit when timeouts race with it, in simulation and on real threads.
   - No wake is lost. test/wakes.stet runs real threads with naps too long to hide one.
   - A timeout comes as soon as its time is up and its thread is free, a spin is short, and `close` ends every wait at once.
-  - Controllers that crashed while waiting are left out, and a crash delays the others by at most a nap, plus about 0.1 µs for each offer that it leaves behind. test/crashes.stet stops 200,000 at once.
+  - Controllers that crashed while waiting are left out, and a crash delays the others by at most a nap, plus about 0.1 µs for each offer that it leaves behind. At the patient pace it may add a patience to each wait. test/crashes.stet stops 200,000 at once.
   - Every participant is given its commit exactly once, even if it's stopped inside `meet`, and nobody else is. test/restarts.stet restarts a controller 1,000 times on real threads, and test/limits.stet stops one by limits on memory and CPU time.
+  - What the patient pace holds, and for how long. tests/patient_model.tests compares it with a plain version, to the millisecond. test/patient.stet checks on real threads that the purge always wins, that other zones don't slow it, that waiting uses next to no CPU time, and that a busy thread neither shortens a hold nor keeps it from ending.
 
 That a hub's engine starts with no offers is checked at run time.
