@@ -1,7 +1,7 @@
 # Notes
 
 ## Open questions about the spec
-- At the patient pace, a stopped controller "delays the others by at most one patience and a nap". Is that for each wait, or in all? It's taken to be for each wait. Being stopped doesn't make a party late, so once its offer is dropped, the next interaction may be held for it too, as for any party that's away.
+- Should a last chance fire an interaction while a better one that conflicts with it is held? That one may not require the caller: the caller may only listen to it, or the two may share another party. The ticket says that the hub fires, but rules 4 and 5 forbid it, and they're kept. So that call times out.
 
 ## Rules that must always hold
 1. An interaction happens for all its required parties or for none. A controller that's told that it timed out took part in nothing.
@@ -13,8 +13,10 @@
 7. An offer tests only the conditions of interactions that require its party. At the patient pace, its cost doesn't grow with the zones that have nothing to do with it, and waiting keeps no core busy.
 8. Every participant of a commit is given it exactly once, by the `meet` that made the offer or, if that was stopped, by its party's next `meet`.
 9. No party is given a commit that it wasn't in.
-10. At the patient pace, until its patience runs out or a coordinator commits, an interaction never fires before its rivals have had their chance, or without a listener that's away and isn't late.
+10. At the patient pace, until its patience runs out, a coordinator commits or a last chance takes it, an interaction never fires before its rivals have had their chance, or without a listener that's away and isn't late.
 11. No interaction is held beyond the patience, and whatever is free to fire does so with no further call.
+12. A last chance never comes before the call's timeout. Until then the call is an ordinary one.
+13. A hub in which no call asks for a last chance pays nothing for them.
 
 ## Other rules
 - Offering and committing are apart, so that an interaction can stay enabled and grow older. A hub commits after each offer, which is the default, when a coordinator says so, or at the patient pace.
@@ -46,5 +48,12 @@ A party is *away* while it has no offer.
 - If several are free at once, the best fires first, and the rest are then looked at again. So one may be held for a listener that has just left in another.
 - Whatever a timeout or a cancel frees fires at once. Closing the hub fires nothing. If a timeout is as long as the patience, the patience of what that offer enabled runs out first.
 - A coordinator's commit fires all that's enabled, held or not, and makes nobody late.
-- A stopped controller is away, and the hub notices within a patience.
+- A stopped controller is away, and the hub notices within a patience. It delays the others by at most one patience and a nap in each wait. Being stopped doesn't make it late, so the next interaction may be held for it too.
 - The patience is never cut short, and its timers go in whole milliseconds. If the thread whose offer enabled an interaction is kept busy, another of its parties ends the hold, up to a nap and 2 ms late. If all their threads are, it ends when one lets go.
+
+### A last chance
+A call only has one if it asks, and only at the patient pace.
+- When its timeout comes, the best enabled interaction that requires its party fires, held or not. If there's none, or the party only listens, it times out.
+- An interaction is passed over if a conflicting enabled one has a higher priority, or the same and has been enabled for longer. One that only has its turn in an exact tie doesn't stand in the way, and nor does a stopped controller's offer.
+- It's an ordinary commit, with any listener that's offering its step, and it makes nobody late. No other hold ends, but whatever the commit frees fires at once. If the timeout is as long as the patience, the patience still runs out first.
+- Only the call's own timeout gives one, and it may be zero or less. A cancel, a deadline around the call and closing the hub give none, even if they come with the timeout, or after it while the call's thread is busy.
