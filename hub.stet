@@ -14,7 +14,7 @@
 
 pub module
 
-part holds, patience, rivals
+part holds, last_chance, patience, rivals
 
 import tasks
 import ./ready_queue { Rank }
@@ -145,6 +145,9 @@ pub fn new<T: Owned>(
 // participants get the same commit, and each is then bound to take its step. The timeout runs from
 // when the offer is made.
 //
+// At the patient pace, a call with a `last_chance` would rather act than time out. When its own
+// timeout comes, the best enabled interaction that requires its party fires, though it's held.
+//
 // Giving up and committing exclude each other. So if the interaction fires just as the timeout, a
 // cancel or `close` arrives, this still returns the commit. If the caller is stopped before it can,
 // the party's next call makes no offer, and fails with an `EarlierCommit` whatever else is wrong.
@@ -154,6 +157,7 @@ pub fn meet<T: Owned>(
   steps: [Step],
   take readings: T,
   timeout: Duration = forever,
+  last_chance: Bool = false,
 ) -> Frozen<Commit<T>> fails Refusal | Missed | EarlierCommit<T> uses tasks {
   Grace {}.cancel_cleanup()
   if not tasks.may_wait() {
@@ -166,7 +170,9 @@ pub fn meet<T: Owned>(
     :waiting(granted) => granted
   }
 
-  if wait.pace is :patient(patience) { return wait_patiently(hub, party, wait, patience, timeout) }
+  if wait.pace is :patient(patience) {
+    return wait_patiently(hub, party, wait, patience, timeout, last_chance)
+  }
 
   // The spin, the nap and the sleep share one deadline, since any of them may end early or late.
   tasks.limit_waits(timeout, () => {

@@ -44,6 +44,7 @@ fn wait_patiently<T: Owned>(
   wait: Wait,
   patience: Duration,
   timeout: Duration,
+  last_chance: Bool,
 ) -> Frozen<Commit<T>> fails Missed {
   var why = Missed.closed
   early = tasks.limit_waits(timeout, () => {
@@ -61,8 +62,10 @@ fn wait_patiently<T: Owned>(
   if early is some(commit) { return commit }
 
   // A commit wins over a timeout that arrives with it.
-  if why is :timed_out and timeout >= patience and not tasks.is_canceled() {
-    _ = hub.keep_time(party, patience, patience)
+  is_own_timeout = why is :timed_out and not tasks.is_canceled()
+  if is_own_timeout and timeout >= patience { _ = hub.keep_time(party, patience, patience) }
+  if is_own_timeout and last_chance {
+    return pass_on(hub, party, hub.take_last_chance(party) else fail why)
   }
 
   pass_on(hub, party, hub.leave(party) else fail why)

@@ -14,6 +14,8 @@ pub data Call {
   steps: List<Int>,
   reading: Int,
   timeout: Int? = none,
+  last_chance: Bool = false,
+  deadline_at: Int? = none,  // Of a limit around the call.
   canceled_at: Int? = none,
   stopped_at: Int? = none,
 }
@@ -43,7 +45,10 @@ fn reach(time: Int?, start: MonotonicTime) -> Bool {
 fn Call.meet(self) -> Ending {
   steps = @steps.map(step => Step(u32(step)))
   timeout = @timeout.map(ms => 1ms * ms) else forever
-  commit = hub.meet(Meeting, Party(u32(@party)), steps, @reading, timeout) catch why {
+  limit = @deadline_at.map(ms => 1ms * (ms - @at)) else forever
+  commit = tasks.limit_waits(limit, () => {
+    hub.meet(Meeting, Party(u32(@party)), steps, @reading, timeout, @last_chance)
+  }) catch why {
     return match why {
       hub.EarlierCommit(earlier) => :caught_up(
         Int(earlier.commit.interaction),
@@ -71,10 +76,11 @@ fn Call.make(self, start: MonotonicTime) -> Ending {
   }
 }
 
-pub fn Script.play(self, take engine: Engine<Int>) -> Record {
+// The pace is patient, unless another is given.
+pub fn Script.play(self, take engine: Engine<Int>, pace: hub.Pace? = none) -> Record {
   sim.set_max_delay(0ms)
   sim.allow_panics(@calls.count(call => call.stopped_at is not none))
-  with Meeting = hub.new(engine, :patient(@patience)) {
+  with Meeting = hub.new(engine, pace else :patient(@patience)) {
     start = Clock.monotonic()
     (endings, fired, _) = tasks.all(
       () => tasks.map(@calls, call => {

@@ -1,6 +1,7 @@
 // Examples of the patient pace. Times are in milliseconds, and the patience is 100 unless it's
 // given.
 import rendezvous { Engine, Party, Readings, Step }
+import ../hub
 import ./calls { Call, Ending, Script }
 
 data Rule { required: List<Int>, listeners: List<Int> = [], priority: Int = 0 }
@@ -258,4 +259,154 @@ test "a listener's other step doesn't conflict with what's held" {
   _ = engine.add_interaction([engine.add_step(Party(1))])
   expect play(engine, [offer(0, 0), Call { ..offer(1, 10), steps: [3] }])
     == [got(100, 0, [0]), got(10, 1, [1])]
+}
+
+fn Call.last_chance_after(self, timeout: Int) -> Call {
+  Call { ..self, timeout, last_chance: true }
+}
+
+test "a last chance takes the trim when the timeout comes, and makes nobody late" {
+  calls = [0, 60].map(at => fan_at(at).last_chance_after(50)) + [fan_at(120)]
+  expect play(zone(), calls) == [trimmed(50), trimmed(110), trimmed(220)]
+}
+
+test "only the call that asks has a last chance" {
+  calls = [fan_at(0).last_chance_after(50), Call { ..fan_at(60), timeout: 50 }, fan_at(120)]
+  expect play(zone(), calls) == [trimmed(50), timed_out(110), trimmed(220)]
+}
+
+test "a last chance may come at once, or before, with or after the end of a nap" {
+  timeout = each(-1, 0, 1, 9, 10, 11, 99)
+  expect play(zone(), [fan_at(0).last_chance_after(timeout), fan_at(120)])
+    == [trimmed(max(timeout, 0)), trimmed(220)]
+}
+
+test "a patience that's as long as the timeout runs out before the last chance" {
+  expect play(zone(), [0, 110].map(at => fan_at(at).last_chance_after(100)))
+    == [trimmed(100), trimmed(110)]
+}
+
+test "any required party's last chance takes the best interaction, without its listener" {
+  (party, timeout) = each((fan, 80), (damper, 60), (door, 20))
+  var calls = three_offers()
+  calls[party] = calls[party].last_chance_after(timeout)
+  expect play(zone(), calls) == List.filled(3, got(80, purge, [1, 30, 3]))
+  expect play(zone(), calls + [panel_at(70)]) == List.filled(4, got(70, purge, [1, 30, 3, 0]))
+}
+
+test "a last chance may come after the caller's own patience" {
+  var calls = three_offers()
+  calls[fan] = calls[fan].last_chance_after(130)
+  expect play(zone(), calls) == List.filled(3, got(130, purge, [1, 30, 3]))
+}
+
+test "a party that has nothing enabled times out, despite its last chance" {
+  expect play(zone(), [fan_at(0).last_chance_after(50), damper_at(20).last_chance_after(60)])
+    == [trimmed(50), timed_out(80)]
+}
+
+test "a last chance takes the listeners that are there, but a listener's own fires nothing" {
+  engine = engine_of(5, [Rule { required: [fan], listeners: [panel, 4] }])
+  fan_call = Call { ..fan_at(10), steps: [fan] }.last_chance_after(50)
+  expect play(engine, [panel_at(0).last_chance_after(200), fan_call])
+    == List.filled(2, got(60, 0, [1, 0]))
+  expect play(engine, [panel_at(0).last_chance_after(30), fan_call])
+    == [timed_out(30), got(60, 0, [1])]
+}
+
+test "a last chance ends no hold in another zone" {
+  var engine = zone()
+  parties = List.filled_by(4, _ => engine.add_party())
+  steps = (parties + [parties[fan]]).map(party => engine.add_step(party))
+  _ = engine.add_interaction(steps[..panel], [steps[panel]], 9, is_smoky)
+  other_trim = Int(engine.add_interaction([steps[trim_step]]))
+  other_steps = [fan, trim_step].map(step => Int(steps[step]))
+  other_fan = Call { ..fan_at(0), party: Int(parties[fan]), steps: other_steps }
+  expect play(engine, [other_fan, fan_at(10).last_chance_after(50)])
+    == [got(100, other_trim, [1]), trimmed(60)]
+}
+
+test "what a last chance frees fires at once" {
+  // Party 1's own interaction waits behind the joint one, which waits behind party 0's own.
+  engine = engine_of(3, [
+    Rule { required: [0], listeners: [2], priority: 2 },
+    Rule { required: [0, 1], priority: 1 },
+    Rule { required: [1] },
+  ])
+
+  expect play(engine, [offer(0, 0).last_chance_after(50), offer(1, 10)])
+    == [got(50, 0, [0]), got(50, 2, [1])]
+}
+
+test "a cancel, a deadline around the call and closing the hub give no last chance" {
+  call = fan_at(0).last_chance_after(50)
+  expect play(zone(), [Call { ..call, canceled_at: 30 }]) == [(30, :missed(:canceled))]
+  expect play(zone(), [Call { ..call, deadline_at: 30 }]) == [timed_out(30)]
+  expect Script { calls: [call], close_at: 30 }.play(zone()).endings == [(30, :missed(:closed))]
+}
+
+test "a deadline around the call only leaves it a last chance if it's after the timeout" {
+  call = fan_at(0).last_chance_after(50)
+  expect play(zone(), [Call { ..call, deadline_at: 50 }]) == [timed_out(50)]
+  expect play(zone(), [Call { ..call, deadline_at: 51 }]) == [trimmed(50)]
+}
+
+test "at the other paces, asking for a last chance changes nothing" {
+  script = Script { calls: [fan_at(0).last_chance_after(50), damper_at(20).last_chance_after(60)] }
+  expect script.play(zone(), hub.Pace.on_commit).endings == [timed_out(50), timed_out(80)]
+  expect script.play(zone(), hub.Pace.at_once).endings == [trimmed(0), timed_out(80)]
+}
+
+// The first interaction is held for party 3, and conflicts with the second, which requires party 0.
+fn contested(priority: Int) -> Engine<Int> {
+  (other, own) = each(
+    (Rule { required: [1], listeners: [0, 3] }, Rule { required: [0], listeners: [3] }),
+    (Rule { required: [1], listeners: [3] }, Rule { required: [0, 1], listeners: [3] }),
+    (Rule { required: [1], listeners: [3] }, Rule { required: [0], listeners: [1, 3] }),
+  )
+
+  engine_of(4, [Rule { ..other, priority }, own])
+}
+
+test "a last chance yields to a conflicting interaction of higher priority, or an older equal" {
+  expect play(contested(each(1, 0)), [offer(1, 0), offer(0, 10).last_chance_after(50)])
+    == [got(100, 0, [1]), timed_out(60)]
+}
+
+test "a last chance doesn't yield to a lower priority, however old" {
+  endings = play(contested(-1), [offer(1, 0), offer(0, 10).last_chance_after(50)])
+  expect endings[1] is (60, :got(1, _))
+}
+
+test "a last chance doesn't yield to a younger equal, or to one that only has its turn in a tie" {
+  endings = play(contested(0), [offer(0, 0).last_chance_after(50), offer(1, 10)])
+  expect endings[0] is (50, :got(1, _))
+}
+
+test "if the best has to yield, a last chance doesn't take a worse one" {
+  engine = engine_of(3, [
+    Rule { required: [1], listeners: [2], priority: 2 },
+    Rule { required: [0, 1], priority: 1 },
+    Rule { required: [0] },
+  ])
+
+  expect play(engine, [offer(1, 0), offer(0, 10).last_chance_after(50)])
+    == [got(100, 0, [1]), timed_out(60)]
+}
+
+test "a last chance leaves out a controller that was stopped" {
+  var calls = three_offers()
+  calls[fan] = calls[fan].last_chance_after(80)
+  calls[door].stopped_at = 70
+  expect play(zone(), calls) == [trimmed(80), left_waiting, (70, :stopped)]
+}
+
+test "a last chance doesn't yield to what a stopped controller enabled" {
+  engine = engine_of(4, [
+    Rule { required: [2], listeners: [each(0, 1), 3], priority: 1 },
+    Rule { required: [0, 1], listeners: [3] },
+  ])
+
+  calls = [offer(0, 0).last_chance_after(50), offer(1, 0), Call { ..offer(2, 10), stopped_at: 20 }]
+  expect play(engine, calls) == [got(50, 1, [0, 1]), got(50, 1, [0, 1]), (20, :stopped)]
 }

@@ -1,0 +1,57 @@
+// Ends the wait of a call that would rather take a step that's held than time out.
+
+part of hub
+
+// Does what `leave` does, but first fires the best interaction that requires the party. It's one
+// step under the lock, so the party never times out of something that it could have taken.
+internal fn Hub.take_last_chance(edit self, party: Party) -> Answer<T>? uses tasks {
+  @drop_stopped_around(party)
+  @fire_what_is_free(caller: party)
+  if @last_resort(party) is some(interaction) {
+    @deliver(Frozen.of(@engine.commit_chosen(interaction)), caller: party)
+    @fire_what_is_free(caller: none)
+  }
+
+  @leave(party)
+}
+
+// A stopped controller's offer mustn't be used, or stand in the way, and the hub may not have
+// noticed it yet.
+fn Hub.drop_stopped_around(edit self, party: Party) {
+  var partners = Set<Party>(), nearby = Set<u32>()
+  for interaction in @holds.enabled_requiring(party) {
+    partners.extend(@engine.parties_where(interaction, _ => true))
+  }
+
+  for partner in partners { nearby.extend(@holds.parties[Int(partner)].stakes.keys()) }
+  var interactions = nearby.keys()
+  @drop_stopped_in(edit interactions)
+}
+
+fn Holds.enabled_requiring(self, party: Party) -> List<u32> {
+  @parties[Int(party)].stakes.keys().filter(interaction => {
+    @interactions[interaction].cast.required.any(seat => seat.party == party)
+  })
+}
+
+// The leaders have to be up to date, as they are after `fire_what_is_free`.
+fn Hub.last_resort(self, party: Party) -> u32? {
+  var best: Rank? = none
+  for interaction in @holds.enabled_requiring(party) {
+    rank = @holds.interactions[interaction].rank
+    if best is some(other) and other.goes_before(rank) { continue }
+    if @engine.parties_where(interaction, each => @holds.has_better_use(each, rank)).is_empty() {
+      best = rank
+    }
+  }
+
+  best?.interaction
+}
+
+// Whether priority or age gives a party's offer to another interaction. Those rules hold even for
+// a last chance, but the turns in an exact tie don't.
+fn Holds.has_better_use(self, party: Party, rank: Rank) -> Bool {
+  leader = @parties[Int(party)].leader else panic("an offer that's wanted has a leader")
+  Rank { priority, enabled_at, .. } = @interactions[leader].rank
+  if priority == rank.priority { enabled_at < rank.enabled_at } else { priority > rank.priority }
+}
