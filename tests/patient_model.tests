@@ -140,21 +140,42 @@ fn Model.offer(edit self, party: Int, take steps: List<Int>, level: Int) {
   @settle()
 }
 
-type Exit = timeout | cancel | stop
+// Whether a conflicting enabled interaction has a higher priority, or the same and is older.
+fn Model.has_to_yield(self, rule: Rule) -> Bool {
+  parties = @steps_taken(rule).map(owner)
+  @enabled().any(id => {
+    other = @rules[id]
+    (-other.priority, other.enabled_at else 0) < (-rule.priority, rule.enabled_at else 0)
+      and @steps_taken(other).any(step => parties.has(owner(step)))
+  })
+}
+
+fn Model.last_resort(self, party: Int) -> Int? {
+  @enabled().first_where(id => {
+    @rules[id].required.map(owner).has(party) and not @has_to_yield(@rules[id])
+  })
+}
+
+type Exit = timeout | last_chance | cancel | stop
 
 fn Model.leave(edit self, party: Int, exit: Exit) {
   edit call = @calls[@offers[party]]
   match exit {
-    :timeout => call.timeout = @now - call.at
+    :timeout | :last_chance => call.timeout = @now - call.at
     :cancel => call.canceled_at = @now
     :stop => call.stopped_at = @now
   }
 
-  @end(party, match exit {
-    :timeout => Ending.missed(:timed_out)
-    :cancel => :missed(:canceled)
-    :stop => :stopped
-  })
+  call.last_chance = exit is :last_chance
+  if exit is :last_chance and @last_resort(party) is some(id) {
+    @fire(id)
+  } else {
+    @end(party, match exit {
+      :timeout | :last_chance => Ending.missed(:timed_out)
+      :cancel => :missed(:canceled)
+      :stop => :stopped
+    })
+  }
 
   @settle()
 }
@@ -223,18 +244,57 @@ fn random_trial(seed: u32, exits: [Exit]) -> Trial {
   Trial { engine, model, script, fired }
 }
 
+fn Trial.expect_agreement(self) {
+  record = @script.play(@engine)
+  for at, ending in record.endings { expect ending == @model.endings[at] }
+  expect record.fired == @fired
+}
+
 test "a patient hub agrees with a plain version" (seed: u32) {
-  Trial { engine, model, script, fired } = random_trial(seed, [:timeout, :cancel])
-  record = script.play(engine)
-  for at, ending in record.endings { expect ending == model.endings[at] }
-  expect record.fired == fired
+  random_trial(seed, [:timeout, :cancel]).expect_agreement()
+}
+
+test "so does one whose calls ask for last chances" (seed: u32) {
+  var trial = random_trial(seed, [:last_chance, :last_chance, :timeout, :cancel])
+
+  // The calls that end in some other way ask too, and end just before their time is up.
+  for at, edit call in trial.script.calls {
+    if call.timeout is not none { continue }
+    call.timeout = trial.model.endings[at].0 - call.at + 1
+    call.last_chance = true
+  }
+
+  trial.expect_agreement()
+}
+
+// This only reads what the callers were told. Another call that began or ended at the very time of
+// a commit may have been on either side of it, as when a controller starts again, so doesn't count.
+test "no last chance takes an offer from an interaction of higher priority" (seed: u32) {
+  Trial { engine, model, script, .. } = random_trial(seed, [:last_chance, :last_chance, :stop])
+  endings = script.play(engine).endings
+  for (time, ending) in endings {
+    :got(id, readings) = ending else continue
+    var before = Model { ..model, offers: Map() }
+    for at, call in script.calls {
+      if readings.has(call.reading) or call.at < time < endings[at].0 {
+        before.offers[call.party] = at
+      }
+    }
+
+    taken = readings.map(reading => script.calls[reading / levels].party)
+    for rule in model.rules {
+      if rule.priority <= model.rules[id].priority or not before.is_enabled(rule) { continue }
+      expect not before.steps_taken(rule).any(step => taken.has(owner(step)))
+    }
+  }
 }
 
 // A stop is noticed late, so the plain version can't say what fires. These harms don't need it.
 test "a stopped controller's offer is never used, and leaves nobody waiting for nothing" (
   seed: u32,
 ) {
-  Trial { engine, model, script, .. } = random_trial(seed, Exit.all)
+  exits: List<Exit> = each([:timeout, :cancel, :stop], [:last_chance, :stop])
+  Trial { engine, model, script, .. } = random_trial(seed, exits)
   var left = Model { ..model, offers: Map() }
   for call, (at, ending) in script.play(engine).endings {
     if ending == :missed(:closed) { left.offers[script.calls[call].party] = call }
