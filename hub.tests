@@ -27,8 +27,14 @@ fn attend(party: Int, readings: Int, timeout: Duration = forever) -> Outcome {
   attend_with(party, [Step(u32(party))], readings, timeout)
 }
 
-fn attend_with(party: Int, steps: [Step], readings: Int, timeout: Duration = forever) -> Outcome {
-  commit = meet(Meeting, Party(u32(party)), steps, readings, timeout) catch e {
+fn attend_with(
+  party: Int,
+  steps: [Step],
+  readings: Int,
+  timeout: Duration = forever,
+  last_chance: Bool = false,
+) -> Outcome {
+  commit = meet(Meeting, Party(u32(party)), steps, readings, timeout, last_chance) catch e {
     return match e {
       EarlierCommit(earlier) => :caught_up(earlier.commit.interaction, exchanged(earlier.commit))
       Missed(why) => :missed(why)
@@ -640,7 +646,7 @@ fn once_canceled_if(is_canceled: Bool, f: fn() -> Outcome) -> Outcome {
 
 // One call of `meet` by a controller, and when a panic stops it if it hasn't returned. Times are in
 // milliseconds, and are few, so that stops often fall just after commits.
-data Call { pause: Instant, timeout: Instant, stop: Instant?, manner: Manner }
+data Call { pause: Instant, timeout: Instant, stop: Instant?, manner: Manner, last_chance: Bool }
 
 type Instant = u8 where it < 4
 type Manner = ordinary | canceled | invalid
@@ -661,7 +667,7 @@ fn Call.make(self, party: Int, serial: Int) {
   _ = tasks.isolated(
     () => tasks.cancel_when(
       () => once_canceled_if(@manner is :canceled, () => {
-        outcome = attend_with(party, steps, serial, 1ms * @timeout)
+        outcome = attend_with(party, steps, serial, 1ms * @timeout, @last_chance)
         Told.record(serial, outcome)
         outcome
       }),
@@ -726,7 +732,7 @@ test "however controllers are stopped, each participant is given a commit once, 
         () => tasks.each_index(
           4,
           party => for turn in 0..turns_each {
-            last = Call { pause: 0, timeout: 0, stop: none, manner: :ordinary }
+            last = Call { pause: 0, timeout: 0, stop: none, manner: :ordinary, last_chance: false }
             (calls[party].get(turn) else last).make(party, party * turns_each + turn)
           },
         ),
@@ -790,5 +796,79 @@ test "a hold ends neither early nor much late, though the thread that enabled it
 
     expect outcome == :met(joint, [36, 35])
     expect patience <= Clock.monotonic() - start - enabled_at <= patience + longest_nap + 1ms
+  }
+}
+
+test "when last chances race, all the parties hear of an interaction or none does" (
+  timeouts: [u8; 4],
+) {
+  // Everything is held for party 4, which never comes, so only a last chance fires anything.
+  var engine = engine_of(5, [])
+  groups: List<List<u32>> = [[0, 1], [1, 2, 3], [0, 3], [2]]
+  for group in groups {
+    _ = engine.add_interaction(group.map(number => Step(number)), [Step(4)], group.size)
+  }
+
+  with Meeting = new(engine, :patient(forever)) {
+    simulate(only: [], () => {
+      start = Clock.monotonic()
+      logs = cores.map([0, 1, 2, 3], party => List.filled_by(rounds, round => {
+        timeout = 1ms * (timeouts[party] % 8)
+        due = Clock.monotonic() - start + timeout
+        outcome = attend_with(party, [Step(u32(party))], party * rounds + round, timeout, true)
+        (outcome, due, Clock.monotonic() - start)
+      }))
+
+      calls = logs.flatten()
+      expect calls.any(call => call.0 is :met(_, _))
+      for serial, (outcome, _, ended) in calls {
+        if outcome is :met(interaction, serials) {
+          expect serials.has(serial) and serials.all(other => calls[other].0 == outcome)
+          expect serials.map(other => u32(other / rounds)) == groups[Int(interaction)]
+          expect serials.any(other => calls[other].1 <= ended)
+        } else {
+          expect outcome == :missed(:timed_out)
+        }
+      }
+    })
+  }
+}
+
+test "a last chance comes when a busy thread lets go, unless its task is past a deadline by then" {
+  sim.set_max_delay(0ms)
+  var engine = engine_of(2, [])
+  alone = engine.add_interaction([Step(fan)], [Step(1)])
+  (deadline, expected) = each((1s, Outcome.met(alone, [35])), (60ms, Outcome.missed(:timed_out)))
+  with Meeting = new(engine, :patient(100ms)) {
+    start = Clock.monotonic()
+    (outcome, _) = tasks.all(
+      () => tasks.limit_waits(deadline, () => attend_with(fan, [Step(fan)], 35, 50ms, true)),
+      () => {
+        _ = tasks.sleep(1ms)
+        sim.block_core(69ms)
+      },
+    )
+
+    expect outcome == expected and Clock.monotonic() - start == 70ms
+  }
+}
+
+test "a last chance reaches few or many at once, and each only once" {
+  sim.set_max_delay(0ms)
+  count = most_quick_wakes + each(0..4)
+  timeout = each(1ms, longest_nap + 1ms)
+  everyone = List.filled_by(count, party => party)
+  var engine = engine_of(count + 1, [])
+  joint = engine.add_interaction(everyone.map(party => Step(u32(party))), [Step(u32(count))])
+  with Meeting = new(engine, :patient(1s)) {
+    for _ in 0..2 {
+      start = Clock.monotonic()
+      outcomes = tasks.map(everyone, party => tasks.isolated(() => {
+        attend_with(party, [Step(u32(party))], party, if party == 0 { timeout } else { 1h }, true)
+      }))
+
+      expect outcomes.all(outcome => outcome == :met(joint, everyone))
+      expect Clock.monotonic() - start == timeout
+    }
   }
 }
