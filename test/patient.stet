@@ -34,9 +34,11 @@ fn district(zones: Size) -> Engine<Int> {
 fn Device.party(self, zone: Int) -> Party { Party(u32(4 * zone + Int(self))) }
 
 // Returns the readings that were exchanged.
-fn Device.attend(self, zone: Int) -> List<Int> {
+fn Device.attend(self, zone: Int, last_chance_after: Duration? = none) -> List<Int> {
   steps = [5 * zone + Int(self), 5 * zone + 4].map(step => Step(u32(step)))
-  commit = hub.meet(Meeting, @party(zone), steps[..if self is :fan { 2 } else { 1 }], @reading)
+  own = steps[..if self is :fan { 2 } else { 1 }]
+  timeout = last_chance_after else forever
+  commit = hub.meet(Meeting, @party(zone), own, @reading, timeout, last_chance_after is not none)
   commit.participants.map(each => each.readings)
 }
 
@@ -126,6 +128,66 @@ fn check_busy_thread(patience: Duration) {
   }
 }
 
+// Always asks for a last chance, until the fan has made its calls. Returns its count of purges.
+fn Device.hurry(self, fan_calls: Int) -> Int {
+  var calls = 0, purges = 0
+  while self is not :fan or calls < fan_calls {
+    calls += 1
+    readings = @attend(0, last_chance_after: 1ms) catch hub.Missed(why) {
+      if self is :fan { panic("the fan missed a step: {why}") }
+      if why is :closed { return purges }
+      if why is not :timed_out { panic("the {self} missed a step: {why}") }
+      continue
+    }
+
+    if readings == [1, 30, 3] {
+      purges += 1
+    } else if self is not :fan or readings != [1] {
+      panic("the {self} was given {readings}")
+    }
+  }
+
+  Meeting.close()
+  purges
+}
+
+locked port Counts = Tally { add, all }
+
+type Tally { purges: List<Int> = [] }
+
+fn Tally.add(edit self, count: Int) { @purges.push(count) }
+
+fn Tally.all(self) -> List<Int> { @purges }
+
+// The panel never comes, so only last chances fire anything.
+fn check_last_chances_on_threads() {
+  with Meeting = hub.new(district(1), :patient(1h)), Counts = Tally {} {
+    cores.each(3, thread => Counts.add(Device.all[thread].hurry(fan_calls: 2000)))
+    purges = Counts.all()
+    Console.print("with last chances: {purges} purges")
+    if purges != List.filled(3, purges[0]) { panic("the three disagree about the purges") }
+    if purges[0] == 0 { panic("no last chance took the purge") }
+  }
+}
+
+// Real timers are rounded, which mustn't make a last chance early, or a deadline pass for a
+// timeout.
+fn check_last_chance_timing(timeout: Duration) {
+  with Meeting = hub.new(district(1), :patient(1h)) {
+    start = Clock.monotonic()
+    if Device.fan.attend(0, timeout) != [1] { panic("the fan should have trimmed") }
+    if Clock.monotonic() - start < timeout { panic("a last chance came early") }
+    _ = tasks.limit_waits(
+      timeout,
+      () => Device.fan.attend(0, timeout + 1us),
+    ) catch hub.Missed.timed_out {
+      return
+    }
+
+    panic("a deadline around the call gave a last chance")
+  }
+}
+
 fn main() {
   Console.print("on threads: {time_among(0, 10s, has_threads: true)} alone")
   Console.print("on threads: {time_among(other_zones, 1h, has_threads: true)} among the zones")
@@ -134,4 +196,6 @@ fn main() {
   check_waiting_is_idle(:fan, 1h)
   check_waiting_is_idle(:fan, forever)
   for round in 0..50 { check_busy_thread(1ms + 370us * round) }
+  check_last_chances_on_threads()
+  for round in 0..50 { check_last_chance_timing(370us * round) }
 }

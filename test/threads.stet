@@ -23,7 +23,7 @@ fn ring() -> Engine<Text> {
 
 // An offer's readings are its serial number. They're text, so that heap memory crosses threads.
 // Returns the serial numbers that the commit exchanged, or an empty list after a timeout.
-fn attend(party: Int, round: Int) -> List<Int> {
+fn attend(party: Int, round: Int, last_chance: Bool) -> List<Int> {
   readings = "{party * rounds + round}"
   commit = hub.meet(
     Meeting,
@@ -31,6 +31,7 @@ fn attend(party: Int, round: Int) -> List<Int> {
     [Step(u32(party))],
     readings,
     20us * (round % 8),
+    last_chance,
   ) catch hub.Missed.timed_out {
     return []
   }
@@ -52,11 +53,11 @@ fn coordinate() {
   while not Reports.are_all_in() and tasks.sleep(0s) is :woke { _ = Meeting.commit() }
 }
 
-fn race_at(pace: hub.Pace) {
+fn race_at(pace: hub.Pace, last_chance: Bool = false) {
   told = with Meeting = hub.new(ring(), pace), Reports = Logs {} {
     cores.each(thread_count + Int(pace is :on_commit), party => {
       if party == thread_count { return coordinate() }
-      Reports.add(party, List.filled_by(rounds, round => attend(party, round)))
+      Reports.add(party, List.filled_by(rounds, round => attend(party, round, last_chance)))
     })
 
     Reports.all()
@@ -76,4 +77,5 @@ fn race_at(pace: hub.Pace) {
 
 fn main() {
   for pace in [hub.Pace.at_once, :on_commit, :patient(1ms)] { race_at(pace) }
+  race_at(:patient(1h), last_chance: true)
 }
