@@ -17,16 +17,18 @@ fn attend(party: Int) -> Int {
   hub.meet(Meeting, Party(u32(party)), [Step(u32(party))], 0).participants.size
 }
 
+fn wait_for_offer(party: Int) {
+  while not Meeting.has_offer(Party(u32(party))) and tasks.sleep(1ms) is :woke {}
+}
+
 // Every party but the first waits in one unit of work, which is then stopped.
-fn crash_the_others() {
+fn crash_the_others(is_first_awaited: Bool = false) {
   _ = tasks.isolated(
     () => tasks.all(
       () => tasks.each_index(crashed_count, other => { _ = attend(other + 1) }),
       () => {
-        for other in 1..=crashed_count {
-          while not Meeting.has_offer(Party(u32(other))) and tasks.sleep(1ms) is :woke {}
-        }
-
+        for other in 1..=crashed_count { wait_for_offer(other) }
+        if is_first_awaited { wait_for_offer(0) }
         panic("a crash on purpose")
       },
     )
@@ -60,7 +62,32 @@ fn declare(role: Role) -> Engine<Int> {
   engine
 }
 
+// Party 0's offer enables an interaction with each of the others, and all are held for a listener
+// that never comes. The others are then stopped, which nobody notices until its last chance.
+fn check_last_chance() {
+  var engine = Engine<Int>.new()
+  steps = List.filled_by(crashed_count + 2, _ => engine.add_step(engine.add_party()))
+  absent = steps[crashed_count + 1..]
+  _ = engine.add_interaction(steps[..1], absent, -1)
+  for other in steps[1..=crashed_count] { _ = engine.add_interaction([steps[0], other], absent) }
+  with Meeting = hub.new(engine, :patient(1h)) {
+    (commit, _) = tasks.all(
+      () => {
+        for other in 1..=crashed_count { wait_for_offer(other) }
+        start = Clock.monotonic()
+        commit = hub.meet(Meeting, Party(0), steps[..1], 0, 2s, last_chance: true)
+        if Clock.monotonic() - start > 2s + patience { panic("the crash held up a last chance") }
+        commit
+      },
+      () => crash_the_others(is_first_awaited: true),
+    )
+
+    if commit.participants.size != 1 { panic("a last chance took a party that was stopped") }
+  }
+}
+
 fn main() {
+  check_last_chance()
   for role in Role.all {
     for pace in [hub.Pace.at_once, :on_commit, :patient(10ms)] {
       Console.print("{role}, {pace}")

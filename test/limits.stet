@@ -13,17 +13,22 @@ const witness = 1
 // where a unit of work that has passed its limit is stopped.
 const stepped = tasks.Notify.new()
 
-fn attend(party: Int, timeout: Duration = forever) -> Frozen<Commit<Int>> {
-  hub.meet(Meeting, Party(u32(party)), [Step(u32(party))], 0, timeout)
+fn attend(party: Int, last_chance: Bool = false) -> Frozen<Commit<Int>> {
+  timeout = if last_chance { 0s } else { forever }
+  hub.meet(Meeting, Party(u32(party)), [Step(u32(party))], 0, timeout, last_chance)
 }
 
 // It hoards its commits, so that its memory runs out as one is made.
-fn run_until_stopped(limits: tasks.Limits) {
+fn run_until_stopped(limits: tasks.Limits, last_chance: Bool) {
   _ = tasks.isolated(limits: limits, () => {
     var hoard = List<Frozen<Commit<Int>>>()
     hoard.reserve(10_000)
     loop {
-      hoard.push(attend(controller) catch _ { return hoard.size })
+      hoard.push(attend(controller, last_chance) catch why {
+        if last_chance and why is hub.Missed(:timed_out) and tasks.sleep(0s) is :woke { continue }
+        return hoard.size
+      })
+
       stepped.wake_all()
 
       // It's sometimes the first to offer, and sometimes the last.
@@ -57,9 +62,12 @@ fn is_step_owed() -> Bool {
   }
 }
 
-fn stop_once(pace: hub.Pace, limits: tasks.Limits, party_count: Size) {
+// With `last_chance`, a listener never comes, so that the controller's last chances fire
+// everything.
+fn stop_once(pace: hub.Pace, last_chance: Bool, limits: tasks.Limits, party_count: Size) {
   var engine = Engine<Int>.new()
-  _ = engine.add_interaction(List.filled_by(party_count, _ => engine.add_step(engine.add_party())))
+  steps = List.filled_by(party_count + Int(last_chance), _ => engine.add_step(engine.add_party()))
+  _ = engine.add_interaction(steps[..party_count], steps[party_count..])
 
   // The naps are long, so that one participant has to wake all the others.
   with Meeting = hub.new(engine, pace, nap: 1m) {
@@ -69,7 +77,7 @@ fn stop_once(pace: hub.Pace, limits: tasks.Limits, party_count: Size) {
           while not Meeting.has_offer(Party(u32(other))) and tasks.sleep(0s) is :woke {}
         }
 
-        run_until_stopped(limits)
+        run_until_stopped(limits, last_chance)
         has_earlier_commit()
       },
       is_step_owed,
@@ -92,18 +100,25 @@ fn stop_once(pace: hub.Pace, limits: tasks.Limits, party_count: Size) {
   }
 }
 
-fn main() {
-  for pace in [hub.Pace.at_once, :on_commit, :patient(1s)] {
-    Console.print("{pace}, memory")
-    for size in 0..100 {
-      stop_once(pace, tasks.Limits { memory: 100_000 + 1000 * size }, 2)
-    }
-
-    Console.print("{pace}, CPU time")
-    for _ in 0..100 { stop_once(pace, tasks.Limits { cpu: :total(2ms) }, 2) }
-
-    // Waking so many takes far longer than a limit waits for.
-    Console.print("{pace}, a crowd")
-    for _ in 0..2 { stop_once(pace, tasks.Limits { cpu: :total(2ms) }, 400_000) }
+fn stop_in_every_way(pace: hub.Pace, last_chance: Bool = false) {
+  Console.print("{pace}, memory")
+  for size in 0..100 {
+    stop_once(pace, last_chance, tasks.Limits { memory: 100_000 + 1000 * size }, 2)
   }
+
+  Console.print("{pace}, CPU time")
+  for _ in 0..100 {
+    stop_once(pace, last_chance, tasks.Limits { cpu: :total(2ms) }, 2)
+  }
+
+  // Waking so many takes far longer than a limit waits for.
+  Console.print("{pace}, a crowd")
+  for _ in 0..2 {
+    stop_once(pace, last_chance, tasks.Limits { cpu: :total(2ms) }, 400_000)
+  }
+}
+
+fn main() {
+  for pace in [hub.Pace.at_once, :on_commit, :patient(1s)] { stop_in_every_way(pace) }
+  stop_in_every_way(:patient(1h), last_chance: true)
 }
