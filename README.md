@@ -77,8 +77,17 @@ All three threads are in 1000 purges.
 **Choose a patience** that's well above the longest that a healthy controller is away, counting its step and the time that a busy machine may leave it unscheduled, and below the delay that a step can bear. Nobody waits it out while everyone keeps coming back, so err on the long side.
 - A party that lets it run out is *late*, and isn't waited for again until its next offer. So a dead or idle controller costs one patience, and not one for every step.
 - A controller that has nothing to do can offer no steps, and then nobody waits for it.
-- Make timeouts longer than the patience, or a party may give up on a step that's only held. A step can wait longer still, behind a better one that's held.
+- Make timeouts longer than the patience, or a party may give up on a step that's only held. A step can wait longer still, behind a better one that's held. If a timeout has to be shorter, ask for a last chance, as below.
 - With `forever`, a controller that never comes back holds up its partners until they give up or a coordinator commits. With zero or less, the hub acts as at the default pace.
+
+**Ask for a last chance** if a controller would rather act than time out. This fan has to act every 50 ms, so it trims if the damper hasn't come by then:
+```stet
+commit = hub.meet(District, parties[0], steps, round, timeout: 50ms, last_chance: true)
+```
+When that call's timeout comes, the best enabled interaction that requires its party fires, without waiting any longer for rivals or listeners. It's an ordinary commit, and makes nobody late.
+- The call still times out if nothing that requires its party is enabled.
+- It also times out if a conflicting interaction is enabled that has a higher priority, or the same and is older. Sharing a listener that's offering its step is a conflict too.
+- The timeout may be zero. A cancel, a deadline around the call and `close` give no last chance, and at the other paces asking changes nothing.
 
 `District.commit()` fires all that's enabled, held or not. NOTES.md has the exact rules.
 
@@ -136,7 +145,7 @@ These are from bench/main.stet, and include each offer's share of the commits.
 
 Two shapes get slow at tens of thousands of parties. An offer pays for every interaction that it enables, so serving 80,000 ready partners one by one takes 40 s. And a call that completes or breaks up an interaction pays for all its parties, so if each of 80,000 in one interaction withdraws and offers again, that takes 12 s. Replacing an offer, with no withdrawal and no condition, avoids the second.
 
-At the patient pace, a meeting of four costs about half as much again as at the default, and other zones add nothing, held or not. 100,000 rounds on four threads take 0.8 s, alone or among 2,000 zones whose fans are waiting, and the four zones above take 5 s. The two slow shapes show sooner, since an offer also pays for every enabled interaction that names its party, and for all the parties of a rival that's awaited. One listener serves 2,000 held interactions in 0.2 s, and 10,000 in 6 s.
+At the patient pace, a meeting of four costs about half as much again as at the default, and other zones add nothing, held or not. 100,000 rounds on four threads take 0.8 s, alone or among 2,000 zones whose fans are waiting, and the four zones above take 5 s. The two slow shapes show sooner, since an offer also pays for every enabled interaction that names its party, and for all the parties of a rival that's awaited. One listener serves 2,000 held interactions in 0.2 s, and 10,000 in 6 s. A last chance pays for every enabled interaction that conflicts with one of its own, so if 10,000 that wait for one partner all have to yield, that takes about 2.5 s.
 
 ## What's proved
 These hold of the engine after any series of calls, however its interactions are matched. The claims are in rendezvous.stet, and terms.stet defines their words.
@@ -153,7 +162,7 @@ These hold of the engine after any series of calls, however its interactions are
 - **Rechecking.** An offer tests conditions, and requeues, only for interactions that require its party.
 
 The proofs stop here:
-- A patient hub chooses for itself what fires. That its choice is enabled is checked on every call, and the commit is then proved to keep *All or none*, *Once* and *Conditions* (choosing.stet). The order and the timing of its choices are only tested.
+- A patient hub chooses for itself what fires, at a last chance too. That its choice is enabled is checked on every call, and the commit is then proved to keep *All or none*, *Once* and *Conditions* (choosing.stet). The order and the timing of its choices are only tested.
 - They're about calls that return. That the engine doesn't panic or loop forever is only tested, and its indexes and sums are checked at run time.
 - A condition is lent every party's readings. `Readings.at` is proved to give it the required party's, and only private fields keep it from the rest.
 - They're checked for Int readings, and for the readings and conditions of the demo, the benchmarks and the scripts.
@@ -169,5 +178,6 @@ The proofs stop here:
   - Controllers that crashed while waiting are left out, and a crash delays the others by at most a nap, plus about 0.1 µs for each offer that it leaves behind. At the patient pace it may add a patience to each wait. test/crashes.stet stops 200,000 at once.
   - Every participant is given its commit exactly once, even if it's stopped inside `meet`, and nobody else is. test/restarts.stet restarts a controller 1,000 times on real threads, and test/limits.stet stops one by limits on memory and CPU time.
   - What the patient pace holds, and for how long. tests/patient_model.tests compares it with a plain version, to the millisecond. test/patient.stet checks on real threads that the purge always wins, that other zones don't slow it, that waiting uses next to no CPU time, and that a busy thread neither shortens a hold nor keeps it from ending.
+  - When a last chance comes, and what it fires. The same plain version covers it, and the races, limits and crashes above are run with last chances too. test/patient.stet checks in real time that one is never early.
 
 That a hub's engine starts with no offers is checked at run time.
