@@ -56,4 +56,4 @@ A call only has one if it asks, and only at the patient pace.
 - When its timeout comes, the best enabled interaction that requires its party fires, held or not. If there's none, or the party only listens, it times out.
 - An interaction is passed over if a conflicting enabled one has a higher priority, or the same and has been enabled for longer. One that only has its turn in an exact tie doesn't stand in the way, and nor does a stopped controller's offer.
 - It's an ordinary commit, with any listener that's offering its step, and it makes nobody late. No other hold ends, but whatever the commit frees fires at once. If the timeout is as long as the patience, the patience still runs out first.
-- Only the call's own timeout gives one, and it may be zero or less. A cancel, a deadline around the call and closing the hub give none, even if they come with the timeout, or after it while the call's thread is busy.
+- Only the call's own timeout gives one, and it may be zero or less. A cancel, a deadline around the call and closing the hub give none, even if they come after the timeout while the call's thread is still busy. Nor does a timeout that ties with that deadline.
