@@ -148,7 +148,7 @@ Two shapes get slow at tens of thousands of parties. An offer pays for every int
 At the patient pace, a meeting of four costs about half as much again as at the default, and other zones add nothing, held or not. 100,000 rounds on four threads take 0.8 s, alone or among 2,000 zones whose fans are waiting, and the four zones above take 5 s. The two slow shapes show sooner, since an offer also pays for every enabled interaction that names its party, and for all the parties of a rival that's awaited. One listener serves 2,000 held interactions in 0.2 s, and 10,000 in 6 s. A last chance pays for every enabled interaction that conflicts with one of its own, so if 10,000 that wait for one partner all have to yield, that takes about 2.5 s.
 
 ## What's proved
-These hold of the engine after any series of calls, however its interactions are matched. The claims are in rendezvous.stet, and terms.stet defines their words.
+These hold of the engine after any series of calls. The hub, which does the waiting and hands out the commits, is only tested. The claims are in rendezvous.stet, and terms.stet defines their words.
 - **Declaring.** An interaction has the required steps, listeners, priority and condition that it was given, and no later call changes them.
 - **Offering.** A party is offering just the steps and readings of its last offer, until that's used or withdrawn. An offer or a withdrawal leaves other parties alone, and a withdrawal returns the readings.
 - **Refusing.** A declaration or an offer is refused only if it's invalid or the ids have run out, and then it changes nothing.
@@ -159,13 +159,13 @@ These hold of the engine after any series of calls, however its interactions are
 - **Priority and age.** `commit_next` fires the enabled interaction of highest priority, and among equals the longest enabled. An interaction keeps its age for as long as it stays enabled, and one that's newly enabled is younger than all that were already. Exact ties go as NOTES.md says.
 - **Batches.** `commit_all` lists its commits in that same order, and a listener goes to the first of them that wants it. Whatever was enabled either fires, or loses a required party to one that goes before it.
 - **Progress.** `commit_next` returns none only if nothing is enabled. `commit_all` leaves nothing enabled, and its commits have no party in common.
-- **Rechecking.** An offer tests conditions, and requeues, only for interactions that require its party.
+- **Rechecking.** An offer rechecks only the interactions that require its party.
 
 The proofs stop here:
-- A patient hub chooses for itself what fires, at a last chance too. That its choice is enabled is checked on every call, and the commit is then proved to keep *All or none*, *Once* and *Conditions* (choosing.stet). The order and the timing of its choices are only tested.
-- They're about calls that return. That the engine doesn't panic or loop forever is only tested, and its indexes and sums are checked at run time.
-- A condition is lent every party's readings. `Readings.at` is proved to give it the required party's, and only private fields keep it from the rest.
-- They're checked for Int readings, and for the readings and conditions of the demo, the benchmarks and the scripts.
+- A patient hub chooses for itself what fires, at a last chance too. So at that pace, *Priority and age* and *Progress* are only tested. That its choice is enabled is checked on every call, and the commit is then proved to keep *All or none*, *Once* and *Conditions* (choosing.stet).
+- The proofs are about calls that return. That the engine doesn't panic or loop forever is only tested, and its indexes and sums are checked at run time.
+- `Readings.at` is proved to give a condition the required parties' readings. That a condition can't see anyone else's rests on private fields, and not on a proof.
+- The proofs cover Int readings, and the readings and conditions of the demo, the benchmarks and the scripts. Your own types and conditions run the same code, but weren't part of them.
 
 ## What's only tested
 - That the whole engine agrees with a plain version. tests/model.tests compares them on random networks and on a small district.
