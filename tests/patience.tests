@@ -410,3 +410,79 @@ test "a last chance doesn't yield to what a stopped controller enabled" {
   calls = [offer(0, 0).last_chance_after(50), offer(1, 0), Call { ..offer(2, 10), stopped_at: 20 }]
   expect play(engine, calls) == [got(50, 1, [0, 1]), got(50, 1, [0, 1]), (20, :stopped)]
 }
+
+fn has_smoke(readings: Readings<Int>) -> Bool { readings.at(1) > 10 }
+
+// The fan and two dampers each have a trim, and a second step that's 3 further on. With that, each
+// damper either has a purge with the fan, or listens to its trim.
+fn two_dampers(are_listeners: Bool) -> Engine<Int> {
+  var engine = engine_of(3, [])
+  joint = [0, 1, 2].map(party => engine.add_step(Party(u32(party))))
+  _ = engine.add_interaction(ids([fan]), if are_listeners { joint[1..] } else { [] })
+  for party in [1, 2] { _ = engine.add_interaction(ids([party])) }
+  if are_listeners { return engine }
+  for step in joint[1..] {
+    _ = engine.add_interaction([joint[fan], step], [], 9, has_smoke)
+  }
+
+  engine
+}
+
+fn trim_only(party: Int, at: Int) -> Call { Call { ..offer(party, at), reading: party + 1 } }
+
+fn both_steps(party: Int, at: Int) -> Call {
+  Call { ..trim_only(party, at), steps: [party, party + 3] }
+}
+
+fn play_patiently(take engine: Engine<Int>, calls: List<Call>) -> List<(Int, Ending)> {
+  Script { calls, patience: 1s, close_at: 3000 }.play(engine).endings
+}
+
+test "a fan trims as soon as each of two healthy dampers has come, though never together" {
+  are_listeners = each(false, true)
+  trims = List.filled_by(60, round => 15 + 20 * round)
+  fans = [both_steps(fan, 0)] + trims[..59].map(at => both_steps(fan, at + 2))
+  dampers = trims.flat_map(at => [(1, at - 10), (2, at)].map(((party, time)) => {
+    if are_listeners { trim_only(party, time) } else { both_steps(party, time) }
+  }))
+
+  endings = play_patiently(two_dampers(are_listeners), fans + dampers)
+  expect endings[..60] == trims.map(at => got(at, 0, [1]))
+}
+
+test "a purge still wins at its damper's first offer, or at a later one while the trim is held" {
+  (party, at) = each((2, 15), (1, 10))
+  calls = [both_steps(fan, 0), Call { ..both_steps(party, at), reading: 30 }, both_steps(1, 5)]
+  purged = got(at, party + 2, [1, 30])
+  expect play_patiently(two_dampers(false), calls) == [purged, purged, got(5, 1, [2])]
+}
+
+test "a damper whose purge has had its chance doesn't become late" {
+  calls = [both_steps(fan, 0), both_steps(fan, 1010), both_steps(1, 5), both_steps(1, 1020)]
+  expect play_patiently(two_dampers(false), calls)
+    == [got(1000, 0, [1]), got(1020, 0, [1]), got(5, 1, [2]), got(1020, 1, [2])]
+}
+
+test "a listener that's no longer waited for still joins if it's offering its step" {
+  listening = Call { ..trim_only(1, 12), steps: [4] }
+  calls = [trim_only(fan, 0), listening, trim_only(1, 5), trim_only(1, 10), trim_only(2, 15)]
+  expect play_patiently(two_dampers(true), calls)[..2] == List.filled(2, got(15, 0, [1, 2]))
+}
+
+test "a listener that offered its step and left is still waited for" {
+  glance = Call { ..trim_only(1, 5), steps: [4], timeout: 5 }
+  calls = [trim_only(fan, 0), glance, trim_only(2, 15), trim_only(1, 25)]
+  expect play_patiently(two_dampers(true), calls)[0] == got(25, 0, [1])
+}
+
+test "an offer from before the trim was enabled counts too, however it then ends" {
+  (first, second) = each((1, 2), (2, 1))
+  idle = Call { ..offer(first, 0), steps: [] }
+  gone = each(
+    Call { ..idle, timeout: 15 },
+    Call { ..idle, canceled_at: 15 },
+    Call { ..idle, stopped_at: 15 },
+  )
+  calls = [both_steps(fan, 10), gone, trim_only(second, 20)]
+  expect play_patiently(two_dampers(each(false, true)), calls)[0] == got(20, 0, [1])
+}
