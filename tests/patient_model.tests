@@ -2,6 +2,9 @@
 // at every interaction after every change. Times are in milliseconds.
 import random
 import rendezvous { Engine, Party, Readings, Step }
+import sim
+import tasks
+import ../hub
 import ./calls { Call, Ending, Script }
 
 const steps_each = 2
@@ -18,8 +21,9 @@ data Rule {
   priority: Int,
   threshold: Int,
   enabled_at: Int? = none,
-  fired: Int = 0,  // How many commits there had been, with its last.
-  awaits_rivals: Bool = false,
+  fired: Int = 0,                     // How many commits there had been, with its last.
+  rivals: List<Int> = [],             // Those that haven't had their chance.
+  awaited_listeners: List<Int> = [],  // Those that haven't had an offer without their step.
   is_patient: Bool = false,
 }
 
@@ -49,23 +53,24 @@ fn Model.away(self, steps: [Int]) -> List<Int> {
   steps.map(owner).filter(party => not @offers.has(party))
 }
 
-fn Model.possible_rivals(self, rule: Rule) -> List<Rule> {
-  @rules.filter(rival => {
-    away = @away(rival.required)
-    rival.priority > rule.priority
-      and rival.required.any(step => rule.required.map(owner).has(owner(step)))
-      and not away.is_empty()
-      and not away.any(party => @late.has(party))
-      and rival.required.all(step => away.has(owner(step)) or @is_offered(step))
-  })
+fn Model.ids(self) -> List<Int> { List.filled_by(@rules.size, id => id) }
+
+fn Rule.is_rival_of(self, other: Rule) -> Bool {
+  @priority > other.priority and @required.any(step => other.required.map(owner).has(owner(step)))
+}
+
+fn Model.is_possible(self, rival: Rule) -> Bool {
+  away = @away(rival.required)
+  not away.is_empty()
+    and not away.any(party => @late.has(party))
+    and rival.required.all(step => away.has(owner(step)) or @is_offered(step))
 }
 
 // The away parties that an enabled interaction is held for.
 fn Model.held_for(self, rule: Rule) -> List<Int> {
   if not rule.is_patient { return [] }
-  rivals: List<Rule> = if rule.awaits_rivals { @possible_rivals(rule) } else { [] }
-  rivals.flat_map(rival => @away(rival.required))
-    + @away(rule.listeners).filter(party => not @late.has(party))
+  rule.rivals.flat_map(rival => @away(@rules[rival].required))
+    + @away(rule.awaited_listeners).filter(party => not @late.has(party))
 }
 
 fn Model.steps_taken(self, rule: Rule) -> List<Int> {
@@ -78,18 +83,24 @@ fn Model.recheck_everything(edit self) {
     if not @is_enabled(rule) {
       rule.enabled_at = none
     } else if rule.enabled_at is none {
-      rule = Rule { ..rule, enabled_at: @now, awaits_rivals: true, is_patient: true }
+      rule = Rule {
+        ..rule,
+        enabled_at: @now,
+        rivals: @ids().filter(other => @rules[other].is_rival_of(rule)),
+        awaited_listeners: rule.listeners,
+        is_patient: true,
+      }
     }
 
-    if @possible_rivals(rule).is_empty() { rule.awaits_rivals = false }
+    rule.rivals.retain(rival => @is_possible(@rules[rival]))
+    rule.awaited_listeners.retain(step => not @offers.has(owner(step)) or @is_offered(step))
     @rules[id] = rule
   }
 }
 
 // The best comes first.
 fn Model.enabled(self) -> List<Int> {
-  List
-    .filled_by(@rules.size, id => id)
+  @ids()
     .filter(id => @rules[id].enabled_at is not none)
     .sorted_by(id => (-@rules[id].priority, @rules[id].enabled_at else 0, @rules[id].fired, id))
 }
@@ -303,4 +314,42 @@ test "a stopped controller's offer is never used, and leaves nobody waiting for 
   }
 
   expect not left.rules.any(rule => left.is_enabled(rule))
+}
+
+locked port Meeting = hub.Hub<Int>
+
+// Every party has a step that it can take alone, and any others are in pairs. Nobody offers the
+// step that it listens with. So no hold needs two other parties to be there at once.
+test "controllers that keep coming back don't wait out the patience, however they're staggered" (
+  seed: u32,
+) {
+  sim.set_max_delay(0ms)
+  var rng = random.new(seed), engine = Engine<Int>.new()
+  parties = List.filled_by(3 + rng.below(5), _ => engine.add_party())
+  steps = parties.map(party => engine.add_step(party))
+  listening = parties.map(party => engine.add_step(party))
+  for own, step in steps {
+    others = listening.filter(other => other != listening[own] and rng.below(2) == 0)
+    _ = engine.add_interaction([step], others)
+    for partner in steps[..own].filter(_ => rng.below(2) == 0) {
+      _ = engine.add_interaction([step, partner], [], rng.below(4), reaches(_, rng.below(7)))
+    }
+  }
+
+  pauses = parties.map(_ => List.filled_by(1 + rng.below(3), _ => 1ms + 1ms * rng.below(20)))
+  with Meeting = hub.new(engine, :patient(1s)) {
+    tasks.cancel_when(
+      () => { _ = tasks.sleep(1s) },
+      () => tasks.each_index(parties.size, n => {
+        var round = 0
+        while tasks.sleep(pauses[n][round % pauses[n].size]) is :woke {
+          round += 1
+          _ = hub.meet(Meeting, parties[n], [steps[n]], round, 300ms) catch why {
+            expect why is hub.Missed.canceled
+            return
+          }
+        }
+      }),
+    )
+  }
 }
