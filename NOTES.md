@@ -13,7 +13,7 @@
 7. An offer tests only the conditions of interactions that require its party. At the patient pace, its cost doesn't grow with the zones that have nothing to do with it, and waiting keeps no core busy.
 8. Every participant of a commit is given it exactly once, by the `meet` that made the offer or, if that was stopped, by its party's next `meet`.
 9. No party is given a commit that it wasn't in.
-10. At the patient pace, until its patience runs out, a coordinator commits or a last chance takes it, an interaction never fires before its rivals have had their chance, or without a listener that's away and isn't late.
+10. At the patient pace, until its patience runs out, a coordinator commits or a last chance takes it, an interaction never fires before each rival has had its chance, or without a listener that it's waiting for.
 11. No interaction is held beyond the patience, and whatever is free to fire does so with no further call.
 12. A last chance never comes before the call's timeout. Until then the call is an ordinary one.
 13. A hub in which no call asks for a last chance pays nothing for them.
@@ -40,8 +40,8 @@
 ### The patient pace
 A party is *away* while it has no offer.
 - An interaction's *rival* has a higher priority, and requires one of its required parties. It's *possible* if some of its required parties are away, none of those is late, and the rest are offering their steps in it.
-- A newly enabled interaction is held until the first moment when it has no possible rival, and isn't held for rivals again while it stays enabled. The moment between an offer and what it fires counts.
-- An interaction is also held whenever one of its listeners is away and isn't late. A listener that's offering only other steps isn't waited for.
+- Each rival has one chance. A newly enabled interaction is held for it until the first moment when that rival isn't possible, and never again while it stays enabled. The moment between an offer and what it fires counts.
+- An interaction is also held whenever one of its listeners is away and isn't late. But once a listener has had an offer without its step while the interaction is enabled, even one that it made earlier, it isn't waited for again while that stays enabled. It still joins if it's offering its step. One that offered its step and left is still waited for.
 - Both holds end for good once it has been enabled for the patience, which may be forever. With a patience of zero or less, the hub acts as at the default pace.
 - The away parties that it was then still held for become *late*, each until its next offer. A call that's refused, or that catches up, isn't an offer. Nobody starts out late. Interactions that one offer enabled run out of patience together.
 - An interaction that isn't held fires at once, unless a conflicting enabled one goes before it. Then it waits, even past its own patience. A held interaction is still enabled, and keeps its age.

@@ -40,7 +40,7 @@ Conditions run under the hub's lock. Keep them short, and know that a panic in o
 |-|-|-|
 | `:at_once`, the default | On the offer that enables it | Speed matters most, and the order of arrival may decide. Priority only decides among what one offer enables, and a listener has to be there already. |
 | `:on_commit` | When some thread calls `District.commit()` | Something already sets the beat, as in a simulation. demo/main.stet runs a shopping district that way. |
-| `:patient(100ms)` | Once no party that's away could change the outcome, or else when this *patience* runs out | Threads run freely, but priorities and listeners have to count. It needs no coordinator. |
+| `:patient(100ms)` | Once the parties that could change the outcome have had their chance, or else when this *patience* runs out | Threads run freely, but priorities and listeners have to count. It needs no coordinator. |
 
 A party is *away* while it has no offer. Here a fan could trim its speed alone, but waits to see whether the damper will purge with it, and the purge waits for the panel:
 ```stet
@@ -74,7 +74,8 @@ fn main() {
 ```
 All three threads are in 1000 purges.
 
-**Choose a patience** that's well above the longest that a healthy controller is away, counting its step and the time that a busy machine may leave it unscheduled, and below the delay that a step can bear. Nobody waits it out while everyone keeps coming back, so err on the long side.
+**Choose a patience** that's well above the longest that a healthy controller is away, counting its step and the time that a busy machine may leave it unscheduled, and below the delay that a step can bear. Each better interaction gets one chance, and a listener that comes without its step isn't waited for again, so the controllers needn't all be there at once.
+- Healthy controllers can still wait out the patience if a hold needs two of them at once, and they offer their steps but never together. That's a better interaction that lacks two or more parties, or two or more listeners. It happens when each leaves before the other comes, because its timeout is short or another step takes it. With `forever`, that wait may never end. If your network has nothing like that, err on the long side.
 - A party that lets it run out is *late*, and isn't waited for again until its next offer. So a dead or idle controller costs one patience, and not one for every step.
 - A controller that has nothing to do can offer no steps, and then nobody waits for it.
 - Make timeouts longer than the patience, or a party may give up on a step that's only held. A step can wait longer still, behind a better one that's held. If a timeout has to be shorter, ask for a last chance, as below.
@@ -145,7 +146,7 @@ These are from bench/main.stet, and include each offer's share of the commits.
 
 Two shapes get slow at tens of thousands of parties. An offer pays for every interaction that it enables, so serving 80,000 ready partners one by one takes 40 s. And a call that completes or breaks up an interaction pays for all its parties, so if each of 80,000 in one interaction withdraws and offers again, that takes 12 s. Replacing an offer, with no withdrawal and no condition, avoids the second.
 
-At the patient pace, a meeting of four costs about half as much again as at the default, and other zones add nothing, held or not. 100,000 rounds on four threads take 0.8 s, alone or among 2,000 zones whose fans are waiting, and the four zones above take 5 s. The two slow shapes show sooner, since an offer also pays for every enabled interaction that names its party, and for all the parties of a rival that's awaited. One listener serves 2,000 held interactions in 0.2 s, and 10,000 in 6 s. A last chance pays for every enabled interaction that conflicts with one of its own, so if 10,000 that wait for one partner all have to yield, that takes about 2.5 s.
+At the patient pace, a meeting of four costs about half as much again as at the default, and other zones add nothing, held or not. 100,000 rounds on four threads take 0.8 s, alone or among 2,000 zones whose fans are waiting, and the four zones above take 5 s. The two slow shapes show sooner, since an offer also pays for every enabled interaction that names its party, and for all the parties of a rival that's awaited. A *rival* is an interaction of higher priority that requires one of the same parties, and an offer pays about 50 ns for each rival of what it enables. One listener serves 2,000 held interactions in 0.2 s, and 10,000 in 6 s. A last chance pays for every enabled interaction that conflicts with one of its own, so if 10,000 that wait for one partner all have to yield, that takes about 2.5 s.
 
 ## What's proved
 These hold of the engine after any series of calls. The hub, which does the waiting and hands out the commits, is only tested. The claims are in rendezvous.stet, and terms.stet defines their words.
@@ -177,7 +178,7 @@ The proofs stop here:
   - A timeout comes as soon as its time is up and its thread is free, a spin is short, and `close` ends every wait at once.
   - Controllers that crashed while waiting are left out, and a crash delays the others by at most a nap, plus about 0.1 µs for each offer that it leaves behind. At the patient pace it may add a patience to each wait. test/crashes.stet stops 200,000 at once.
   - Every participant is given its commit exactly once, even if it's stopped inside `meet`, and nobody else is. test/restarts.stet restarts a controller 1,000 times on real threads, and test/limits.stet stops one by limits on memory and CPU time.
-  - What the patient pace holds, and for how long. tests/patient_model.tests compares it with a plain version, to the millisecond. test/patient.stet checks on real threads that the purge always wins, that other zones don't slow it, that waiting uses next to no CPU time, and that a busy thread neither shortens a hold nor keeps it from ending.
+  - What the patient pace holds, and for how long. tests/patient_model.tests compares it with a plain version, to the millisecond, and checks that controllers which keep coming back don't wait out the patience, as test/chances.stet does on real threads. test/patient.stet checks on real threads that the purge always wins, that other zones don't slow it, that waiting uses next to no CPU time, and that a busy thread neither shortens a hold nor keeps it from ending.
   - When a last chance comes, and what it fires. The same plain version covers it, and the races, limits and crashes above are run with last chances too. test/patient.stet checks in real time that one is never early.
 
 That a hub's engine starts with no offers is checked at run time.

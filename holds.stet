@@ -15,21 +15,26 @@ type Holds {
 
 type PartyHolds {
   required_by: List<u32> = [],      // The highest priority comes first.
-  watched: Set<u32> = Set(),        // Those of them that have watchers (rivals.stet).
+  marked: Set<u32> = Set(),         // Those of them that are marked (rivals.stet).
   stakes: Map<u32, Stake> = Map(),  // By interaction.
   leader: u32? = none,
   is_late: Bool = false,
   is_touched: Bool = false,
 }
 
-// `due` is when the party next sees to the interaction, by its own count (patience.stet).
-type Stake { step: Step, due: Duration? = none }
+type Stake {
+  step: Step,
+  has_declined: Bool,     // It's a listener that has had an offer without this step.
+  due: Duration? = none,  // When it next sees to the interaction, by its own count (patience.stet).
+}
 
 type Hold {
   cast: Cast,
   rank: Rank,                 // As of when it was last enabled.
   timed_from: Party? = none,  // The party whose offer enabled it, until its patience runs out.
   rival: u32? = none,         // The one that it watches, while it's held for rivals.
+  passed: Passed = Map(),     // Where its search for rivals goes on from.
+  marked_at: Int? = none,     // By the engine's clock.
   watchers: Set<u32> = Set(),
   is_candidate: Bool = false,
 }
@@ -67,14 +72,16 @@ fn Holds.reconsider_stakes(edit self, party: Party) {
   @touch(party)
 }
 
-fn Holds.enable(edit self, rank: Rank, by_party: Party) {
-  interaction = rank.interaction
-  @interactions[interaction].rank = rank
-  @interactions[interaction].timed_from = by_party
-  for at in 0..@interactions[interaction].cast.size() {
-    Seat { party, step } = @interactions[interaction].cast.seat(at)
-    @parties[Int(party)].stakes[interaction] = Stake { step }
-    @touch(party)
+fn Hub.enable(edit self, interaction: u32, by_party: Party) {
+  edit hold = @holds.interactions[interaction]
+  hold.rank = @engine.rank_of(interaction)
+  hold.timed_from = by_party
+  hold.passed.clear()
+  for at in 0..hold.cast.size() {
+    Seat { party, step } = @holds.interactions[interaction].cast.seat(at)
+    has_declined = not @engine.has_offer_of(step) and @has_offer(party)
+    @holds.parties[Int(party)].stakes[interaction] = Stake { step, has_declined }
+    @holds.touch(party)
   }
 }
 
@@ -93,21 +100,30 @@ fn Hub.is_awaited(self, party: Party) -> Bool {
   not @has_offer(party) and not @holds.parties[Int(party)].is_late
 }
 
+fn Hub.awaits_listener(self, interaction: u32, party: Party) -> Bool {
+  @is_awaited(party) and not @holds.parties[Int(party)].stakes[interaction].has_declined
+}
+
 fn Hub.is_held(self, interaction: u32) -> Bool {
   hold = @holds.interactions[interaction]
   hold.rival is not none
-    or (hold.timed_from is not none and hold.cast.listeners.any(seat => @is_awaited(seat.party)))
+    or (hold.timed_from is not none
+      and hold.cast.listeners.any(seat => @awaits_listener(interaction, seat.party)))
 }
 
 // The party has just made an offer, which enabled these interactions.
 fn Hub.note_arrival(edit self, party: Party, enabled: [u32]) {
   @holds.parties[Int(party)].is_late = false
-  for interaction in enabled { @holds.enable(@engine.rank_of(interaction), party) }
-  @holds.reconsider_stakes(party)
+  for _, edit stake in @holds.parties[Int(party)].stakes {
+    if not @engine.has_offer_of(stake.step) { stake.has_declined = true }
+  }
 
   var unsettled = copy enabled
   @rule_out_rivals(party, edit unsettled)
-  @hold_for_rivals(unsettled)
+  for interaction in enabled { @enable(interaction, party) }
+  @holds.reconsider_stakes(party)
+  @mark_rivals(enabled)
+  @holds.hold_for_rivals(unsettled)
 }
 
 // The party's offer has just been used or withdrawn.
@@ -126,7 +142,7 @@ fn Hub.lose_patience(edit self, interactions: [u32]) {
   for interaction in interactions {
     @holds.interactions[interaction].timed_from = none
     for seat in @holds.interactions[interaction].cast.listeners {
-      if @is_awaited(seat.party) { late.add(seat.party) }
+      if @awaits_listener(interaction, seat.party) { late.add(seat.party) }
     }
 
     @holds.unwatch(interaction)
@@ -140,7 +156,7 @@ fn Hub.lose_patience(edit self, interactions: [u32]) {
     @rule_out_rivals(party, edit unsettled)
   }
 
-  @hold_for_rivals(unsettled)
+  @holds.hold_for_rivals(unsettled)
 }
 
 // The caller is the party whose offer led to this. It needn't be in what fires.

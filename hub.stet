@@ -25,8 +25,8 @@ import ./spinning { Budget }
 // - `at_once`: on the offer that enables them. Priority decides among those that one offer enables.
 // - `on_commit`: when some thread calls `commit`, as at each tick of a simulation. Priority and age
 //   decide among all that were enabled since, and listeners have until then to arrive.
-// - `patient`: as soon as no party that's away could change the outcome, or else once they've been
-//   enabled for this long, the *patience*. With none, or less, it's the same as `at_once`.
+// - `patient`: as soon as the parties that could change the outcome have had their chance, or else
+//   once they've been enabled for this long, the *patience*. With none, or less, it's `at_once`.
 pub type Pace = at_once | on_commit | patient(Duration)
 
 // Why `meet` returned without an interaction. In each case its offer is gone, and was never used.

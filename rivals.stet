@@ -1,13 +1,15 @@
-// Holds a newly enabled interaction while it has a possible rival.
+// Holds a newly enabled interaction until each of its rivals has had its chance.
 //
-// It *watches* one such rival, and looks for another only when that one stops being possible. That
-// takes an offer by one of the rival's parties, or one of them becoming late. A party that leaves
-// can only make a rival possible, which matters to nothing that's already enabled.
+// The offer that enables it *marks* its possible rivals with the time, unless they're marked
+// already. A mark goes as soon as its rival isn't possible, which takes an offer by one of the
+// rival's parties, or one of them becoming late. So an interaction is held for just those of its
+// rivals whose marks are as old as it is. It *watches* one, and looks for the next when that goes.
 
 part of hub
 
 // For each party, how many of its interactions have been passed over. The searches that follow one
-// change share this, so that none repeats another's work.
+// change share this, so that none repeats another's work. They go from the youngest interaction to
+// the oldest, since a rival that has had its chance against one has had it against all before it.
 type Passed = Map<Party, Size>
 
 fn Hub.is_possible(self, rival: u32) -> Bool {
@@ -21,6 +23,11 @@ fn Hub.is_possible(self, rival: u32) -> Bool {
   }
 
   lacks_party
+}
+
+fn Holds.is_held_for(self, interaction: u32, rival: u32) -> Bool {
+  @interactions[rival].marked_at is some(time)
+    and time <= @interactions[interaction].rank.enabled_at
 }
 
 // Returns one of an interaction's rivals that matches, and hasn't been passed over.
@@ -37,64 +44,89 @@ fn Holds.find_rival(self, interaction: u32, edit passed: Passed, matches: fn(u32
   none
 }
 
-// Holds each of these that has a possible rival. The rest won't be held for rivals again.
-fn Hub.hold_for_rivals(edit self, interactions: [u32]) {
-  var passed = Passed()
-  for interaction in interactions {
-    match @holds.find_rival(interaction, edit passed, rival => @is_possible(rival)) {
-      some(rival) => @holds.watch(interaction, rival)
-      none => @holds.reconsider(interaction)
-    }
-  }
+fn Holds.youngest_first(self, interactions: [u32]) -> List<u32> {
+  interactions.sorted_by(interaction => -@interactions[interaction].rank.enabled_at)
 }
 
-// For a party that has come or become late. Lists the interactions that have to look again.
-fn Hub.rule_out_rivals(edit self, party: Party, edit unsettled: List<u32>) {
-  for rival in @holds.parties[Int(party)].watched.keys() {
-    if @is_possible(rival) { continue }
-    for watcher in @holds.interactions[rival].watchers.keys() {
-      @holds.unwatch(watcher)
-      unsettled.push(watcher)
-    }
-  }
-}
-
-// Returns the parties that are away from any possible rival that still holds one of these.
-fn Hub.awaited_for_rivals(self, interactions: [u32]) -> Set<Party> {
-  var passed = Passed(), rivals = Set<u32>(), awaited = Set<Party>()
-  for interaction in interactions {
-    if @holds.interactions[interaction].rival is none { continue }
-    _ = @holds.find_rival(interaction, edit passed, rival => {
-      rivals.add(rival)
+// Returns the rivals that match, given each with its interaction.
+fn Holds.rivals_where(self, interactions: [u32], matches: fn(u32, u32) -> Bool) -> Set<u32> {
+  var passed = Passed(), rivals = Set<u32>()
+  for interaction in @youngest_first(interactions) {
+    _ = @find_rival(interaction, edit passed, rival => {
+      if matches(interaction, rival) { rivals.add(rival) }
       false
     })
   }
 
-  for rival in rivals {
+  rivals
+}
+
+fn Hub.mark_rivals(edit self, enabled: [u32]) {
+  unmarked = @holds.rivals_where(enabled, (_, each) => @holds.interactions[each].marked_at is none)
+  for rival in unmarked {
     if not @is_possible(rival) { continue }
+    edit hold = @holds.interactions[rival]
+    hold.marked_at = @engine.now()
+    for seat in hold.cast.required { @holds.parties[Int(seat.party)].marked.add(rival) }
+  }
+}
+
+// Has each of these watch the next rival that it's held for, if there's one.
+fn Holds.hold_for_rivals(edit self, interactions: [u32]) {
+  var passed = Passed()
+  for interaction in @youngest_first(interactions) {
+    for party, count in @interactions[interaction].passed {
+      passed[party] = max(passed.get(party) else 0, count)
+    }
+
+    rival = @find_rival(interaction, edit passed, each => @is_held_for(interaction, each)) else {
+      @reconsider(interaction)
+      continue
+    }
+
+    edit hold = @interactions[interaction]
+    for seat in hold.cast.required {
+      if passed.get(seat.party) is some(count) { hold.passed[seat.party] = count }
+    }
+
+    hold.rival = rival
+    @interactions[rival].watchers.add(interaction)
+  }
+}
+
+// For a party that has come or become late. Lists the interactions that have to look again. It also
+// drops the marks that nothing can be held for any more, so that later offers don't pay for them.
+fn Hub.rule_out_rivals(edit self, party: Party, edit unsettled: List<u32>) {
+  for rival in @holds.parties[Int(party)].marked.keys() {
+    required = @holds.interactions[rival].cast.required
+    may_hold = required.any(seat => not @holds.parties[Int(seat.party)].stakes.is_empty())
+    if not (may_hold and @is_possible(rival)) { @holds.unmark(rival, edit unsettled) }
+  }
+}
+
+fn Holds.unmark(edit self, rival: u32, edit unsettled: List<u32>) {
+  edit hold = @interactions[rival]
+  hold.marked_at = none
+  for seat in hold.cast.required { @parties[Int(seat.party)].marked.swap_remove(rival) }
+  for watcher in hold.watchers.keys() {
+    @unwatch(watcher)
+    unsettled.push(watcher)
+  }
+}
+
+fn Holds.unwatch(edit self, interaction: u32) {
+  rival = @interactions[interaction].rival.take() else return
+  @interactions[rival].watchers.swap_remove(interaction)
+}
+
+// Returns the parties that are away from any rival that one of these is still held for.
+fn Hub.awaited_for_rivals(self, interactions: [u32]) -> Set<Party> {
+  var awaited = Set<Party>()
+  for rival in @holds.rivals_where(interactions, (held, each) => @holds.is_held_for(held, each)) {
     for seat in @holds.interactions[rival].cast.required {
       if @is_awaited(seat.party) { awaited.add(seat.party) }
     }
   }
 
   awaited
-}
-
-fn Holds.watch(edit self, interaction: u32, rival: u32) {
-  @interactions[interaction].rival = rival
-  edit hold = @interactions[rival]
-  if hold.watchers.is_empty() {
-    for seat in hold.cast.required { @parties[Int(seat.party)].watched.add(rival) }
-  }
-
-  hold.watchers.add(interaction)
-}
-
-fn Holds.unwatch(edit self, interaction: u32) {
-  rival = @interactions[interaction].rival.take() else return
-  edit hold = @interactions[rival]
-  hold.watchers.swap_remove(interaction)
-  if hold.watchers.is_empty() {
-    for seat in hold.cast.required { @parties[Int(seat.party)].watched.swap_remove(rival) }
-  }
 }

@@ -486,3 +486,12 @@ test "an offer from before the trim was enabled counts too, however it then ends
   calls = [both_steps(fan, 10), gone, trim_only(second, 20)]
   expect play_patiently(two_dampers(each(false, true)), calls)[0] == got(20, 0, [1])
 }
+
+// README.md warns of this. Each damper's own step goes first, and takes it away again.
+test "healthy controllers wait out the patience for two that offer their steps but never together" {
+  joint = each(Rule { required: [0], listeners: [1, 2] }, Rule { required: [0, 1, 2], priority: 1 })
+  own = [1, 2].map(party => Rule { required: [party], priority: 1 })
+  dampers = List.filled_by(12, round => offer(1 + round % 2, 5 + 10 * round))
+  engine = engine_of(3, [joint, Rule { required: [0] }] + own)
+  expect play(engine, [offer(fan, 0)] + dampers)[0].0 == 100
+}
