@@ -166,11 +166,13 @@ The proofs stop here:
 - A patient hub chooses for itself what fires, at a last chance too. So at that pace, *Priority and age* and *Progress* are only tested. That its choice is enabled is checked on every call, and the commit is then proved to keep *All or none*, *Once* and *Conditions* (choosing.stet).
 - The proofs are about calls that return. That the engine doesn't panic or loop forever is only tested, and its indexes and sums are checked at run time.
 - `Readings.at` is proved to give a condition the required parties' readings. That a condition can't see anyone else's rests on private fields, and not on a proof.
-- The proofs cover Int readings, and the readings and conditions of the demo, the benchmarks and the scripts. Your own types and conditions run the same code, but weren't part of them.
+- The proofs cover Int readings, and the readings and conditions of the demo, the benchmarks and the scripts. Your own types and conditions run the same code, and your release proves the claims that it relies on again for them. A condition needn't be proved to return: one that panics or never ends doesn't count as true.
 
 ## What's only tested
 - That the whole engine agrees with a plain version. tests/model.tests compares them on random networks and on a small district.
 - Which refusal a bad call gets and its text, and the helpers `Readings.all`, `Commit.participant` and `has_any_offer`.
+- That a condition which reads a position past its required parties panics, and is given no reading (test/conditions.stet).
+- That a program which uses the package can be released. slow/release.sh releases two forms of the first one above.
 - That matching is quick. test/large.stet runs networks of a million parties, in each way of matching.
 - All of the hub:
   - Everyone or no one hears of a commit when timeouts race with it, in simulation and on real threads.

@@ -63,12 +63,16 @@ spec fn Engine.has_every_step(self, interaction: u32) -> Bool {
 }
 
 spec fn InteractionState.accepts(self, offsets: [Offset], by_party: [T?]) -> Bool {
-  condition = @condition else return true
-  @end_offset <= offsets.size and condition(Readings {
-    by_party,
-    origin: @origin,
-    offsets: offsets[@first_offset..@end_offset],
-  })
+  if @condition is none { return true }
+  if @end_offset > offsets.size { return false }
+  shown = Readings { by_party, origin: @origin, offsets: offsets[@first_offset..@end_offset] }
+  is_true_of(@condition, shown)
+}
+
+// The condition returns, and returns true. A user's may panic or never end, and a claim that simply
+// called it couldn't then be proved.
+spec fn is_true_of<T: Owned>(condition: Condition<T>?, readings: Readings<T>) -> Bool {
+  not if passes(condition, readings) returns verdict { not verdict }
 }
 
 // No required party's readings have changed since the condition was shown them. A condition is
@@ -172,14 +176,14 @@ spec fn Engine.meets_condition(self, interaction: u32, participants: [Participan
   require @is_declared(interaction), participants.size >= @required_of(interaction).size
 
   state = @interactions[interaction]
-  condition = state.condition else return true
+  if state.condition is none { return true }
   shown = Readings {
     by_party: @agenda.shown[interaction].by_party,
     origin: state.origin,
     offsets: @offsets[state.first_offset..state.end_offset],
   }
 
-  condition(shown)
+  is_true_of(state.condition, shown)
     and shown.count() == @required_of(interaction).size
     and every at in 0..shown.count() { shown.has_at(at, participants[at].readings) }
 }
