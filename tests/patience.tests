@@ -495,3 +495,34 @@ test "healthy controllers wait out the patience for two that offer their steps b
   engine = engine_of(3, [joint, Rule { required: [0] }] + own)
   expect play(engine, [offer(fan, 0)] + dampers)[0].0 == 100
 }
+
+// Parties 0 and 1 are fans, whose trims are held for dampers that never come. The panel listens to
+// both. Each fan has a second step, 5 further on, for its purge.
+fn two_fans(first_priority: Int, also_listening: List<Int> = []) -> Engine<Int> {
+  var engine = engine_of(5, [
+    Rule { required: [0], listeners: [panel] + also_listening, priority: first_priority },
+    Rule { required: [1], listeners: [panel] },
+  ])
+
+  for (party, dead) in [(0, 2), (1, 4)] {
+    _ = engine.add_interaction([engine.add_step(Party(u32(party))), Step(u32(dead))], priority: 9)
+  }
+
+  engine
+}
+
+fn hurried_fans() -> List<Call> {
+  [(0, 0, 50), (1, 10, 20)].map(((party, at, timeout)) => {
+    Call { at, party, steps: [party, party + 5], reading: party + 1 }.last_chance_after(timeout)
+  })
+}
+
+test "a last chance fires without a listener that a better or older interaction wants" {
+  expect play(two_fans(each(0, 1)), [panel_at(0)] + hurried_fans())
+    == [got(50, 0, [1, 0]), got(50, 0, [1, 0]), got(30, 1, [2])]
+}
+
+test "a last chance is still passed over if that one wants its own party, even to listen" {
+  expect play(two_fans(each(0, 1), also_listening: [1]), [panel_at(0)] + hurried_fans())
+    == [got(50, 0, [1, 0]), got(50, 0, [1, 0]), timed_out(30)]
+}
