@@ -120,8 +120,8 @@ fn Model.end(edit self, party: Int, ending: Ending) {
   @endings[@offers.swap_remove(party) else panic("it's waiting")] = (@now, ending)
 }
 
-fn Model.fire(edit self, id: Int) {
-  steps = @steps_taken(@rules[id])
+fn Model.fire(edit self, id: Int, left_out: [Int] = []) {
+  steps = @steps_taken(@rules[id]).filter(step => not left_out.has(step))
   ending = Ending.got(id, steps.map(step => @reading(step)))
   for step in steps { @end(owner(step), ending) }
   @commits += 1
@@ -151,19 +151,20 @@ fn Model.offer(edit self, party: Int, take steps: List<Int>, level: Int) {
   @settle()
 }
 
-// Whether a conflicting enabled interaction has a higher priority, or the same and is older.
-fn Model.has_to_yield(self, rule: Rule) -> Bool {
-  parties = @steps_taken(rule).map(owner)
-  @enabled().any(id => {
+// The steps whose parties' offers would be used by an enabled interaction that has a higher
+// priority, or the same and is older.
+fn Model.wanted_by_better(self, rule: Rule, steps: [Int]) -> List<Int> {
+  steps.filter(step => @enabled().any(id => {
     other = @rules[id]
     (-other.priority, other.enabled_at else 0) < (-rule.priority, rule.enabled_at else 0)
-      and @steps_taken(other).any(step => parties.has(owner(step)))
-  })
+      and @steps_taken(other).map(owner).has(owner(step))
+  }))
 }
 
 fn Model.last_resort(self, party: Int) -> Int? {
   @enabled().first_where(id => {
-    @rules[id].required.map(owner).has(party) and not @has_to_yield(@rules[id])
+    @rules[id].required.map(owner).has(party)
+      and @wanted_by_better(@rules[id], @rules[id].required).is_empty()
   })
 }
 
@@ -179,7 +180,7 @@ fn Model.leave(edit self, party: Int, exit: Exit) {
 
   call.last_chance = exit is :last_chance
   if exit is :last_chance and @last_resort(party) is some(id) {
-    @fire(id)
+    @fire(id, left_out: @wanted_by_better(@rules[id], @rules[id].listeners))
   } else {
     @end(party, match exit {
       :timeout | :last_chance => Ending.missed(:timed_out)
@@ -191,10 +192,10 @@ fn Model.leave(edit self, party: Int, exit: Exit) {
   @settle()
 }
 
-fn random_rule(edit rng: random.Rng, party_count: Size) -> Rule {
+fn random_rule(edit rng: random.Rng, party_count: Size, is_solo: Bool) -> Rule {
   var steps = List.filled_by(party_count, party => party * steps_each + rng.below(steps_each))
   rng.shuffle(edit steps)
-  required_count = 1 + rng.below(min(party_count, 3))
+  required_count = if is_solo { 1 } else { 1 + rng.below(min(party_count, 3)) }
   Rule {
     required: copy steps[..required_count],
     listeners: copy steps[required_count..].first_items(rng.below(3)),
@@ -214,16 +215,18 @@ fn ids(steps: [Int]) -> List<Step> { steps.map(step => Step(u32(step))) }
 data Trial { engine: Engine<Int>, model: Model, script: Script, fired: Int? }
 
 // Something happens every 4 ms, and the patience always runs out between two of those, so that
-// nothing ties. The hub is closed a patience and a nap after the last.
+// nothing ties. The hub is closed a patience and a nap after the last. If every interaction
+// requires one party alone, far more of their conflicts are over listeners.
 fn random_trial(seed: u32, exits: [Exit]) -> Trial {
   var rng = random.new(seed), engine = Engine<Int>.new()
   party_count = 2 + rng.below(6)
+  are_solo = each(false, true)
   for _ in 0..party_count {
     party = engine.add_party()
     for _ in 0..steps_each { _ = engine.add_step(party) }
   }
 
-  rules = List.filled_by(1 + rng.below(9), _ => random_rule(edit rng, party_count))
+  rules = List.filled_by(1 + rng.below(9), _ => random_rule(edit rng, party_count, are_solo))
   for rule in rules {
     condition = reaches(_, rule.threshold)
     _ = engine.add_interaction(ids(rule.required), ids(rule.listeners), rule.priority, condition)
@@ -278,25 +281,70 @@ test "so does one whose calls ask for last chances" (seed: u32) {
   trial.expect_agreement()
 }
 
-// This only reads what the callers were told. Another call that began or ended at the very time of
-// a commit may have been on either side of it, as when a controller starts again, so doesn't count.
-test "no last chance takes an offer from an interaction of higher priority" (seed: u32) {
-  Trial { engine, model, script, .. } = random_trial(seed, [:last_chance, :last_chance, :stop])
-  endings = script.play(engine).endings
+// The next three tests only read what the callers were told. They look at the offers of the calls
+// that match, given when each began and ended.
+fn Trial.offers_where(self, endings: [(Int, Ending)], matches: fn(Call, Int) -> Bool) -> Model {
+  var model = Model { ..@model, offers: Map() }
+  for at, call in @script.calls {
+    if matches(call, endings[at].0) { model.offers[call.party] = at }
+  }
+
+  model
+}
+
+// The greater of two goes first. An interaction has been enabled since the last of its offers.
+fn Model.standing(self, rule: Rule) -> (Int, Int) {
+  times = rule.required.map(step => @calls[@offers[owner(step)]].at)
+  (rule.priority, -(times.max() else panic("it requires a party")))
+}
+
+// Another call that began or ended at the very time of a commit may have been on either side of it,
+// as when a controller starts again, so doesn't count.
+test "no last chance takes an offer from an interaction of higher priority, or an older equal" (
+  seed: u32,
+) {
+  trial = random_trial(seed, [:last_chance, :last_chance, :stop])
+  endings = trial.script.play(trial.engine).endings
   for (time, ending) in endings {
     :got(id, readings) = ending else continue
-    var before = Model { ..model, offers: Map() }
-    for at, call in script.calls {
-      if readings.has(call.reading) or call.at < time < endings[at].0 {
-        before.offers[call.party] = at
+    before =
+      trial.offers_where(endings, (call, end) => readings.has(call.reading) or call.at < time < end)
+    taken = readings.map(reading => before.calls[reading / levels].party)
+    for rule in before.rules {
+      if before.is_enabled(rule) and before.standing(rule) > before.standing(before.rules[id]) {
+        expect not before.steps_taken(rule).any(step => taken.has(owner(step)))
       }
     }
+  }
+}
 
-    taken = readings.map(reading => script.calls[reading / levels].party)
-    for rule in model.rules {
-      if rule.priority <= model.rules[id].priority or not before.is_enabled(rule) { continue }
-      expect not before.steps_taken(rule).any(step => taken.has(owner(step)))
+test "no call loses its last chance to interactions that need none of its step's parties" (
+  seed: u32,
+) {
+  trial = random_trial(seed, [:last_chance])
+  endings = trial.script.play(trial.engine).endings
+  for at, (time, ending) in endings {
+    if ending != :missed(:timed_out) { continue }
+    before = trial.offers_where(endings, (call, end) => call.at < time <= end)
+    enabled = before.rules.filter(rule => before.is_enabled(rule))
+    for rule in enabled {
+      parties = rule.required.map(owner)
+      if not parties.has(before.calls[at].party) { continue }
+      expect enabled.count(each => before.steps_taken(each).any(step => parties.has(owner(step))))
+        > 1
     }
+  }
+}
+
+test "only a last chance leaves out a listener that's offering its step" (seed: u32) {
+  trial = random_trial(seed, [:last_chance, :timeout, :cancel])
+  endings = trial.script.play(trial.engine).endings
+  for (time, ending) in endings {
+    :got(id, readings) = ending else continue
+    left = trial.offers_where(endings, (call, end) => call.at < time < end)
+    calls = readings.map(reading => left.calls[reading / levels])
+    if calls.any(call => call.last_chance and call.timeout == time - call.at) { continue }
+    expect not left.rules[id].listeners.any(step => left.is_offered(step))
   }
 }
 
