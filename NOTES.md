@@ -1,15 +1,15 @@
 # Notes
 
 ## Open questions about the spec
-- Should a last chance fire an interaction while a better one that conflicts with it is held? That one may not require the caller: the caller may only listen to it, or the two may share another party. The ticket says that the hub fires, but rules 4 and 5 forbid it, and they're kept. So that call times out.
+None.
 
 ## Rules that must always hold
 1. An interaction happens for all its required parties or for none. A controller that's told that it timed out took part in nothing.
 2. Each offer is used at most once, for a step that it named, and never after it was withdrawn or replaced.
 3. An interaction fires only if its condition holds of the readings that it exchanges.
-4. An interaction never fires while a conflicting one of higher priority is enabled.
+4. An interaction never fires while a conflicting one of higher priority is enabled. A last chance never takes an offer that an enabled one of higher priority, or an older equal, would use.
 5. Equal priorities are settled in favor of the longest enabled.
-6. Nobody waits for nothing: a commit leaves out no listener that's offering its step, and only the patient pace's holds can leave an interaction enabled after one.
+6. Nobody waits for nothing: a commit leaves out no listener that's offering its step, except as a last chance must, and only the patient pace's holds can leave an interaction enabled after one.
 7. An offer tests only the conditions of interactions that require its party. At the patient pace, its cost doesn't grow with the zones that have nothing to do with it, and waiting keeps no core busy.
 8. Every participant of a commit is given it exactly once, by the `meet` that made the offer or, if that was stopped, by its party's next `meet`.
 9. No party is given a commit that it wasn't in.
@@ -54,6 +54,6 @@ A party is *away* while it has no offer.
 ### A last chance
 A call only has one if it asks, and only at the patient pace.
 - When its timeout comes, the best enabled interaction that requires its party fires, held or not. If there's none, or the party only listens, it times out.
-- An interaction is passed over if a conflicting enabled one has a higher priority, or the same and has been enabled for longer. One that only has its turn in an exact tie doesn't stand in the way, and nor does a stopped controller's offer.
-- It's an ordinary commit, with any listener that's offering its step, and it makes nobody late. No other hold ends, but whatever the commit frees fires at once. If the timeout is as long as the patience, the patience still runs out first.
+- An enabled interaction that has a higher priority, or the same and has been enabled for longer, keeps every offer that it would use. If it wants a required party of the caller's interaction, that's passed over. If it wants only listeners, the caller's fires without them, and their offers stay, so the two no longer conflict. One that only has its turn in an exact tie doesn't stand in the way, and nor does a stopped controller's offer.
+- It's an ordinary commit, with any other listener that's offering its step, and it makes nobody late. No other hold ends, but whatever the commit frees fires at once. If the timeout is as long as the patience, the patience still runs out first.
 - Only the call's own timeout gives one, and it may be zero or less. A cancel, a deadline around the call and closing the hub give none, even if they come after the timeout while the call's thread is still busy. Nor does a timeout that ties with that deadline.

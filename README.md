@@ -87,7 +87,7 @@ commit = hub.meet(District, parties[0], steps, round, timeout: 50ms, last_chance
 ```
 When that call's timeout comes, the best enabled interaction that requires its party fires, without waiting any longer for rivals or listeners. It's an ordinary commit, and makes nobody late.
 - The call still times out if nothing that requires its party is enabled.
-- It also times out if a conflicting interaction is enabled that has a higher priority, or the same and is older. Sharing a listener that's offering its step is a conflict too.
+- An enabled interaction that has a higher priority, or the same and is older, keeps every offer that it would use. If it wants a party that the caller's interaction requires, even as a listener, the call times out. If it only wants its listeners, the caller's fires without them, and they go on waiting.
 - The timeout may be zero. A cancel, a deadline around the call and `close` give no last chance, and at the other paces asking changes nothing.
 
 `District.commit()` fires all that's enabled, held or not. NOTES.md has the exact rules.
@@ -163,7 +163,7 @@ These hold of the engine after any series of calls. The hub, which does the wait
 - **Rechecking.** An offer rechecks only the interactions that require its party.
 
 The proofs stop here:
-- A patient hub chooses for itself what fires, at a last chance too. So at that pace, *Priority and age* and *Progress* are only tested. That its choice is enabled is checked on every call, and the commit is then proved to keep *All or none*, *Once* and *Conditions* (choosing.stet).
+- A patient hub chooses for itself what fires, at a last chance too. So at that pace, *Priority and age* and *Progress* are only tested. That its choice is enabled is checked on every call, and the commit is then proved to keep *All or none*, *Once* and *Conditions* (choosing.stet), except that it leaves out the listeners that the hub names. That the hub names only those that a last chance has to leave out is only tested.
 - The proofs are about calls that return. That the engine doesn't panic or loop forever is only tested, and its indexes and sums are checked at run time.
 - `Readings.at` is proved to give a condition the required parties' readings. That a condition can't see anyone else's rests on private fields, and not on a proof.
 - The proofs cover Int readings, and the readings and conditions of the demo, the benchmarks and the scripts. Your own types and conditions run the same code, and your release proves the claims that it relies on again for them. A condition needn't be proved to return: one that panics or never ends doesn't count as true.

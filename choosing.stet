@@ -58,13 +58,24 @@ internal fn Engine.offer_and_list(
   enabled
 }
 
-// Fires an enabled interaction, whether or not it's the best.
-internal fn Engine.commit_chosen(edit self, interaction: u32) -> Commit<T> {
+// Fires an enabled interaction, whether or not it's the best. The listeners whose steps are
+// `left_out` take no part, and keep their offers.
+internal fn Engine.commit_chosen(
+  edit self,
+  interaction: u32,
+  left_out: Set<Step> = Set(),
+) -> Commit<T> {
   require @is_enabled(Interaction(interaction))
   claim u32(result.interaction) == interaction and (old self).allows(result)
   claim @has_given_up(result.participants, old self)
   claim every step in (old self).listeners_of(interaction) {
-    if (old self).is_offered(step) { result.participants.any(each => each.step == step) }
+    if (old self).is_offered(step) and not left_out.has(step) {
+      result.participants.any(each => each.step == step)
+    }
+  }
+
+  claim every at, each in result.participants {
+    at < @required_of(interaction).size or not left_out.has(each.step)
   }
 
   // It goes behind all the others in the next exact tie.
@@ -77,7 +88,7 @@ internal fn Engine.commit_chosen(edit self, interaction: u32) -> Commit<T> {
   }
 
   spec chosen = self
-  participants = @gather(interaction)
+  participants = @gather(interaction, step => not left_out.has(step))
   prove not @is_offered(@required_of(interaction)[0])
   prove chosen.meets_condition(interaction, participants)
   @agenda.clock += 1

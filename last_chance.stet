@@ -7,8 +7,9 @@ part of hub
 internal fn Hub.take_last_chance(edit self, party: Party) -> Answer<T>? uses tasks {
   @drop_stopped_around(party)
   @fire_what_is_free(caller: party)
-  if @last_resort(party) is some(interaction) {
-    @deliver(Frozen.of(@engine.commit_chosen(interaction)), caller: party)
+  if @holds.last_resort(party) is some(interaction) {
+    left_out = @holds.listeners_with_better_use(interaction)
+    @deliver(Frozen.of(@engine.commit_chosen(interaction, left_out)), caller: party)
     @fire_what_is_free(caller: none)
   }
 
@@ -35,23 +36,26 @@ fn Holds.enabled_requiring(self, party: Party) -> List<u32> {
 }
 
 // The leaders have to be up to date, as they are after `fire_what_is_free`.
-fn Hub.last_resort(self, party: Party) -> u32? {
+fn Holds.last_resort(self, party: Party) -> u32? {
   var best: Rank? = none
-  for interaction in @holds.enabled_requiring(party) {
-    rank = @holds.interactions[interaction].rank
+  for interaction in @enabled_requiring(party) {
+    Hold { cast, rank, .. } = @interactions[interaction]
     if best is some(other) and other.goes_before(rank) { continue }
-    if @engine.parties_where(interaction, each => @holds.has_better_use(each, rank)).is_empty() {
-      best = rank
-    }
+    if not cast.required.any(seat => @has_better_use(seat.party, rank)) { best = rank }
   }
 
   best?.interaction
 }
 
+fn Holds.listeners_with_better_use(self, interaction: u32) -> Set<Step> {
+  Hold { cast, rank, .. } = @interactions[interaction]
+  Set.of(cast.listeners.filter(seat => @has_better_use(seat.party, rank)).map(seat => seat.step))
+}
+
 // Whether priority or age gives a party's offer to another interaction. Those rules hold even for
 // a last chance, but the turns in an exact tie don't.
 fn Holds.has_better_use(self, party: Party, rank: Rank) -> Bool {
-  leader = @parties[Int(party)].leader else panic("an offer that's wanted has a leader")
+  leader = @parties[Int(party)].leader else return false
   Rank { priority, enabled_at, .. } = @interactions[leader].rank
   if priority == rank.priority { enabled_at < rank.enabled_at } else { priority > rank.priority }
 }

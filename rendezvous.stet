@@ -442,7 +442,7 @@ pub fn Engine.commit_next(edit self) -> Commit<T>? {
   interaction = try @agenda.ready.first(number => @matcher.is_complete(number))
   @prefetch_behind(interaction)
   spec chosen = self
-  participants = @gather(interaction)
+  participants = @gather(interaction, _ => true)
   prove not @is_offered(@required_of(interaction)[0])
   prove chosen.meets_condition(interaction, participants)
   @agenda.clock += 1
@@ -450,13 +450,20 @@ pub fn Engine.commit_next(edit self) -> Commit<T>? {
   Commit { interaction: Interaction(interaction), participants }
 }
 
-// Uses up the offers of an interaction's required parties, and of the listeners that are ready.
-inline fn Engine.gather(edit self, interaction: u32) -> List<Participant<T>> {
+// Uses up the offers of an interaction's required parties, and of the listeners that are ready and
+// may join.
+inline fn Engine.gather(
+  edit self,
+  interaction: u32,
+  may_join: pure fn(Step) -> Bool,
+) -> List<Participant<T>> {
   proved require @has_every_step(interaction)
   claim @has_given_up(result, old self) and (old self).is_cast_of(interaction, result)
   claim every step in @listeners_of(interaction) {
-    if (old self).is_offered(step) { result.any(each => each.step == step) }
+    if (old self).is_offered(step) and may_join(step) { result.any(each => each.step == step) }
   }
+
+  claim every at, each in result { at < @required_of(interaction).size or may_join(each.step) }
 
   InteractionState { origin, first_offset, end_offset, first_listener, end_listener, .. } =
     @interactions[interaction]
@@ -488,18 +495,21 @@ inline fn Engine.gather(edit self, interaction: u32) -> List<Participant<T>> {
     }
 
     invariant every done in 0..index - first_listener {
-      if (old self).is_offered(listening[done]) {
+      if (old self).is_offered(listening[done]) and may_join(listening[done]) {
         participants.any(each => each.step == listening[done])
       }
     }
 
+    invariant every at, each in participants { at < required.size or may_join(each.step) }
     invariant @has_given_up(participants, old self)
 
     seat = @listeners[index]
     prove @is_seat_for(seat, listening[index - first_listener])
     prove seat.step == steps[required.size + index - first_listener]
     prove every each in participants { each.party != seat.party }
-    if @matcher.is_offered(seat.step) { participants.push(@use_offer(seat)) }
+    if @matcher.is_offered(seat.step) and may_join(seat.step) {
+      participants.push(@use_offer(seat))
+    }
   }
 
   participants

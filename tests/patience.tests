@@ -358,28 +358,33 @@ test "at the other paces, asking for a last chance changes nothing" {
 }
 
 // The first interaction is held for party 3, and conflicts with the second, which requires party 0.
-fn contested(priority: Int) -> Engine<Int> {
-  (other, own) = each(
-    (Rule { required: [1], listeners: [0, 3] }, Rule { required: [0], listeners: [3] }),
-    (Rule { required: [1], listeners: [3] }, Rule { required: [0, 1], listeners: [3] }),
-    (Rule { required: [1], listeners: [3] }, Rule { required: [0], listeners: [1, 3] }),
-  )
+// This is what the first wants of the second.
+type Wanted = caller | partner | listener
+
+fn contested(priority: Int, wanted: Wanted) -> Engine<Int> {
+  other = Rule { required: [1], listeners: if wanted is :caller { [0, 3] } else { [3] } }
+  own = match wanted {
+    :caller => Rule { required: [0], listeners: [3] }
+    :partner => Rule { required: [0, 1], listeners: [3] }
+    :listener => Rule { required: [0], listeners: [1, 3] }
+  }
 
   engine_of(4, [Rule { ..other, priority }, own])
 }
 
-test "a last chance yields to a conflicting interaction of higher priority, or an older equal" {
-  expect play(contested(each(1, 0)), [offer(1, 0), offer(0, 10).last_chance_after(50)])
-    == [got(100, 0, [1]), timed_out(60)]
+test "a last chance yields what a higher priority or an older equal wants" {
+  wanted = each(Wanted.all)
+  expect play(contested(each(1, 0), wanted), [offer(1, 0), offer(0, 10).last_chance_after(50)])
+    == [got(100, 0, [1]), if wanted is :listener { got(60, 1, [0]) } else { timed_out(60) }]
 }
 
 test "a last chance doesn't yield to a lower priority, however old" {
-  endings = play(contested(-1), [offer(1, 0), offer(0, 10).last_chance_after(50)])
+  endings = play(contested(-1, each(Wanted.all)), [offer(1, 0), offer(0, 10).last_chance_after(50)])
   expect endings[1] is (60, :got(1, _))
 }
 
 test "a last chance doesn't yield to a younger equal, or to one that only has its turn in a tie" {
-  endings = play(contested(0), [offer(0, 0).last_chance_after(50), offer(1, 10)])
+  endings = play(contested(0, each(Wanted.all)), [offer(0, 0).last_chance_after(50), offer(1, 10)])
   expect endings[0] is (50, :got(1, _))
 }
 
