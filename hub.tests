@@ -872,3 +872,24 @@ test "a last chance reaches few or many at once, and each only once" {
     }
   }
 }
+
+test "a listener whose calls are shorter than the patience gets past a stopped controller" {
+  sim.set_max_delay(0ms)
+  sim.allow_panics(1)
+  panel = 1
+  var engine = engine_of(3, [])
+  _ = engine.add_interaction([Step(fan)], [Step(1), Step(2)], 1)
+  own_step = engine.add_step(Party(1))
+  own = engine.add_interaction([own_step])
+  with Meeting = new(engine, :patient(100ms)) {
+    _ = tasks.isolated(
+      () => tasks.all(() => attend(fan, 35), () => after(20ms, () => panic("bug")))
+    ) catch tasks.StopReport(_) {}
+
+    _ = tasks.sleep(10ms)
+    outcomes = List.filled_by(100, _ => attend_with(panel, [Step(1), own_step], 0, 50ms))
+    timeouts = outcomes.count(each => each == :missed(:timed_out))
+    expect timeouts <= 2 and outcomes[timeouts..].all(each => each == :met(own, [0]))
+    expect attend(fan, 35, 0s) == :missed(:timed_out)
+  }
+}
