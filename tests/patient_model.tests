@@ -401,3 +401,42 @@ test "controllers that keep coming back don't wait out the patience, however the
     )
   }
 }
+
+// The first three parties are stopped by 20, and leave interactions that the next three listen to,
+// as does one that never comes. Those three each have a step of their own, and come and go.
+test "a stopped controller blocks nobody for over a patience and a nap, however they come and go" (
+  seed: u32,
+) {
+  var rng = random.new(seed), engine = Engine<Int>.new(), calls = List<Call>()
+  steps = List.filled_by(7, _ => engine.add_step(engine.add_party()))
+  for party in 0..3 {
+    required = [steps[party]] + steps[..party].filter(_ => rng.below(3) == 0)
+    listeners = steps[3..6].filter(_ => rng.below(3) > 0) + [steps[6]]
+    _ = engine.add_interaction(required, listeners, rng.below(3))
+    calls.push(Call { at: party, party, steps: [party], reading: 0, stopped_at: 5 + rng.below(16) })
+  }
+
+  for party in 3..6 {
+    _ = engine.add_interaction([steps[party]])
+    longest = 1 + rng.below(150)
+    var at = 3 + rng.below(30)
+    while at < 300 {
+      end = at + 1 + rng.below(longest)
+      call = Call { at, party, steps: [party], reading: 0 }
+      calls.push(match rng.below(3) {
+        0 => Call { ..call, timeout: end - at - 1 }
+        1 => Call { ..call, deadline_at: end }
+        else => Call { ..call, canceled_at: end }
+      })
+
+      at = end + 1 + rng.below(20)
+    }
+  }
+
+  noticed_by = 20 + 100 + 10
+  for at, (time, ending) in Script { calls, patience: 100ms }.play(engine).endings {
+    Call { party, at: began, .. } = calls[at]
+    if party < 3 or time < noticed_by { continue }
+    expect ending == :got(party, [0]) and time == max(began, noticed_by)
+  }
+}
