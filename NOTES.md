@@ -48,7 +48,7 @@ A party is *away* while it has no offer.
 - If several are free at once, the best fires first, and the rest are then looked at again. So one may be held for a listener that has just left in another.
 - Whatever a timeout or a cancel frees fires at once. Closing the hub fires nothing. If a timeout is as long as the patience, the patience of what that offer enabled runs out first.
 - A coordinator's commit fires all that's enabled, held or not, and makes nobody late.
-- A stopped controller is away, and the hub notices within a patience. It delays the others by at most one patience and a nap in each wait. Being stopped doesn't make it late, so the next interaction may be held for it too.
+- A stopped controller is away, and the hub notices within a patience and a nap, however the others' calls come and go. It delays the others by at most one patience and a nap in each wait. Being stopped doesn't make it late, so the next interaction may be held for it too.
 - The patience is never cut short, and its timers go in whole milliseconds. If the thread whose offer enabled an interaction is kept busy, another of its parties ends the hold, up to a nap and 2 ms late. If all their threads are, it ends when one lets go.
 
 ### A last chance

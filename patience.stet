@@ -5,14 +5,16 @@
 // offer by adding up its timers, since a clock would need another grant from every user of a hub.
 //
 // But that party's thread may be kept busy, so the others time the interaction too, from when they
-// hear of it. And any party may be stopped, so each one sees to its enabled interactions at least
-// once in every patience. A party that has none sleeps until one is enabled.
+// hear of it. And any party may be stopped, so each one sees to its enabled interactions when it
+// offers, and then at least once in every patience. A party that has none sleeps until one is
+// enabled.
 
 part of hub
 
 fn Hub.offer_patiently(edit self, party: Party, steps: [Step], take readings: T, patience: Duration)
     fails Refusal {
   var enabled = @engine.offer_and_list(party, steps, readings)
+  @drop_stopped_ahead_of(party)
   @drop_stopped_in(edit enabled)
   @note_arrival(party, enabled)
   for _, edit stake in @holds.parties[Int(party)].stakes { stake.due = patience }
@@ -26,6 +28,17 @@ fn Hub.offer_patiently(edit self, party: Party, steps: [Step], take readings: T,
 
     for other in asleep { @mailboxes[Int(other)].wake.wake_all() }
   }
+}
+
+// What a stopped controller left enabled could stand in the way of a party that listens to it.
+fn Hub.drop_stopped_ahead_of(edit self, party: Party) {
+  var stale = @holds.parties[Int(party)].stakes.keys()
+  stale.retain(interaction => {
+    required = @holds.interactions[interaction].cast.required
+    required.any(seat => @mailboxes[Int(seat.party)].is_abandoned())
+  })
+
+  @drop_stopped_in(edit stale)
 }
 
 // Keeps only those that are still enabled afterward.
