@@ -893,3 +893,36 @@ test "a listener whose calls are shorter than the patience gets past a stopped c
     expect attend(fan, 35, 0s) == :missed(:timed_out)
   }
 }
+
+// Keeps the thread busy for a span of time. At `offer_at`, the damper offers as if from another
+// thread, which is then kept busy for good.
+fn keep_busy_around_offer(from: Duration, to: Duration, offer_at: Duration) {
+  var now = 0ms
+  for next in [from, to, offer_at].sorted() {
+    if from <= now < to {
+      sim.block_core(next - now)
+    } else if next > now {
+      _ = tasks.sleep(next - now)
+    }
+
+    now = next
+    if now == offer_at and not Meeting.has_offer(Party(damper)) {
+      _ = Meeting.post(Party(damper), [Step(damper)], 36) catch why { panic("{why}") }
+    }
+  }
+}
+
+test "a hold ends on time, though the fan's thread was busy and the damper's still is" {
+  sim.set_max_delay(0ms)
+  (from, to) = each((1ms, 1ms), (90ms, 140ms), (40ms, 140ms), (90ms, 190ms))
+  timeout = if to < 180ms { each(forever, 180ms) } else { forever }
+  var engine = engine_of(3, [])
+  joint = engine.add_interaction([Step(fan), Step(damper)], [Step(2)])
+  with Meeting = new(engine, :patient(100ms)) {
+    start = Clock.monotonic()
+    (outcome, _) =
+      tasks.all(() => attend(fan, 35, timeout), () => keep_busy_around_offer(from, to, 50ms))
+    expect outcome == :met(joint, [35, 36])
+    expect max(150ms, to) <= Clock.monotonic() - start <= max(162ms, to)
+  }
+}
