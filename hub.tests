@@ -926,3 +926,63 @@ test "a hold ends on time, though the fan's thread was busy and the damper's sti
     expect max(150ms, to) <= Clock.monotonic() - start <= max(162ms, to)
   }
 }
+
+const lateness = longest_nap + 2ms  // The most that NOTES.md allows.
+
+// The damper's step is held for party 2, which never comes. The fan is required, or only listens.
+fn held_with_fan(is_heard: Bool) -> Engine<Int> {
+  var engine = engine_of(3, [])
+  steps = [Step(damper), Step(fan), Step(2)]
+  required = if is_heard { 1 } else { 2 }
+  _ = engine.add_interaction(steps[..required], steps[required..])
+  engine
+}
+
+test "a hold ends neither early nor much late, whenever a waiting party's thread was busy" (
+  offer_ms: u8,
+  from_ms: u8,
+  busy_ms: u8,
+  is_heard: Bool,
+) {
+  sim.set_max_delay(0ms)
+  patience = each(3ms, 100ms)
+  (offer_at, from) = (1ms + 1ms * offer_ms, 1ms + 1ms * from_ms)
+  to = from + 1ms * busy_ms
+  due = offer_at + patience
+  with Meeting = new(held_with_fan(is_heard), :patient(patience)) {
+    start = Clock.monotonic()
+    (took, _) = tasks.all(
+      () => {
+        expect attend(fan, 35) == :met(Interaction(0), [36, 35])
+        Clock.monotonic() - start
+      },
+      () => keep_busy_around_offer(from, to, offer_at),
+    )
+
+    expect due <= took <= if from <= due + lateness < to { to } else { due + lateness }
+  }
+}
+
+test "a listener ends a hold on time for a busy thread, however it comes and goes" (
+  turns: [(u8, u8, Bool); 8],
+) {
+  sim.set_max_delay(0ms)
+  with Meeting = new(held_with_fan(is_heard: true), :patient(100ms)) {
+    start = Clock.monotonic()
+    _ = Meeting.post(Party(damper), [Step(damper)], 36)
+    for (pause, length, has_deadline) in turns {
+      _ = tasks.sleep(1ms * (pause % 32))
+      latest = max(Clock.monotonic() - start, 100ms + lateness)
+      limit = 1ms + 1ms * (length % 64)
+      outcome =
+        tasks.limit_waits(if has_deadline { limit } else { forever }, () => attend(fan, 35, limit))
+      expect Clock.monotonic() - start <= latest
+      if outcome != :missed(:timed_out) {
+        expect outcome == :met(Interaction(0), [36, 35]) and Clock.monotonic() - start >= 100ms
+        return
+      }
+
+      expect Clock.monotonic() - start < latest
+    }
+  }
+}
