@@ -1,7 +1,7 @@
 # Notes
 
 ## Open questions about the spec
-None.
+- Is it all right that every user of a hub has to grant it `Clock`, as well as `tasks`? A party whose thread was busy when another enabled an interaction can only know when that was from a clock that they share. So a hold couldn't end on time without one, and it's used. A grant covers all that a program can reach, so the other paces need it too.
 
 ## Rules that must always hold
 1. An interaction happens for all its required parties or for none. A controller that's told that it timed out took part in nothing.
@@ -49,7 +49,7 @@ A party is *away* while it has no offer.
 - Whatever a timeout or a cancel frees fires at once. Closing the hub fires nothing. If a timeout is as long as the patience, the patience of what that offer enabled runs out first.
 - A coordinator's commit fires all that's enabled, held or not, and makes nobody late.
 - A stopped controller is away, and the hub notices within a patience and a nap, however the others' calls come and go. It delays the others by at most one patience and a nap in each wait. Being stopped doesn't make it late, so the next interaction may be held for it too.
-- The patience is never cut short, and its timers go in whole milliseconds. If the thread whose offer enabled an interaction is kept busy, another of its parties ends the hold, up to a nap and 2 ms late. If all their threads are, it ends when one lets go.
+- The patience is measured by `Clock.monotonic` and is never cut short, and its timers go in whole milliseconds. If the thread whose offer enabled an interaction is kept busy, another party that would take part ends the hold, up to a nap and 2 ms late. It doesn't matter when that party came, or whether its own thread was busy earlier. If all their threads are busy, it ends when one lets go.
 
 ### A last chance
 A call only has one if it asks, and only at the patient pace.

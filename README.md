@@ -1,7 +1,7 @@
 # rendezvous
 A multiway rendezvous engine, for controller threads that must change state together. Each *party* offers the *steps* that it can take, with its current readings. A declared *interaction* fires when all its required steps are on offer and its condition holds. Everyone in it, including any optional listener that was ready, then gets everyone's readings.
 
-Add it with `stet add PATH_TO_THIS_FOLDER local/rendezvous`. To use the hub, also put `may use tasks` below its entry in your package.stet.
+Add it with `stet add PATH_TO_THIS_FOLDER local/rendezvous`. To use the hub, also put `may use tasks, Clock` below its entry in your package.stet. Only the patient pace reads the clock, but every hub needs the grant.
 
 ## Threads
 ```stet
@@ -180,7 +180,7 @@ The proofs stop here:
   - A timeout comes as soon as its time is up and its thread is free, a spin is short, and `close` ends every wait at once.
   - Controllers that crashed while waiting are left out, and a crash delays the others by at most a nap, plus about 0.1 µs for each offer that it leaves behind. At the patient pace it may add a patience to each wait. test/crashes.stet stops 200,000 at once.
   - Every participant is given its commit exactly once, even if it's stopped inside `meet`, and nobody else is. test/restarts.stet restarts a controller 1,000 times on real threads, and test/limits.stet stops one by limits on memory and CPU time.
-  - What the patient pace holds, and for how long. tests/patient_model.tests compares it with a plain version, to the millisecond, and checks that controllers which keep coming back don't wait out the patience, as test/chances.stet does on real threads. test/patient.stet checks on real threads that the purge always wins, that other zones don't slow it, that waiting uses next to no CPU time, and that a busy thread neither shortens a hold nor keeps it from ending.
+  - What the patient pace holds, and for how long. tests/patient_model.tests compares it with a plain version, to the millisecond, and checks that controllers which keep coming back don't wait out the patience, as test/chances.stet does on real threads. test/patient.stet checks on real threads that the purge always wins, that other zones don't slow it, that waiting uses next to no CPU time, and that a busy thread neither shortens a hold nor keeps it from ending. test/busy.stet times that with both threads busy.
   - When a last chance comes, and what it fires. The same plain version covers it, and the races, limits and crashes above are run with last chances too. test/patient.stet checks in real time that one is never early.
 
 That a hub's engine starts with no offers is checked at run time.

@@ -20,13 +20,15 @@ type PartyHolds {
   leader: u32? = none,
   is_late: Bool = false,
   is_touched: Bool = false,
+
+  // When what its offer enabled runs out of patience, and when it next has to see to its
+  // interactions (patience.stet).
+  patience_ends: MonotonicTime = MonotonicTime.distant_future(),
+  due: MonotonicTime? = none,
 }
 
-type Stake {
-  step: Step,
-  has_declined: Bool,     // It's a listener that has had an offer without this step.
-  due: Duration? = none,  // When it next sees to the interaction, by its own count (patience.stet).
-}
+// A listener has declined once it has had an offer without its step.
+type Stake { step: Step, has_declined: Bool }
 
 type Hold {
   cast: Cast,

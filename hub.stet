@@ -158,7 +158,7 @@ pub fn meet<T: Owned>(
   take readings: T,
   timeout: Duration = forever,
   last_chance: Bool = false,
-) -> Frozen<Commit<T>> fails Refusal | Missed | EarlierCommit<T> uses tasks {
+) -> Frozen<Commit<T>> fails Refusal | Missed | EarlierCommit<T> uses tasks, Clock {
   Grace {}.cancel_cleanup()
   if not tasks.may_wait() {
     hub.catch_up(party)
@@ -218,7 +218,7 @@ pub fn Hub.has_offer(self, party: Party) -> Bool uses tasks {
 }
 
 internal fn Hub.post(edit self, party: Party, steps: [Step], take readings: T) -> Posted<T>
-    fails Refusal | Missed | EarlierCommit<T> uses tasks {
+    fails Refusal | Missed | EarlierCommit<T> uses tasks, Clock {
   @catch_up(party)
   if @is_closed { fail Missed.closed }
   if @mailboxes.get(Int(party))?.waiter is not none { fail Missed.party_is_busy }

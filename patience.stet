@@ -1,13 +1,11 @@
 // Offers and waits at the patient pace. There's no coordinator, so the parties keep the time.
 //
 // An interaction is enabled by an offer, and lasts no longer than that offer does. So its patience
-// runs out when that party has waited for the patience. Each party counts the time from its own
-// offer by adding up its timers, since a clock would need another grant from every user of a hub.
+// runs out when that party has waited for the patience. That party's thread may be kept busy, so
+// the others watch for that time too. They share a clock, since they may hear of the offer late.
 //
-// But that party's thread may be kept busy, so the others time the interaction too, from when they
-// hear of it. And any party may be stopped, so each one sees to its enabled interactions when it
-// offers, and then at least once in every patience. A party that has none sleeps until one is
-// enabled.
+// Any party may be stopped, so each one also looks for that when it offers, and then at least once
+// in every patience. A party that has nothing enabled sleeps until it has.
 
 part of hub
 
@@ -17,16 +15,26 @@ fn Hub.offer_patiently(edit self, party: Party, steps: [Step], take readings: T,
   @drop_stopped_ahead_of(party)
   @drop_stopped_in(edit enabled)
   @note_arrival(party, enabled)
-  for _, edit stake in @holds.parties[Int(party)].stakes { stake.due = patience }
   @fire_what_is_free(caller: party)
 
+  edit own = @holds.parties[Int(party)]
+  own.due = none
+  if own.stakes.is_empty() or not @engine.has_offer(party) or patience >= forever { return }
+  now = Clock.monotonic()
+  own.patience_ends = now + patience
+  @holds.set_due(party, now + patience)
   for interaction in enabled {
-    if not @is_enabled(interaction) { continue }
-    asleep = @engine.parties_where(interaction, other => {
-      other != party and @mailboxes[Int(other)].sleep is :asleep
-    })
+    if @is_enabled(interaction) { @rouse_idle_parties(interaction, now + patience) }
+  }
 
-    for other in asleep { @mailboxes[Int(other)].wake.wake_all() }
+  _ = @keep_time(party, now, patience)
+}
+
+// The others are due by then already.
+fn Hub.rouse_idle_parties(edit self, interaction: u32, due: MonotonicTime) {
+  for party in @engine.parties_where(interaction, each => @holds.parties[Int(each)].due is none) {
+    @holds.parties[Int(party)].due = due
+    if @mailboxes[Int(party)].sleep is :asleep { @mailboxes[Int(party)].wake.wake_all() }
   }
 }
 
@@ -59,24 +67,20 @@ fn wait_patiently<T: Owned>(
   timeout: Duration,
   last_chance: Bool,
 ) -> Frozen<Commit<T>> fails Missed {
+  timeout_at = Clock.monotonic() + max(timeout, 0s)
   var why = Missed.closed
   early = tasks.limit_waits(timeout, () => {
-    commit = tasks.limit_waits(patience, () => {
-      (end, spun) = wait.take_nap(timeout)
-      if hub.end_nap(party, end, spun) is some(answer) { return some(pass_on(hub, party, answer)) }
-      _ = wait.wake.wait_until(forever, () => hub.take_news(party, patience, patience))
-      none
-    })
-
-    if commit is none and not wait_on(hub, party, wait.wake, patience) { why = interruption() }
-    commit
+    (end, spun) = tasks.limit_waits(patience, () => wait.take_nap(timeout))
+    if hub.end_nap(party, end, spun) is some(answer) { return some(pass_on(hub, party, answer)) }
+    if not wait_on(hub, party, wait.wake, patience) { why = interruption() }
+    none
   })
 
   if early is some(commit) { return commit }
 
   // A commit wins over a timeout that arrives with it.
   is_own_timeout = why is :timed_out and not tasks.is_canceled()
-  if is_own_timeout and timeout >= patience { _ = hub.keep_time(party, patience, patience) }
+  if is_own_timeout { _ = hub.keep_time(party, timeout_at, patience) }
   if is_own_timeout and last_chance {
     return pass_on(hub, party, hub.take_last_chance(party) else fail why)
   }
@@ -84,82 +88,65 @@ fn wait_patiently<T: Owned>(
   pass_on(hub, party, hub.leave(party) else fail why)
 }
 
-// Goes on after the first patience. Returns false if it's interrupted before it's answered.
+// Goes on after the nap. Returns false if it's interrupted before it's answered.
 fn wait_on<T: Owned>(
   hub: port Hub<T>,
   party: Party,
   wake: tasks.Notify,
   patience: Duration,
 ) -> Bool {
-  var time = patience
   while not tasks.is_canceled() {
-    match hub.keep_time(party, time, patience) {
-      :answered => return true
-      :idle => _ = wake.wait(forever)
-      :due_at(due) => {
-        is_answered = tasks.limit_waits(due - time, () => {
-          wake.wait_until(forever, () => hub.take_news(party, due, patience))
-        })
-
-        if is_answered { return true }
-        time = due
-      }
-    }
+    _ = wake.wait(hub.keep_time(party, Clock.monotonic(), patience) else return true)
   }
 
   hub.is_answered(party)
 }
 
-internal type Duty = answered | idle | due_at(Duration)
-
-// Sees to the interactions of a party that has waited for at least `time`, and says when it next
-// has to.
-internal fn Hub.keep_time(edit self, party: Party, time: Duration, patience: Duration) -> Duty
-    uses tasks {
-  if @is_answered(party) { return :answered }
-  var own = @holds.parties[Int(party)].stakes.keys()
-  @drop_stopped_in(edit own)
-  var overdue = @holds.overdue(party, time)
-  @drop_stopped_in(edit overdue)
-  @lose_patience(overdue)
-  @fire_what_is_free(caller: none)
-  if @is_answered(party) { return :answered }
-  if @holds.parties[Int(party)].stakes.is_empty() { return :idle }
-  var next = time + patience
-  for _, edit stake in @holds.parties[Int(party)].stakes {
-    due = if stake.due is some(later) and later > time { later } else { time + patience }
-    stake.due = due
-    next = min(next, due)
+// Sees to a party's interactions if that was due by `time`. Returns how long it can then sleep, or
+// none if it's answered.
+internal fn Hub.keep_time(
+  edit self,
+  party: Party,
+  time: MonotonicTime,
+  patience: Duration,
+) -> Duration? uses tasks {
+  if @is_answered(party) { return none }
+  if @holds.parties[Int(party)].due is some(due) and due <= time {
+    var own = @holds.parties[Int(party)].stakes.keys()
+    @drop_stopped_in(edit own)
+    var overdue = @holds.overdue(party, time)
+    @drop_stopped_in(edit overdue)
+    @lose_patience(overdue)
+    @fire_what_is_free(caller: party)
+    if @is_answered(party) { return none }
+    @holds.set_due(party, time + patience)
   }
 
-  :due_at(next)
+  @holds.parties[Int(party)].due.map(due => due - time) else forever
+}
+
+// A party is next due when one of its interactions runs out of patience, or else at `latest`.
+fn Holds.set_due(edit self, party: Party, latest: MonotonicTime) {
+  var due = latest
+  for interaction, _ in @parties[Int(party)].stakes {
+    offerer = @interactions[interaction].timed_from else continue
+    due = min(due, @parties[Int(offerer)].patience_ends)
+  }
+
+  @parties[Int(party)].due = if @parties[Int(party)].stakes.is_empty() { none } else { due }
 }
 
 // Returns the interactions whose patience is up. Those that one offer enabled go together, even if
 // this party is in only some of them.
-fn Holds.overdue(self, party: Party, time: Duration) -> List<u32> {
+fn Holds.overdue(self, party: Party, time: MonotonicTime) -> List<u32> {
   var offerers = Set<Party>(), found = List<u32>()
-  for interaction, stake in @parties[Int(party)].stakes {
+  for interaction, _ in @parties[Int(party)].stakes {
     offerer = @interactions[interaction].timed_from else continue
-    if not (stake.due is some(due) and due <= time and offerers.add(offerer)) { continue }
+    if @parties[Int(offerer)].patience_ends > time or not offerers.add(offerer) { continue }
     for each, _ in @parties[Int(offerer)].stakes {
       if @interactions[each].timed_from == offerer { found.push(each) }
     }
   }
 
   found
-}
-
-// Starts to time what other parties have enabled, and returns whether this one is answered. The
-// caller's deadline is when its count will reach `time`.
-internal fn Hub.take_news(edit self, party: Party, time: Duration, patience: Duration) -> Bool
-    uses tasks {
-  // This is read under the lock, so that it's after those offers. What's left of a deadline may be
-  // rounded up to a whole millisecond.
-  now = time - tasks.deadline_left() + 1ms
-  for _, edit stake in @holds.parties[Int(party)].stakes {
-    stake.due = stake.due else (now + patience)
-  }
-
-  @is_answered(party)
 }

@@ -214,7 +214,7 @@ test "a listener notices within a patience that the only required party was stop
   engine =
     engine_of(3, [Rule { required: [0], listeners: [1, 2], priority: 1 }, Rule { required: [1] }])
 
-  expect play(engine, [Call { ..offer(0, 0), stopped_at: 20 }, offer(1, 10)])[1] == got(110, 1, [1])
+  expect play(engine, [Call { ..offer(0, 0), stopped_at: 20 }, offer(1, 10)])[1] == got(100, 1, [1])
 }
 
 test "so does a party that had long been asleep, with nothing enabled" {
