@@ -10,7 +10,7 @@
 4. An interaction never fires while a conflicting one of higher priority is enabled. A last chance never takes an offer that an enabled one of higher priority, or an older equal, would use.
 5. Equal priorities are settled in favor of the longest enabled.
 6. Nobody waits for nothing: a commit leaves out no listener that's offering its step, except as a last chance must, and only the patient pace's holds can leave an interaction enabled after one.
-7. An offer tests only the conditions of interactions that require its party. At the patient pace, its cost doesn't grow with the zones that have nothing to do with it, and waiting keeps no core busy.
+7. An offer tests only the conditions of interactions that require its party. At the patient pace, its cost doesn't grow with the zones that share no party with it, not even a listener, and waiting keeps no core busy.
 8. Every participant of a commit is given it exactly once, by the `meet` that made the offer or, if that was stopped, by its party's next `meet`.
 9. No party is given a commit that it wasn't in.
 10. At the patient pace, until its patience runs out, a coordinator commits or a last chance takes it, an interaction never fires before each rival has had its chance, or without a listener that it's waiting for.
@@ -25,7 +25,7 @@
 - A condition sees only the required parties' readings, so a listener can never keep an interaction from being enabled.
 - A panic in a condition ends the process at a hub, even inside `tasks.isolated`.
 - An engine needn't recognize another engine's ids. It takes them for its own parties and steps of the same numbers.
-- Matching may be slow when tens of thousands of parties share one interaction, or wait for one partner.
+- Matching may be slow when tens of thousands of parties share one interaction, or wait for one partner. At the patient pace, so may thousands that share a listener, or a party that has thousands of rivals.
 - An interaction keeps its age while a party replaces its offer, as long as it stays enabled. A withdrawal or a false condition resets it, and so does a `meet` that times out.
 - An offer of no steps is accepted and matches nothing. A step that's repeated in an offer counts once.
 - An interaction needs a required party, and can't name a party twice, even as a listener.
@@ -49,6 +49,7 @@ A party is *away* while it has no offer.
 - Whatever a timeout or a cancel frees fires at once. Closing the hub fires nothing. If a timeout is as long as the patience, the patience of what that offer enabled runs out first.
 - A coordinator's commit fires all that's enabled, held or not, and makes nobody late.
 - A stopped controller is away, and the hub notices within a patience and a nap, however the others' calls come and go. It delays the others by at most one patience and a nap in each wait. Being stopped doesn't make it late, so the next interaction may be held for it too.
+- Those bounds leave out the time that the hub takes to drop the offers, which can be seconds if tens of thousands were held for one listener. With a patience of forever there's no bound, and a stopped controller's offer can block a listener that's already waiting.
 - The patience is measured by `Clock.monotonic` and is never cut short, and its timers go in whole milliseconds. If the thread whose offer enabled an interaction is kept busy, another party that would take part ends the hold, up to a nap and 2 ms late. It doesn't matter when that party came, or whether its own thread was busy earlier. If all their threads are busy, it ends when one lets go.
 
 ### A last chance

@@ -77,9 +77,9 @@ All three threads are in 1000 purges.
 **Choose a patience** that's well above the longest that a healthy controller is away, counting its step and the time that a busy machine may leave it unscheduled, and below the delay that a step can bear. Each better interaction gets one chance, and a listener that comes without its step isn't waited for again, so the controllers needn't all be there at once.
 - Healthy controllers can still wait out the patience if a hold needs two of them at once, and they offer their steps but never together. That's a better interaction that lacks two or more parties, or two or more listeners. It happens when each leaves before the other comes, because its timeout is short or another step takes it. With `forever`, that wait may never end. If your network has nothing like that, err on the long side.
 - A party that lets it run out is *late*, and isn't waited for again until its next offer. So a dead or idle controller costs one patience, and not one for every step.
-- A controller that has nothing to do can offer no steps, and then nobody waits for it.
+- A controller that has nothing to do can offer no steps, and then nobody waits for it. If it listens to thousands of zones, see the limits under Speed.
 - Make timeouts longer than the patience, or a party may give up on a step that's only held. A step can wait longer still, behind a better one that's held. If a timeout has to be shorter, ask for a last chance, as below.
-- With `forever`, a controller that never comes back holds up its partners until they give up or a coordinator commits. With zero or less, the hub acts as at the default pace.
+- With `forever`, a controller that never comes back holds up its partners until they give up or a coordinator commits, and one that's stopped can block its listeners. With zero or less, the hub acts as at the default pace.
 
 **Ask for a last chance** if a controller would rather act than time out. This fan has to act every 50 ms, so it trims if the damper hasn't come by then:
 ```stet
@@ -146,7 +146,13 @@ These are from bench/main.stet, and include each offer's share of the commits.
 
 Two shapes get slow at tens of thousands of parties. An offer pays for every interaction that it enables, so serving 80,000 ready partners one by one takes 40 s. And a call that completes or breaks up an interaction pays for all its parties, so if each of 80,000 in one interaction withdraws and offers again, that takes 12 s. Replacing an offer, with no withdrawal and no condition, avoids the second.
 
-At the patient pace, a meeting of four costs about half as much again as at the default, and other zones add nothing, held or not. 100,000 rounds on four threads take 0.8 s, alone or among 2,000 zones whose fans are waiting, and the four zones above take 5 s. The two slow shapes show sooner, since an offer also pays for every enabled interaction that names its party, and for all the parties of a rival that's awaited. A *rival* is an interaction of higher priority that requires one of the same parties, and an offer pays about 50 ns for each rival of what it enables. One listener serves 2,000 held interactions in 0.2 s, and 10,000 in 6 s. A last chance pays for every enabled interaction that conflicts with one of its own, so if 10,000 that wait for one partner all have to yield, that takes about 2.5 s.
+At the patient pace, a meeting of four costs about half as much again as at the default, and other zones add nothing, held or not, unless they share a party with it, even a listener. 100,000 rounds on four threads take 0.8 s, alone or among 2,000 zones whose fans are waiting, and the four zones above take 5 s. The two slow shapes show sooner, since an offer also pays for every enabled interaction that names its party, and for all the parties of a rival that's awaited. A *rival* is an interaction of higher priority that requires one of the same parties, and an offer pays about 50 ns for each rival of what it enables. One listener serves 2,000 held interactions in 0.2 s, and 10,000 in 6 s. A last chance pays for every enabled interaction that conflicts with one of its own, so if 10,000 that wait for one partner all have to yield, that takes about 2.5 s.
+
+### Limits of the patient pace
+- **Thousands of zones that share a listener slow each other,** even if it has no steps on offer. Among 10,000, a run of 2 s took 13 s.
+- **A crash of tens of thousands that are held for one listener can stall the hub.** Among 50,000, a bystander waited 6 s. That happens if the listener is already waiting, and something else frees them before it notices the crash.
+- **One commit with 50,000 waiting listeners takes 4 s.** The time grows with the square of their number.
+- **With a patience of `forever`, a stopped controller's offer can block its listeners.** One that's already waiting stays blocked until a party of that interaction calls again, or a coordinator commits. So give listeners a timeout.
 
 ## What's proved
 These hold of the engine after any series of calls. The hub, which does the waiting and hands out the commits, is only tested. The claims are in rendezvous.stet, and terms.stet defines their words.
@@ -178,7 +184,7 @@ The proofs stop here:
   - Everyone or no one hears of a commit when timeouts race with it, in simulation and on real threads.
   - No wake is lost. test/wakes.stet runs real threads with naps too long to hide one.
   - A timeout comes as soon as its time is up and its thread is free, a spin is short, and `close` ends every wait at once.
-  - Controllers that crashed while waiting are left out, and a crash delays the others by at most a nap, plus about 0.1 µs for each offer that it leaves behind. At the patient pace it may add a patience to each wait. test/crashes.stet stops 200,000 at once.
+  - Controllers that crashed while waiting are left out, and a crash delays the others by at most a nap, plus about 0.1 µs for each offer that it leaves behind. At the patient pace it may add a patience to each wait, or more within the limits above. test/crashes.stet stops 200,000 at once.
   - Every participant is given its commit exactly once, even if it's stopped inside `meet`, and nobody else is. test/restarts.stet restarts a controller 1,000 times on real threads, and test/limits.stet stops one by limits on memory and CPU time.
   - What the patient pace holds, and for how long. tests/patient_model.tests compares it with a plain version, to the millisecond, and checks that controllers which keep coming back don't wait out the patience, as test/chances.stet does on real threads. test/patient.stet checks on real threads that the purge always wins, that other zones don't slow it, that waiting uses next to no CPU time, and that a busy thread neither shortens a hold nor keeps it from ending. test/busy.stet times that with both threads busy.
   - When a last chance comes, and what it fires. The same plain version covers it, and the races, limits and crashes above are run with last chances too. test/patient.stet checks in real time that one is never early.

@@ -86,8 +86,23 @@ fn check_last_chance() {
   }
 }
 
+// Each of the others has a step of its own that's held for party 0, which only offers afterward.
+fn check_shared_listener() {
+  var engine = Engine<Int>.new()
+  steps = List.filled_by(crashed_count + 1, _ => engine.add_step(engine.add_party()))
+  for other in steps[1..] { _ = engine.add_interaction([other], steps[..1]) }
+  _ = engine.add_interaction(steps[..1], priority: -1)
+  with Meeting = hub.new(engine, :patient(1h)) {
+    crash_the_others()
+    start = Clock.monotonic()
+    if attend(0) != 1 { panic("the listener should fire alone") }
+    if Clock.monotonic() - start > patience { panic("the crash held up the listener") }
+  }
+}
+
 fn main() {
   check_last_chance()
+  check_shared_listener()
   for role in Role.all {
     for pace in [hub.Pace.at_once, :on_commit, :patient(10ms)] {
       Console.print("{role}, {pace}")

@@ -227,6 +227,19 @@ test "so does a party that had long been asleep, with nothing enabled" {
   expect play(engine, calls) == [got(600, 1, [3, 1]), (520, :stopped), got(600, 1, [3, 1])]
 }
 
+test "with a patience of forever, a listener that's waiting only notices at its next call" {
+  engine =
+    engine_of(3, [Rule { required: [0], listeners: [1, 2], priority: 1 }, Rule { required: [1] }])
+
+  calls = [
+    Call { ..offer(0, 0), stopped_at: 20 },
+    Call { ..offer(1, 10), timeout: 500 },
+    offer(1, 600),
+  ]
+  expect Script { calls, patience: forever }.play(engine).endings[1..]
+    == [timed_out(510), got(600, 1, [1])]
+}
+
 test "a stopped controller's offer enables nothing, so the trim is held for it only once" {
   calls = [Call { ..damper_at(0), stopped_at: 5 }, fan_at(10), door_at(100), fan_at(120)]
   expect play(zone(), calls) == [(5, :stopped), trimmed(110), left_waiting, trimmed(120)]
