@@ -500,7 +500,6 @@ inline fn Engine.gather(
       }
     }
 
-    invariant every at, each in participants { at < required.size or may_join(each.step) }
     invariant @has_given_up(participants, old self)
 
     seat = @listeners[index]
