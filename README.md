@@ -75,7 +75,9 @@ fn main() {
 All three threads are in 1000 purges.
 
 **Choose a patience** that's well above the longest that a healthy controller is away, counting its step and the time that a busy machine may leave it unscheduled, and below the delay that a step can bear. Each better interaction gets one chance, and a listener that comes without its step isn't waited for again, so the controllers needn't all be there at once.
-- Healthy controllers can still wait out the patience if a hold needs two of them at once, and they offer their steps but never together. That's a better interaction that lacks two or more parties, or two or more listeners. It happens when each leaves before the other comes, because its timeout is short or another step takes it. With `forever`, that wait may never end. If your network has nothing like that, err on the long side.
+- Healthy controllers can still wait out the patience, or with `forever` wait for good, in two ways. If your network has neither, err on the long side.
+  - A hold needs two other parties at once, as listeners or for one better interaction, and they offer their steps but never together. Each leaves before the other comes, because its timeout is short or another step takes it.
+  - A listener offers its step each time, but something that goes first always takes it.
 - A party that lets it run out is *late*, and isn't waited for again until its next offer. So a dead or idle controller costs one patience, and not one for every step.
 - A controller that has nothing to do can offer no steps, and then nobody waits for it. If it listens to thousands of zones, see the limits under Speed.
 - Make timeouts longer than the patience, or a party may give up on a step that's only held. A step can wait longer still, behind a better one that's held. If a timeout has to be shorter, ask for a last chance, as below.

@@ -514,6 +514,12 @@ test "healthy controllers wait out the patience for two that offer their steps b
   expect play(engine, [offer(fan, 0)] + dampers)[0].0 == 100
 }
 
+test "they also wait it out for one listener that something better always takes" {
+  rules = [Rule { required: [0], listeners: [1] }, Rule { required: [1], priority: 1 }]
+  visits = List.filled_by(12, round => offer(1, 5 + 10 * round))
+  expect play(engine_of(2, rules), [offer(fan, 0)] + visits)[0] == got(100, 0, [0])
+}
+
 // Parties 0 and 1 are fans, whose trims are held for dampers that never come. The panel listens to
 // both. Each fan has a second step, 5 further on, for its purge.
 fn two_fans(first_priority: Int, also_listening: List<Int> = []) -> Engine<Int> {
