@@ -123,6 +123,48 @@ test "closing ends a wait at once, however long it has lasted" {
   }
 }
 
+test "a busy party is reported ahead of a refusal, and a closed hub ahead of both" {
+  with Meeting = new(engine_of(2, [[0, 1]]), each(paces)) {
+    (outcome, _) = tasks.all(
+      () => attend(fan, 1),
+      () => {
+        _ = tasks.sleep(1s)
+        expect attend_with(fan, [Step(damper)], 2) == :missed(:party_is_busy)
+        expect Meeting.has_offer(Party(fan)) and not Meeting.has_offer(Party(2))
+        Meeting.close()
+        Meeting.close()
+      },
+    )
+
+    expect outcome == :missed(:closed) and attend(2, 0) == :missed(:closed)
+    expect attend_with(fan, [Step(damper)], 0) == :missed(:closed) and Meeting.commit() == 0
+  }
+}
+
+test "the longest duration that there is works as a timeout, and as a patience" {
+  sim.set_max_delay(0ms)
+  longest = Duration.from_ms(Int.max_value())
+  pace = each(Pace.at_once, Pace.on_commit, Pace.patient(100ms), Pace.patient(longest))
+  (met_at, fired) = if pace is :on_commit { (60ms, 1) } else { (50ms, 0) }
+  last_chances = [each(false, true), each(false, true)]
+  with Meeting = new(engine_of(2, [[0, 1]]), pace) {
+    start = Clock.monotonic()
+    _ = tasks.all(
+      () => tasks.each_index(2, party => {
+        outcome = after(50ms * party, () => {
+          attend_with(party, [Step(u32(party))], party + 1, longest, last_chances[party])
+        })
+
+        expect outcome == :met(Interaction(0), [1, 2]) and Clock.monotonic() - start == met_at
+      }),
+      () => {
+        _ = tasks.sleep(60ms)
+        expect Meeting.commit() == fired
+      },
+    )
+  }
+}
+
 test "a hub only takes an engine that has no offers" {
   var engine = engine_of(3, [[0, 1]])
   number = u32(each(0..3))

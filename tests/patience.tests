@@ -550,3 +550,60 @@ test "a last chance is still passed over if that one wants its own party, even t
   expect play(two_fans(each(0, 1), also_listening: [1]), [panel_at(0)] + hurried_fans())
     == [got(50, 0, [1, 0]), got(50, 0, [1, 0]), timed_out(30)]
 }
+
+// Parties 0 and 1 are fans, 2 is a panel and 3 a logger. Party 4 never comes.
+test "a last chance takes the listener that only it wants, and leaves the one that's wanted" {
+  engine = engine_of(5, [
+    Rule { required: [0], listeners: [2, 4] },
+    Rule { required: [1], listeners: [2, 4, 3] },
+  ])
+
+  calls = [
+    Call { ..offer(2, 0), reading: 0 },
+    Call { ..offer(3, 0), reading: 9 },
+    Call { ..offer(0, 10), reading: 1 },
+    Call { ..offer(1, 20), reading: 2 }.last_chance_after(30),
+  ]
+
+  (first, second) = (got(110, 0, [1, 0]), got(50, 1, [2, 9]))
+  expect play(engine, calls) == [first, second, first, second]
+}
+
+// Parties 0 and 1 are fans, 2 is a panel and 3 a logger. The panel's step in the second trim is 4.
+test "a listener that offers its step in one of two interactions is only waited for in that one" {
+  var engine = engine_of(4, [Rule { required: [0], listeners: [2, 3] }])
+  _ = engine.add_interaction(ids([1]), [engine.add_step(Party(2)), Step(3)])
+  fans = [(0, 0), (1, 5)].map(((n, at)) => Call { ..offer(n, at), reading: n + 1 })
+  glance = Call { ..offer(2, 10), steps: [4], timeout: 10 }
+  loggers = [40, 50].map(at => Call { ..offer(3, at), reading: 9 })
+  (first, second) = (got(40, 0, [1, 9]), got(105, 1, [2, 9]))
+  expect play(engine, fans + [glance] + loggers) == [first, second, timed_out(20), first, second]
+}
+
+test "a listener that came without its step is waited for anew when the trim is enabled again" {
+  engine = engine_of(3, [Rule { required: [0], listeners: [1, 2] }])
+  calls = [
+    Call { ..offer(0, 0), reading: 1, timeout: 30 },
+    Call { ..offer(1, 10), steps: [], timeout: 5 },
+    Call { ..offer(0, 40), reading: 1 },
+    Call { ..offer(2, 50), reading: 9 },
+  ]
+
+  expect play(engine, calls)
+    == [timed_out(30), timed_out(15), got(140, 0, [1, 9]), got(140, 0, [1, 9])]
+}
+
+test "with a patience of forever, a coordinator or another listener's call notices a stop" {
+  var engine = engine_of(3, [Rule { required: [0], listeners: [1, 2], priority: 1 }])
+  _ = engine.add_interaction([engine.add_step(Party(1))])
+  calls = [
+    Call { ..offer(0, 0), stopped_at: 20 },
+    Call { at: 10, party: 1, steps: [1, 3], reading: 0 },
+  ]
+  record = Script { calls, patience: forever, commit_at: 50 }.play(engine)
+  expect record.fired == 1 and record.endings == [(20, :stopped), got(50, 1, [0])]
+
+  logger = Call { ..offer(2, 50), steps: [], timeout: 10 }
+  expect Script { calls: calls + [logger], patience: forever }.play(engine).endings
+    == [(20, :stopped), got(50, 1, [0]), timed_out(60)]
+}
