@@ -125,14 +125,6 @@ inline fn Agenda.requeue(
 inline fn InteractionState.holds(self, offsets: [Offset], by_party: [T?]) -> Bool {
   claim result == @accepts(offsets, by_party)
 
-  if @condition is none { return true }
-  shown = Readings { by_party, origin: @origin, offsets: offsets[@first_offset..@end_offset] }
-  passes(@condition, shown)
-}
-
-// A claim can ask whether a call of a named function returns, so it calls conditions through this.
-// It takes an optional so that it can return even in a program that stores no condition.
-fn passes<T: Owned>(condition: Condition<T>?, readings: Readings<T>) -> Bool {
-  test = condition else return true
-  test(readings)
+  condition = @condition else return true
+  condition(Readings { by_party, origin: @origin, offsets: offsets[@first_offset..@end_offset] })
 }

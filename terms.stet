@@ -72,7 +72,16 @@ spec fn InteractionState.accepts(self, offsets: [Offset], by_party: [T?]) -> Boo
 // The condition returns, and returns true. A user's may panic or never end, and a claim that simply
 // called it couldn't then be proved.
 spec fn is_true_of<T: Owned>(condition: Condition<T>?, readings: Readings<T>) -> Bool {
-  not if passes(condition, readings) returns verdict { not verdict }
+  if verdict_of(condition, readings) returns verdict { return verdict }
+  false
+}
+
+// This is the claims' own call of a condition. The engine mustn't use it, or one slip would change
+// both. It's an ordinary function because a claim can only ask whether one of those returns. It
+// takes an optional so that it can return even in a program that stores no condition.
+fn verdict_of<T: Owned>(condition: Condition<T>?, readings: Readings<T>) -> Bool {
+  test = condition else return true
+  test(readings)
 }
 
 // No required party's readings have changed since the condition was shown them. A condition is
