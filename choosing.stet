@@ -78,20 +78,7 @@ internal fn Engine.commit_chosen(
     at < @required_of(interaction).size or not left_out.has(each.step)
   }
 
-  // It goes behind all the others in the next exact tie.
-  claim every each: u32 {
-    if each == interaction {
-      every other: u32 { @fired_at(each) > (old self).fired_at(other) }
-    } else {
-      @fired_at(each) == (old self).fired_at(each)
-    }
-  }
+  claim @has_taken_turn(interaction, old self)
 
-  spec chosen = self
-  participants = @gather(interaction, step => not left_out.has(step))
-  prove not @is_offered(@required_of(interaction)[0])
-  prove chosen.meets_condition(interaction, participants)
-  @agenda.clock += 1
-  @agenda.ready.fire(interaction, @agenda.clock)
-  Commit { interaction: Interaction(interaction), participants }
+  @fire(interaction, step => not left_out.has(step))
 }

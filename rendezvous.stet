@@ -399,13 +399,10 @@ pub fn Engine.commit_next(edit self) -> Commit<T>? {
     }
   }
 
-  // It goes behind all the others in the next exact tie.
-  claim every each: u32 {
-    if result is some(commit) and u32(commit.interaction) == each {
-      every other: u32 { @fired_at(each) > (old self).fired_at(other) }
-    } else {
-      @fired_at(each) == (old self).fired_at(each)
-    }
+  claim if result is some(commit) {
+    @has_taken_turn(u32(commit.interaction), old self)
+  } else {
+    @keeps_turns(old self)
   }
 
   claim if result is some(commit) { (old self).allows(commit) }
@@ -441,8 +438,15 @@ pub fn Engine.commit_next(edit self) -> Commit<T>? {
 
   interaction = try @agenda.ready.first(number => @matcher.is_complete(number))
   @prefetch_behind(interaction)
+  @fire(interaction, _ => true)
+}
+
+// Commits an enabled interaction, with the listeners that are ready and may join.
+inline fn Engine.fire(edit self, interaction: u32, may_join: pure fn(Step) -> Bool) -> Commit<T> {
+  proved require @can_fire(interaction)
+
   spec chosen = self
-  participants = @gather(interaction, _ => true)
+  participants = @gather(interaction, may_join)
   prove not @is_offered(@required_of(interaction)[0])
   prove chosen.meets_condition(interaction, participants)
   @agenda.clock += 1

@@ -124,6 +124,17 @@ spec fn Engine.keeps_turns(self, before: Engine<T>) -> Bool {
   every each: u32 { @fired_at(each) == before.fired_at(each) }
 }
 
+// The interaction goes behind all the others in the next exact tie, and they keep their turns.
+spec fn Engine.has_taken_turn(self, interaction: u32, before: Engine<T>) -> Bool {
+  every each: u32 {
+    if each == interaction {
+      every other: u32 { @fired_at(each) > before.fired_at(other) }
+    } else {
+      @fired_at(each) == before.fired_at(each)
+    }
+  }
+}
+
 // The spec's two rules, and then the two in NOTES.md for an exact tie.
 spec fn Engine.outranks(self, a: u32, b: u32) -> Bool {
   if @priority_of(a) != @priority_of(b) { return @priority_of(a) > @priority_of(b) }
