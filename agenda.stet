@@ -19,8 +19,8 @@ type Agenda<T: Owned> {
 
 type Snapshot<T: Owned> { by_party: List<T?> }
 
-// This and `Engine.offer_slowly` have no vector loops. `simd` keeps them out of line, so that the
-// rest of `Engine.offer` is small enough to be inlined.
+// This has no vector loops. `simd` keeps it out of line, so that the rest of `Engine.offer` is
+// small enough to be inlined.
 simd fn Agenda.recheck(
   edit self,
   complete: Complete,

@@ -40,14 +40,7 @@ internal fn Engine.offer_and_list(
   steps: [Step],
   take readings: T,
 ) -> List<u32> fails Refusal {
-  claim succeeds
-    == (Int(party) < @party_count() and every step in steps { @owner_of(step) == party })
-  claim if succeeds {
-    identical(@readings_of(party), some(readings)) and @has_replaced_offer(party, steps, old self)
-  } else {
-    identical(self, old self)
-  }
-
+  claim @has_answered_offer(party, steps, readings, is_accepted: succeeds, before: old self)
   claim before Agenda.requeue(found: found) { (old @matcher).requires(found.interaction, party) }
   claim never uses InteractionState.holds except [Agenda.requeue]
 

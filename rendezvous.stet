@@ -288,13 +288,7 @@ fn Engine.party_of(self, step: Step) -> Party fails Refusal {
 // A party has one offer at a time, so this replaces any that it had. An interaction that's enabled
 // both before and after keeps its age, so refreshing readings costs a party nothing.
 pub fn Engine.offer(edit self, party: Party, steps: [Step], take readings: T) fails Refusal {
-  claim succeeds
-    == (Int(party) < @party_count() and every step in steps { @owner_of(step) == party })
-  claim if succeeds {
-    identical(@readings_of(party), some(readings)) and @has_replaced_offer(party, steps, old self)
-  } else {
-    identical(self, old self)
-  }
+  claim @has_answered_offer(party, steps, readings, is_accepted: succeeds, before: old self)
 
   // It only rechecks interactions that require its party.
   claim before Agenda.requeue(found: found) { (old @matcher).requires(found.interaction, party) }
@@ -315,18 +309,13 @@ pub fn Engine.offer(edit self, party: Party, steps: [Step], take readings: T) fa
   }
 }
 
+// Makes any offer, where `quick_offer` only takes the usual ones. It has no vector loops. `simd`
+// keeps it out of line, so that the rest of `offer` is small enough to be inlined.
 simd fn Engine.offer_slowly(edit self, party: Party, steps: [Step], take readings: T)
     fails Refusal {
   proved require Int(party) < @party_count()
   claim @keeps_declarations(old self) and @keeps_ages(old self) and @keeps_turns(old self)
-  claim succeeds
-    == (Int(party) < @party_count() and every step in steps { @owner_of(step) == party })
-  claim if succeeds {
-    identical(@readings_of(party), some(readings)) and @has_replaced_offer(party, steps, old self)
-  } else {
-    identical(self, old self)
-  }
-
+  claim @has_answered_offer(party, steps, readings, is_accepted: succeeds, before: old self)
   claim before Agenda.requeue(found: found) { (old @matcher).requires(found.interaction, party) }
 
   for step in steps {

@@ -51,6 +51,23 @@ spec fn Engine.has_replaced_offer(self, party: Party, steps: [Step], before: Eng
     }
 }
 
+// What an offer does. It's accepted just if the party and all its steps are right, and then it
+// replaces the party's last. One that's refused changes nothing.
+spec fn Engine.has_answered_offer(
+  self,
+  party: Party,
+  steps: [Step],
+  readings: T,
+  is_accepted: Bool,
+  before: Engine<T>,
+) -> Bool {
+  is_valid = Int(party) < @party_count() and every step in steps { @owner_of(step) == party }
+  if not is_accepted { return not is_valid and identical(self, before) }
+  is_valid
+    and identical(@readings_of(party), some(readings))
+    and @has_replaced_offer(party, steps, before)
+}
+
 // This is what the spec means by "enabled": every required step is offered, and the condition is
 // true of what it was last shown. The engine claims that those are the readings now on offer.
 spec fn Engine.can_fire(self, interaction: u32) -> Bool {
