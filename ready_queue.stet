@@ -1,7 +1,7 @@
 // The enabled interactions, in the order in which they should fire.
 //
 // Each priority has a line of its own, in order of arrival, so nothing has to be sorted. Most
-// interactions leave because a rival took one of their offers, and not from the front. Their
+// interactions leave because another took one of their offers, and not from the front. Their
 // tickets stay in line, and are skipped when they come up. The queue needn't even be told that one
 // has lost an offer, since `first` asks.
 

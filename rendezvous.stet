@@ -167,9 +167,11 @@ pub fn Engine.add_step(edit self, party: Party) -> Step fails Refusal {
 // Declares steps of different parties that are taken together. A larger priority goes first. An
 // interaction may be added at any time, and is matched against the offers that are already there.
 //
-// A listener joins in if it's offering its step when the interaction fires, and is never waited
-// for. The condition is tested only when all the required steps are on offer, and then again each
-// time that one of those offers is replaced.
+// A listener joins in if it's offering its step when the interaction fires. The interaction is
+// enabled without it, though a hub at the patient pace may wait for it before firing.
+//
+// The condition is tested only when all the required steps are on offer, and then again each time
+// that one of those offers is replaced.
 pub fn Engine.add_interaction(
   edit self,
   required: [Step],
@@ -357,7 +359,7 @@ internal fn Engine.now(self) -> Int { @agenda.clock }
 
 pub fn Engine.party_count(self) -> Size { @readings.size }
 
-// Whether an interaction could fire now, if no rival went first.
+// Whether an interaction could fire now, if no other went first.
 pub fn Engine.is_enabled(self, interaction: Interaction) -> Bool {
   claim result == @can_fire(u32(interaction))
 
@@ -372,9 +374,9 @@ pub fn Engine.commit_next(edit self) -> Commit<T>? {
   claim if result is some(commit) { (old self).is_enabled(commit.interaction) }
 
   // Something fires if anything can, and nothing that can fire should have gone before it.
-  claim every rival: u32 {
-    if (old self).can_fire(rival) {
-      result is some(commit) and not (old self).outranks(rival, u32(commit.interaction))
+  claim every other: u32 {
+    if (old self).can_fire(other) {
+      result is some(commit) and not (old self).outranks(other, u32(commit.interaction))
     }
   }
 

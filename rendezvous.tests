@@ -86,10 +86,10 @@ test "fresh readings keep an interaction's age, but a withdrawal loses it" {
 
 test "equals that one offer enables take turns" {
   var engine = engine_of(4)
-  rivals = [u32(1), 2, 3].map(other => engine.add_interaction(steps_of([0, other])))
+  equals = [u32(1), 2, 3].map(other => engine.add_interaction(steps_of([0, other])))
   for round in 0..9 {
     engine.arrive([1, 2, 3, 0], 0)
-    expect engine.fired() == [rivals[round % 3]]
+    expect engine.fired() == [equals[round % 3]]
   }
 }
 
@@ -227,7 +227,7 @@ test "listeners join if they're offering their step, and aren't waited for or sh
   expect engine.has_offer(Party(2)) and not engine.has_offer(Party(3))
 }
 
-test "a listener that a rival requires goes to the higher priority" {
+test "a listener that another interaction requires goes to the higher priority" {
   rival_priority = each(-1, 1)
   var engine = engine_of(2)
   _ = engine.add_interaction(steps_of([0]), listeners: steps_of([1]))

@@ -190,7 +190,7 @@ spec fn Engine.takes_owner_of(self, commit: Commit<T>, step: Step) -> Bool {
   commit.participants.any(each => @owner_of(step) == each.party)
 }
 
-// Whether this commit could happen now, if no rival went first.
+// Whether this commit could happen now, if no other went first.
 spec fn Engine.allows(self, commit: Commit<T>) -> Bool {
   interaction = u32(commit.interaction)
   @can_fire(interaction)

@@ -142,8 +142,8 @@ fn Pair.expect_commit(edit self, commit: Commit<Reading>) {
   steps = firing.shares.map(share => share.1)
   expect rule.required.all(step => steps.has(step))
   for (_, _, reading) in firing.shares { expect @spent.add(reading.serial) }
-  for rival in @model.rules {
-    if @model.is_enabled(rival) { expect rival.priority <= rule.priority }
+  for other in @model.rules {
+    if @model.is_enabled(other) { expect other.priority <= rule.priority }
   }
 
   expect @model.fire() == firing
