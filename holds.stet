@@ -164,18 +164,11 @@ fn Hub.lose_patience(edit self, interactions: [u32]) {
 // The caller is the party whose offer led to this. It needn't be in what fires.
 fn Hub.fire_what_is_free(edit self, caller: Party?) {
   while @next_candidate() is some(interaction) {
-    if not @is_free(interaction) or @drop_stopped(interaction) { continue }
+    if not @is_free(interaction) or @drop_stopped_before_firing(interaction) { continue }
     commit = Frozen.of(@engine.commit_chosen(interaction))
     is_callers = commit.participants.any(each => caller == each.party)
     @deliver(commit, if is_callers { caller } else { none })
   }
-}
-
-// Withdraws the offers that stopped controllers left in an interaction, and says if there were any.
-fn Hub.drop_stopped(edit self, interaction: u32) -> Bool {
-  gone = @engine.parties_where(interaction, party => @mailboxes[Int(party)].is_abandoned())
-  for party in gone { _ = @withdraw(party) }
-  not gone.is_empty()
 }
 
 // The best goes first, since it may take a party that another has to wait for.

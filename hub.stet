@@ -14,7 +14,7 @@
 
 pub module
 
-part holds, last_chance, patience, rivals
+part holds, last_chance, patience, rivals, stopped
 
 import tasks
 import ./ready_queue { Rank }
@@ -115,10 +115,6 @@ unique type Grace {} cleanup do_nothing()
 
 fn do_nothing() {}
 
-// A panic or a limit can stop a unit of work in the middle of its wait, and it then never leaves.
-// Any commit stays in the mailbox until the party's next call.
-fn Mailbox.is_abandoned(self) -> Bool { @waiter is some(unit) and unit.has_ended() }
-
 // What an offer led to: an interaction at once, or a wait.
 internal type Posted<T: Owned> = committed(Answer<T>) | waiting(Wait)
 
@@ -214,7 +210,7 @@ pub fn Hub.close(edit self) uses tasks {
 
 // Whether a party is waiting with an offer, which a coordinator may ask before it commits.
 pub fn Hub.has_offer(self, party: Party) -> Bool uses tasks {
-  @engine.has_offer(party) and not @mailboxes[Int(party)].is_abandoned()
+  @engine.has_offer(party) and not @is_stopped(party)
 }
 
 internal fn Hub.post(edit self, party: Party, steps: [Step], take readings: T) -> Posted<T>
@@ -238,15 +234,6 @@ internal fn Hub.post(edit self, party: Party, steps: [Step], take readings: T) -
   mailbox.awaits = if @pace is :on_commit and @engine.now() != before { :commit } else { :parties }
   spins = mailbox.budgets[Int(mailbox.awaits)].grant(mailbox.awaits.spins)
   :waiting(Wait { wake: mailbox.wake, spins, nap: @nap, pace: @pace })
-}
-
-// Ends the wait of a controller that was stopped, and fails with its commit if the offer was used.
-internal fn Hub.catch_up(edit self, party: Party) fails EarlierCommit<T> uses tasks {
-  if not (@mailboxes.get(Int(party)) else return).is_abandoned() { return }
-  if @withdraw(party) { @fire_what_is_free(caller: none) }
-  edit mailbox = @mailboxes[Int(party)]
-  mailbox.waiter = none
-  if mailbox.commit.take() is some(commit) { fail EarlierCommit { commit } }
 }
 
 // Ends the wait if the offer was used. Otherwise the party will be woken directly from now on.
@@ -314,7 +301,7 @@ internal fn Hub.empty_mailbox(edit self, party: Party) {
 // before that offer, so the caller is in whatever fires.
 fn Hub.deliver_commits(edit self, caller: Party?) -> Int {
   var count = 0
-  while @commit_next_among_living() is some(fired) {
+  while @commit_next_without_stopped() is some(fired) {
     @deliver(Frozen.of(fired), caller)
     count += 1
   }
@@ -348,14 +335,4 @@ fn Hub.deliver(edit self, commit: Frozen<Commit<T>>, caller: Party?) {
 fn Hub.choose_herald(self, commit: Commit<T>) -> Party {
   last = commit.participants.find_where(each => @mailboxes[Int(each.party)].awaits is :commit)
   commit.participants[last else 0].party
-}
-
-// A party that has been stopped can't take its step, so the others mustn't take theirs with it.
-// Its mailbox is left alone, since it may have been stopped just after an earlier commit.
-fn Hub.commit_next_among_living(edit self) -> Commit<T>? {
-  loop {
-    gone = @engine.contenders_where(party => @mailboxes[Int(party)].is_abandoned())
-    if gone.is_empty() { return @engine.commit_next() }
-    for party in gone { _ = @withdraw(party) }
-  }
 }

@@ -5,7 +5,7 @@ part of hub
 // Does what `leave` does, but first fires the best interaction that requires the party. It's one
 // step under the lock, so the party never times out of something that it could have taken.
 internal fn Hub.take_last_chance(edit self, party: Party) -> Answer<T>? uses tasks {
-  @drop_stopped_around(party)
+  @drop_stopped_for_last_chance(party)
   @fire_what_is_free(caller: party)
   if @holds.last_resort(party) is some(interaction) {
     left_out = @holds.listeners_with_better_use(interaction)
@@ -14,19 +14,6 @@ internal fn Hub.take_last_chance(edit self, party: Party) -> Answer<T>? uses tas
   }
 
   @leave(party)
-}
-
-// A stopped controller's offer mustn't be used, or stand in the way, and the hub may not have
-// noticed it yet.
-fn Hub.drop_stopped_around(edit self, party: Party) {
-  var partners = Set<Party>(), nearby = Set<u32>()
-  for interaction in @holds.enabled_requiring(party) {
-    partners.extend(@engine.parties_where(interaction, _ => true))
-  }
-
-  for partner in partners { nearby.extend(@holds.parties[Int(partner)].stakes.keys()) }
-  var interactions = nearby.keys()
-  @drop_stopped_in(edit interactions)
 }
 
 fn Holds.enabled_requiring(self, party: Party) -> List<u32> {

@@ -4,16 +4,15 @@
 // runs out when that party has waited for the patience. That party's thread may be kept busy, so
 // the others watch for that time too. They share a clock, since they may hear of the offer late.
 //
-// Any party may be stopped, so each one also looks for that when it offers, and then at least once
-// in every patience. A party that has nothing enabled sleeps until it has.
+// A party is *due* at the next such time, and at least once in every patience, to look for stopped
+// controllers. A party that has nothing enabled is never due, and sleeps until it has.
 
 part of hub
 
 fn Hub.offer_patiently(edit self, party: Party, steps: [Step], take readings: T, patience: Duration)
     fails Refusal {
   var enabled = @engine.offer_and_list(party, steps, readings)
-  @drop_stopped_ahead_of(party)
-  @drop_stopped_in(edit enabled)
+  @drop_stopped_on_offer(party, edit enabled)
   @note_arrival(party, enabled)
   @fire_what_is_free(caller: party)
 
@@ -36,26 +35,6 @@ fn Hub.rouse_idle_parties(edit self, interaction: u32, due: MonotonicTime) {
     @holds.parties[Int(party)].due = due
     if @mailboxes[Int(party)].sleep is :asleep { @mailboxes[Int(party)].wake.wake_all() }
   }
-}
-
-// What a stopped controller left enabled could stand in the way of a party that listens to it.
-fn Hub.drop_stopped_ahead_of(edit self, party: Party) {
-  var stale = @holds.parties[Int(party)].stakes.keys()
-  stale.retain(interaction => {
-    required = @holds.interactions[interaction].cast.required
-    required.any(seat => @mailboxes[Int(seat.party)].is_abandoned())
-  })
-
-  @drop_stopped_in(edit stale)
-}
-
-// Keeps only those that are still enabled afterward.
-fn Hub.drop_stopped_in(edit self, edit interactions: List<u32>) {
-  for interaction in interactions {
-    if @is_enabled(interaction) { _ = @drop_stopped(interaction) }
-  }
-
-  interactions.retain(interaction => @is_enabled(interaction))
 }
 
 // Waits as `meet` does, and sees to the party's interactions when the patience is up.
@@ -112,10 +91,7 @@ internal fn Hub.keep_time(
 ) -> Duration? uses tasks {
   if @is_answered(party) { return none }
   if @holds.parties[Int(party)].due is some(due) and due <= time {
-    var own = @holds.parties[Int(party)].stakes.keys()
-    @drop_stopped_in(edit own)
-    var overdue = @holds.overdue(party, time)
-    @drop_stopped_in(edit overdue)
+    overdue = @drop_stopped_when_due(party, time)
     @lose_patience(overdue)
     @fire_what_is_free(caller: party)
     if @is_answered(party) { return none }
