@@ -14,7 +14,7 @@
 
 pub module
 
-part holds, last_chance, patience, rivals, stopped
+part holds, last_chance, patience, rivals, stopped, waiting
 
 import tasks
 import ./ready_queue { Rank }
@@ -77,15 +77,8 @@ type Mailbox<T: Owned> {
   sleep: Sleep = :napping,
   commit: Frozen<Commit<T>>? = none,
   is_herald: Bool = false,  // Of that commit.
-  awaits: Awaited = :parties,
-  budgets: [Budget; 2] = [Budget.new(); 2],  // By what it awaits.
-}
-
-// The party that completes an interaction only has to wait for a commit, which a busy coordinator
-// makes at once. The others may have to wait for a thread to be woken.
-table Awaited | spins: u16 {
-  parties     | 4000
-  commit      | 300
+  wait_kind: WaitKind = :for_parties,
+  budgets: [Budget; 2] = [Budget.new(); 2],  // By kind of wait.
 }
 
 type Sleep = napping | asleep
@@ -117,9 +110,6 @@ fn do_nothing() {}
 
 // What an offer led to: an interaction at once, or a wait.
 internal type Posted<T: Owned> = committed(Answer<T>) | waiting(Wait)
-
-// A key to wait on, and how long to spin and nap.
-internal type Wait { wake: tasks.Notify, spins: u16, nap: Duration, pace: Pace }
 
 // Takes over an engine whose parties and interactions have all been declared. It mustn't have any
 // offers, since no thread would be waiting to take their steps. `nap` is the longest that a
@@ -170,25 +160,7 @@ pub fn meet<T: Owned>(
     return wait_patiently(hub, party, wait, patience, timeout, last_chance)
   }
 
-  // The spin, the nap and the sleep share one deadline, since any of them may end early or late.
-  tasks.limit_waits(timeout, () => {
-    (end, spun) = wait.take_nap(timeout)
-    if hub.end_nap(party, end, spun) is some(answer) { return pass_on(hub, party, answer) }
-    is_answered =
-      end is not :canceled and wait.wake.wait_until(forever, () => hub.is_answered(party))
-    if hub.leave(party) is some(answer) { return pass_on(hub, party, answer) }
-    fail if is_answered { Missed.closed } else { interruption() }
-  })
-}
-
-// Returns how the nap ended, and how many spins it used.
-inline fn Wait.take_nap(self, timeout: Duration) -> (tasks.WaitEnd, u16) {
-  length = min(timeout, @nap)
-  if length > 0s { spinning.wait(@wake, @spins, length) } else { (:timed_out, 0) }
-}
-
-fn interruption() -> Missed {
-  if tasks.cancel_reason() is none | some(:timed_out) { :timed_out } else { :canceled }
+  wait_plainly(hub, party, wait, timeout)
 }
 
 // Fires interactions until none is enabled, wakes their participants, and returns how many fired.
@@ -231,33 +203,14 @@ internal fn Hub.post(edit self, party: Party, steps: [Step], take readings: T) -
   edit mailbox = @mailboxes[Int(party)]
   mailbox.waiter = tasks.current_unit()
   mailbox.sleep = :napping
-  mailbox.awaits = if @pace is :on_commit and @engine.now() != before { :commit } else { :parties }
-  spins = mailbox.budgets[Int(mailbox.awaits)].grant(mailbox.awaits.spins)
-  :waiting(Wait { wake: mailbox.wake, spins, nap: @nap, pace: @pace })
-}
-
-// Ends the wait if the offer was used. Otherwise the party will be woken directly from now on.
-internal fn Hub.end_nap(edit self, party: Party, end: tasks.WaitEnd, spun: u16) -> Answer<T>?
-    uses tasks {
-  edit mailbox = @mailboxes[Int(party)]
-  mailbox.budgets[Int(mailbox.awaits)].settle(mailbox.awaits.spins, spun)
-  mailbox.sleep = :asleep
-  answer = try @fetch(party)
-  if @pace is :on_commit {
-    // If nobody woke this party, then one of those that were counted may never come.
-    @parties_coming = if end is :woke { max(@parties_coming - 1, 0) } else { 0 }
+  mailbox.wait_kind = if @pace is :on_commit and @engine.now() != before {
+    :for_commit
+  } else {
+    :for_parties
   }
 
-  answer
-}
-
-internal fn Hub.is_answered(self, party: Party) -> Bool { not @engine.has_offer(party) }
-
-// Ends a wait, in one step under the lock: either the offer was used, or now it never will be.
-internal fn Hub.leave(edit self, party: Party) -> Answer<T>? uses tasks {
-  if @withdraw(party) { @fire_what_is_free(caller: none) }
-  @mailboxes[Int(party)].waiter = none
-  @fetch(party)
+  spins = mailbox.budgets[Int(mailbox.wait_kind)].grant(mailbox.wait_kind.spins)
+  :waiting(Wait { wake: mailbox.wake, spins, nap: @nap, pace: @pace })
 }
 
 // Returns whether the party had an offer.
@@ -333,6 +286,7 @@ fn Hub.deliver(edit self, commit: Frozen<Commit<T>>, caller: Party?) {
 
 // The last to arrive is the likeliest to be awake.
 fn Hub.choose_herald(self, commit: Commit<T>) -> Party {
-  last = commit.participants.find_where(each => @mailboxes[Int(each.party)].awaits is :commit)
+  last =
+    commit.participants.find_where(each => @mailboxes[Int(each.party)].wait_kind is :for_commit)
   commit.participants[last else 0].party
 }

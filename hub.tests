@@ -357,7 +357,7 @@ test "a meet times out as soon as its time is up and its thread is free" (
   nap = nap_ms.map(ms => 1ms * ms) else forever
   var hub = new(engine_of(2, [[0, 1]]), each(paces), nap)
   wake = hub.mailboxes[0].wake
-  while is_spinning and hub.mailboxes[0].budgets[Int(Awaited.parties)].grant(4000) == 0 {}
+  while is_spinning and hub.mailboxes[0].budgets[Int(WaitKind.for_parties)].grant(4000) == 0 {}
 
   with Meeting = take hub {
     start = Clock.monotonic()

@@ -26,10 +26,12 @@ fn Hub.offer_patiently(edit self, party: Party, steps: [Step], take readings: T,
     if @is_enabled(interaction) { @rouse_idle_parties(interaction, now + patience) }
   }
 
-  _ = @keep_time(party, now, patience)
+  @keep_time(party, now, patience)  // What it listens to may be overdue already.
 }
 
-// The others are due by then already.
+// Makes those who would take part in a new interaction due when its patience runs out, if they had
+// nothing to time, and wakes them so that they don't sleep past that. The rest are due by then
+// already.
 fn Hub.rouse_idle_parties(edit self, interaction: u32, due: MonotonicTime) {
   for party in @engine.parties_where(interaction, each => @holds.parties[Int(each)].due is none) {
     @holds.parties[Int(party)].due = due
@@ -37,7 +39,7 @@ fn Hub.rouse_idle_parties(edit self, interaction: u32, due: MonotonicTime) {
   }
 }
 
-// Waits as `meet` does, and sees to the party's interactions when the patience is up.
+// Waits as at the other paces, but wakes whenever the party is due.
 fn wait_patiently<T: Owned>(
   hub: port Hub<T>,
   party: Party,
@@ -47,58 +49,64 @@ fn wait_patiently<T: Owned>(
   last_chance: Bool,
 ) -> Frozen<Commit<T>> fails Missed {
   timeout_at = Clock.monotonic() + max(timeout, 0s)
-  var why = Missed.closed
-  early = tasks.limit_waits(timeout, () => {
-    (end, spun) = tasks.limit_waits(patience, () => wait.take_nap(timeout))
-    if hub.end_nap(party, end, spun) is some(answer) { return some(pass_on(hub, party, answer)) }
-    if not wait_on(hub, party, wait.wake, patience) { why = interruption() }
-    none
-  })
+  waking = nap_and_sleep(
+    hub,
+    party,
+    timeout,
+    nap: () => tasks.limit_waits(patience, () => wait.take_nap(timeout)),
+    sleep: _ => sleep_keeping_time(hub, party, wait.wake, patience),
+  )
 
-  if early is some(commit) { return commit }
-
-  // A commit wins over a timeout that arrives with it.
-  is_own_timeout = why is :timed_out and not tasks.is_canceled()
-  if is_own_timeout { _ = hub.keep_time(party, timeout_at, patience) }
-  if is_own_timeout and last_chance {
-    return pass_on(hub, party, hub.take_last_chance(party) else fail why)
+  // The call's own deadline is over by now, so a task that's still canceled has another.
+  is_own_timeout = waking is :interrupted(:timed_out) and not tasks.is_canceled()
+  if is_own_timeout {
+    hub.keep_time(party, timeout_at, patience)  // A patience that ends with it runs out first.
+    if last_chance {
+      return pass_on(hub, party, hub.take_last_chance(party) else fail Missed.timed_out)
+    }
   }
 
-  pass_on(hub, party, hub.leave(party) else fail why)
+  finish_wait(hub, party, waking)
 }
 
-// Goes on after the nap. Returns false if it's interrupted before it's answered.
-fn wait_on<T: Owned>(
+// Returns false if it's interrupted before it's answered.
+fn sleep_keeping_time<T: Owned>(
   hub: port Hub<T>,
   party: Party,
   wake: tasks.Notify,
   patience: Duration,
 ) -> Bool {
   while not tasks.is_canceled() {
-    _ = wake.wait(hub.keep_time(party, Clock.monotonic(), patience) else return true)
+    _ = wake.wait(hub.prepare_to_sleep(party, Clock.monotonic(), patience) else return true)
   }
 
   hub.is_answered(party)
 }
 
-// Sees to a party's interactions if that was due by `time`. Returns how long it can then sleep, or
-// none if it's answered.
-internal fn Hub.keep_time(
+// Keeps time, and returns how long the party can then sleep, or none if it's answered.
+internal fn Hub.prepare_to_sleep(
   edit self,
   party: Party,
-  time: MonotonicTime,
+  now: MonotonicTime,
   patience: Duration,
 ) -> Duration? uses tasks {
+  @keep_time(party, now, patience)
   if @is_answered(party) { return none }
-  if @holds.parties[Int(party)].due is some(due) and due <= time {
-    overdue = @drop_stopped_when_due(party, time)
-    @lose_patience(overdue)
-    @fire_what_is_free(caller: party)
-    if @is_answered(party) { return none }
-    @holds.set_due(party, time + patience)
-  }
+  @holds.parties[Int(party)].due.map(due => due - now) else forever
+}
 
-  @holds.parties[Int(party)].due.map(due => due - time) else forever
+// Sees to a waiting party's interactions, if it was due by `time`.
+internal fn Hub.keep_time(edit self, party: Party, time: MonotonicTime, patience: Duration)
+    uses tasks {
+  if @is_answered(party) or not @holds.is_due(party, time) { return }
+  overdue = @drop_stopped_when_due(party, time)
+  @lose_patience(overdue)
+  @fire_what_is_free(caller: party)
+  if not @is_answered(party) { @holds.set_due(party, time + patience) }
+}
+
+fn Holds.is_due(self, party: Party, time: MonotonicTime) -> Bool {
+  @parties[Int(party)].due is some(due) and due <= time
 }
 
 // A party is next due when one of its interactions runs out of patience, or else at `latest`.
