@@ -167,7 +167,7 @@ fn Hub.fire_what_is_free(edit self, caller: Party?) {
     if not @is_free(interaction) or @drop_stopped_before_firing(interaction) { continue }
     commit = Frozen.of(@engine.commit_chosen(interaction))
     is_callers = commit.participants.any(each => caller == each.party)
-    @deliver(commit, if is_callers { caller } else { none })
+    @deliver_patiently(commit, if is_callers { caller } else { none })
   }
 }
 

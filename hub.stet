@@ -11,10 +11,12 @@
 // under the lock, every other thread would wait too. So one participant of a commit, its *herald*,
 // wakes the others once it has left the lock. A herald may crash or be kept busy, so a waiter only
 // relies on one during a short *nap*. Then it looks for itself, and asks to be woken directly.
+//
+// This file is the same at every pace, and paces.stet leads to what differs.
 
 pub module
 
-part holds, last_chance, patience, rivals, stopped, waiting
+part coordinator, holds, last_chance, paces, patience, rivals, stopped, waiting
 
 import tasks
 import ./ready_queue { Rank }
@@ -61,13 +63,8 @@ pub port type Hub<T: Owned> {
   nap: Duration,
   mailboxes: List<Mailbox<T>>,  // By party.
   holds: Holds,                 // Empty unless the pace is patient.
+  relay: Relay = Relay {},      // Idle unless the pace is `on_commit`.
   is_closed: Bool = false,
-
-  // A coordinator's commit runs wholly under the lock. So if parties are on their way to fetch its
-  // earlier answers, it leaves its heralds for the next of them to wake. Too low a count is
-  // harmless.
-  parties_coming: Size = 0,
-  heralds_to_wake: List<tasks.Notify> = [],
 }
 
 // Each party has its own `wake`, so that a commit wakes only its participants.
@@ -122,9 +119,8 @@ pub fn new<T: Owned>(
   require not engine.has_any_offer()
 
   mailboxes = List.filled_by(engine.party_count(), _ => Mailbox<T> { wake: tasks.Notify.new() })
-  kept = if pace is :patient(patience) and patience <= 0s { Pace.at_once } else { pace }
-  holds = if kept is :patient(_) { Holds.of(engine) } else { Holds {} }
-  Hub { engine, pace: kept, nap, mailboxes, holds }
+  holds = pace.holds_for(engine)
+  Hub { engine, pace: pace.in_effect(), nap, mailboxes, holds }
 }
 
 // Offers to take any one of `steps`, and waits until an interaction uses the offer. All of its
@@ -151,25 +147,15 @@ pub fn meet<T: Owned>(
     fail interruption()
   }
 
-  wait = match hub.post(party, steps, readings) {
-    :committed(answer) => return pass_on(hub, party, answer)
-    :waiting(granted) => granted
+  match hub.post(party, steps, readings) {
+    :committed(answer) => pass_on(hub, party, answer)
+    :waiting(wait) => wait_at_pace(hub, party, wait, timeout, last_chance)
   }
-
-  if wait.pace is :patient(patience) {
-    return wait_patiently(hub, party, wait, patience, timeout, last_chance)
-  }
-
-  wait_plainly(hub, party, wait, timeout)
 }
 
 // Fires interactions until none is enabled, wakes their participants, and returns how many fired.
 // That includes those that are held.
-pub fn Hub.commit(edit self) -> Int uses tasks {
-  count = @deliver_commits(caller: none)
-  @fire_what_is_free(caller: none)  // Nothing is, but the next offer shouldn't pay to find out.
-  count
-}
+pub fn Hub.commit(edit self) -> Int uses tasks { @commit_at_pace() }
 
 // Withdraws every offer. The calls of `meet` that are waiting, and all later ones, fail as
 // `closed`.
@@ -191,33 +177,14 @@ internal fn Hub.post(edit self, party: Party, steps: [Step], take readings: T) -
   if @is_closed { fail Missed.closed }
   if @mailboxes.get(Int(party))?.waiter is not none { fail Missed.party_is_busy }
 
-  before = @engine.now()
-  if @pace is :patient(patience) {
-    @offer_patiently(party, steps, readings, patience)
-  } else {
-    @engine.offer(party, steps, readings)
-    if @pace is :at_once { _ = @deliver_commits(caller: party) }
-  }
-
+  wait_kind = @offer_at_pace(party, steps, readings)
   if @fetch(party) is some(answer) { return :committed(answer) }
   edit mailbox = @mailboxes[Int(party)]
   mailbox.waiter = tasks.current_unit()
   mailbox.sleep = :napping
-  mailbox.wait_kind = if @pace is :on_commit and @engine.now() != before {
-    :for_commit
-  } else {
-    :for_parties
-  }
-
-  spins = mailbox.budgets[Int(mailbox.wait_kind)].grant(mailbox.wait_kind.spins)
+  mailbox.wait_kind = wait_kind
+  spins = mailbox.budgets[Int(wait_kind)].grant(wait_kind.spins)
   :waiting(Wait { wake: mailbox.wake, spins, nap: @nap, pace: @pace })
-}
-
-// Returns whether the party had an offer.
-fn Hub.withdraw(edit self, party: Party) -> Bool {
-  if @engine.withdraw(party) is none { return false }
-  if @pace is :patient(_) { @note_departure(party) }
-  true
 }
 
 // Takes a party's commit, if it has one, which ends its wait. A herald's list is made here, so that
@@ -234,8 +201,7 @@ fn Hub.fetch(edit self, party: Party) -> Answer<T>? {
     }
   }
 
-  to_wake.extend(@heralds_to_wake)
-  @heralds_to_wake.clear()
+  @relay.hand_over(edit to_wake)
   if to_wake.size > most_quick_wakes {
     @mailboxes[Int(party)].commit = commit
     @mailboxes[Int(party)].waiter = tasks.current_unit()
@@ -250,24 +216,13 @@ internal fn Hub.empty_mailbox(edit self, party: Party) {
   @mailboxes[Int(party)].waiter = none
 }
 
-// The caller is the party whose offer led to this, and which isn't asleep. Nothing was enabled
-// before that offer, so the caller is in whatever fires.
-fn Hub.deliver_commits(edit self, caller: Party?) -> Int {
-  var count = 0
-  while @commit_next_without_stopped() is some(fired) {
-    @deliver(Frozen.of(fired), caller)
-    count += 1
-  }
+// A commit's herald, which has to be woken, and how many participants are napping, with itself.
+type Summons { herald: tasks.Notify, napping: Size }
 
-  count
-}
-
-// Wakes the participants that are asleep, and has the herald wake those that are napping.
-fn Hub.deliver(edit self, commit: Frozen<Commit<T>>, caller: Party?) {
-  if @pace is :patient(_) {
-    for participant in commit.participants { @note_departure(participant.party) }
-  }
-
+// Wakes the participants that are asleep, and has the herald wake those that are napping. The
+// caller is the participant whose own call this is, if there's one. It's awake, so it's the herald.
+// Returns none unless the herald is napping.
+fn Hub.deliver(edit self, commit: Frozen<Commit<T>>, caller: Party?) -> Summons? {
   herald = caller else @choose_herald(commit)
   var napping: Size = 0
   for participant in commit.participants {
@@ -279,9 +234,8 @@ fn Hub.deliver(edit self, commit: Frozen<Commit<T>>, caller: Party?) {
   }
 
   Mailbox { wake, sleep, .. } = @mailboxes[Int(herald)]
-  if caller is not none or sleep is :asleep { return }
-  if @parties_coming > 0 { @heralds_to_wake.push(wake) } else { wake.wake_all() }
-  if @pace is :on_commit { @parties_coming += napping }
+  if caller is not none or sleep is :asleep { return none }
+  Summons { herald: wake, napping }
 }
 
 // The last to arrive is the likeliest to be awake.

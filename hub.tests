@@ -668,7 +668,8 @@ test "a commit is kept for a controller that's stopped while its old tie is bein
   urgent = engine.add_interaction([Step(1)], priority: 1)
   var hub = new(engine, :on_commit)
   for party in 0..4 { _ = hub.post(Party(u32(party)), [Step(u32(party))], party) }
-  hub.deliver(Frozen.of(hub.commit_next_without_stopped() else panic("it's enabled")), caller: none)
+  fired = Frozen.of(hub.commit_next_without_stopped() else panic("it's enabled"))
+  if hub.deliver(fired, caller: none) is some(summons) { hub.relay.summon(summons) }
 
   ended = tasks.isolated(() => tasks.current_unit())
   for party in [0, 1] { hub.mailboxes[party].waiter = ended }

@@ -9,7 +9,7 @@ internal fn Hub.take_last_chance(edit self, party: Party) -> Answer<T>? uses tas
   @fire_what_is_free(caller: party)
   if @holds.last_resort(party) is some(interaction) {
     left_out = @holds.listeners_with_better_use(interaction)
-    @deliver(Frozen.of(@engine.commit_chosen(interaction, left_out)), caller: party)
+    @deliver_patiently(Frozen.of(@engine.commit_chosen(interaction, left_out)), caller: party)
     @fire_what_is_free(caller: none)
   }
 

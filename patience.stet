@@ -1,4 +1,5 @@
-// Offers and waits at the patient pace. There's no coordinator, so the parties keep the time.
+// Offers, commits and waits at the patient pace. holds.stet decides what fires, and this keeps the
+// time, which the parties have to do for themselves.
 //
 // An interaction is enabled by an offer, and lasts no longer than that offer does. So its patience
 // runs out when that party has waited for the patience. That party's thread may be kept busy, so
@@ -37,6 +38,22 @@ fn Hub.rouse_idle_parties(edit self, interaction: u32, due: MonotonicTime) {
     @holds.parties[Int(party)].due = due
     if @mailboxes[Int(party)].sleep is :asleep { @mailboxes[Int(party)].wake.wake_all() }
   }
+}
+
+fn Hub.commit_despite_holds(edit self) -> Int {
+  var count = 0
+  while @commit_next_without_stopped() is some(fired) {
+    @deliver_patiently(Frozen.of(fired), caller: none)
+    count += 1
+  }
+
+  @fire_what_is_free(caller: none)  // Nothing is, but the next offer shouldn't pay to find out.
+  count
+}
+
+fn Hub.deliver_patiently(edit self, commit: Frozen<Commit<T>>, caller: Party?) {
+  for participant in commit.participants { @note_departure(participant.party) }
+  if @deliver(commit, caller) is some(summons) { summons.herald.wake_all() }
 }
 
 // Waits as at the other paces, but wakes whenever the party is due.

@@ -77,7 +77,7 @@ fn Hub.drop_stopped_for_last_chance(edit self, party: Party) {
 // Ends the wait of a controller that was stopped, and fails with its commit if the offer was used.
 internal fn Hub.catch_up(edit self, party: Party) fails EarlierCommit<T> uses tasks {
   if Int(party) >= @mailboxes.size or not @is_stopped(party) { return }
-  if @withdraw(party) { @fire_what_is_free(caller: none) }
+  @give_up_offer(party)
   edit mailbox = @mailboxes[Int(party)]
   mailbox.waiter = none
   if mailbox.commit.take() is some(commit) { fail EarlierCommit { commit } }

@@ -88,11 +88,7 @@ internal fn Hub.end_nap(edit self, party: Party, end: tasks.WaitEnd, spun: u16) 
   mailbox.budgets[Int(mailbox.wait_kind)].settle(mailbox.wait_kind.spins, spun)
   mailbox.sleep = :asleep
   answer = try @fetch(party)
-  if @pace is :on_commit {
-    // If nobody woke this party, then one of those that were counted may never come.
-    @parties_coming = if end is :woke { max(@parties_coming - 1, 0) } else { 0 }
-  }
-
+  @relay.note_fetch(end)
   answer
 }
 
@@ -100,7 +96,7 @@ internal fn Hub.is_answered(self, party: Party) -> Bool { not @engine.has_offer(
 
 // Ends a wait, in one step under the lock: either the offer was used, or now it never will be.
 internal fn Hub.leave(edit self, party: Party) -> Answer<T>? uses tasks {
-  if @withdraw(party) { @fire_what_is_free(caller: none) }
+  @give_up_offer(party)
   @mailboxes[Int(party)].waiter = none
   @fetch(party)
 }
