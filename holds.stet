@@ -32,11 +32,11 @@ type Stake { step: Step, has_declined: Bool }
 
 type Hold {
   cast: Cast,
-  rank: Rank,                 // As of when it was last enabled.
+  rank: Rank,  // As of when it was last enabled.
   timed_from: Party? = none,  // The party whose offer enabled it, until its patience runs out.
-  rival: u32? = none,         // The one that it watches, while it's held for rivals.
-  passed: Passed = Map(),     // Where its search for rivals goes on from.
-  marked_at: Int? = none,     // By the engine's clock.
+  rival: u32? = none,  // The one that it watches, while it's held for rivals.
+  bookmark: Bookmark = Bookmark {},  // Where the search for its next rival begins.
+  marked_at: Int? = none,  // By the engine's clock.
   watchers: Set<u32> = Set(),
   is_candidate: Bool = false,
 }
@@ -78,7 +78,7 @@ fn Hub.enable(edit self, interaction: u32, by_party: Party) {
   edit hold = @holds.interactions[interaction]
   hold.rank = @engine.rank_of(interaction)
   hold.timed_from = by_party
-  hold.passed.clear()
+  hold.bookmark.passed.clear()
   for at in 0..hold.cast.size() {
     Seat { party, step } = @holds.interactions[interaction].cast.seat(at)
     has_declined = not @engine.has_offer_of(step) and @has_offer(party)
@@ -115,15 +115,20 @@ fn Hub.is_held(self, interaction: u32) -> Bool {
 
 // The party has just made an offer, which enabled these interactions.
 fn Hub.note_arrival(edit self, party: Party, enabled: [u32]) {
+  // These only record the offer, so their order doesn't matter.
   @holds.parties[Int(party)].is_late = false
   for _, edit stake in @holds.parties[Int(party)].stakes {
     if not @engine.has_offer_of(stake.step) { stake.has_declined = true }
   }
 
+  @holds.reconsider_stakes(party)
+
+  // These have to keep their order. Old marks go first, before new stakes hide which of them hold
+  // nothing, and any that's needed again is then made afresh. Marking reads the ranks that `enable`
+  // sets, and the marks have to be right before an interaction chooses a rival to watch.
   var unsettled = copy enabled
   @rule_out_rivals(party, edit unsettled)
   for interaction in enabled { @enable(interaction, party) }
-  @holds.reconsider_stakes(party)
   @mark_rivals(enabled)
   @holds.hold_for_rivals(unsettled)
 }

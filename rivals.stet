@@ -7,10 +7,31 @@
 
 part of hub
 
-// For each party, how many of its interactions have been passed over. The searches that follow one
-// change share this, so that none repeats another's work. They go from the youngest interaction to
-// the oldest, since a rival that has had its chance against one has had it against all before it.
-type Passed = Map<Party, Size>
+// Goes through the rivals of several interactions, so that none repeats another's work. They have
+// to come from the youngest to the oldest, since a rival that has had its chance against one has
+// had it against all before it.
+type RivalSearch {
+  passed: Map<Party, Size> = Map(),  // How much of each party's `required_by` it has been through.
+}
+
+// Where a search stopped for one interaction, so that a later search can go on from there.
+type Bookmark { passed: Map<Party, Size> = Map() }
+
+fn RivalSearch.position(self, party: Party) -> Size { @passed.get(party) else 0 }
+
+fn RivalSearch.pass(edit self, party: Party, count: Size) {
+  if count > 0 { @passed.get_or_insert(party, 0) += count }
+}
+
+fn RivalSearch.skip_to(edit self, bookmark: Bookmark) {
+  for party, count in bookmark.passed { @passed[party] = max(@position(party), count) }
+}
+
+fn Bookmark.move_to(edit self, search: RivalSearch, required: [Seat]) {
+  for seat in required {
+    if search.passed.get(seat.party) is some(count) { @passed[seat.party] = count }
+  }
+}
 
 fn Hub.is_possible(self, rival: u32) -> Bool {
   var lacks_party = false
@@ -30,14 +51,16 @@ fn Holds.is_held_for(self, interaction: u32, rival: u32) -> Bool {
     and time <= @interactions[interaction].rank.enabled_at
 }
 
-// Returns one of an interaction's rivals that matches, and hasn't been passed over.
-fn Holds.find_rival(self, interaction: u32, edit passed: Passed, matches: fn(u32) -> Bool) -> u32? {
+fn Holds.priority_of(self, interaction: u32) -> Int { @interactions[interaction].rank.priority }
+
+// Returns the next rival that an interaction is held for, and leaves the search there.
+fn Holds.next_rival(self, interaction: u32, edit search: RivalSearch) -> u32? {
   hold = @interactions[interaction]
   for seat in hold.cast.required {
-    for rival in @parties[Int(seat.party)].required_by[(passed.get(seat.party) else 0)..] {
-      if @interactions[rival].rank.priority <= hold.rank.priority { break }
-      if matches(rival) { return rival }
-      passed.get_or_insert(seat.party, 0) += 1
+    for other in @parties[Int(seat.party)].required_by[search.position(seat.party)..] {
+      if @priority_of(other) <= hold.rank.priority { break }
+      if @is_held_for(interaction, other) { return other }
+      search.pass(seat.party, 1)
     }
   }
 
@@ -48,14 +71,21 @@ fn Holds.youngest_first(self, interactions: [u32]) -> List<u32> {
   interactions.sorted_by(interaction => -@interactions[interaction].rank.enabled_at)
 }
 
-// Returns the rivals that match, given each with its interaction.
+// Returns the rivals that match, given each with the youngest of its interactions.
 fn Holds.rivals_where(self, interactions: [u32], matches: fn(u32, u32) -> Bool) -> Set<u32> {
-  var passed = Passed(), rivals = Set<u32>()
+  var search = RivalSearch {}, rivals = Set<u32>()
   for interaction in @youngest_first(interactions) {
-    _ = @find_rival(interaction, edit passed, rival => {
-      if matches(interaction, rival) { rivals.add(rival) }
-      false
-    })
+    hold = @interactions[interaction]
+    for seat in hold.cast.required {
+      var count: Size = 0
+      for other in @parties[Int(seat.party)].required_by[search.position(seat.party)..] {
+        if @priority_of(other) <= hold.rank.priority { break }
+        if matches(interaction, other) { rivals.add(other) }
+        count += 1
+      }
+
+      search.pass(seat.party, count)
+    }
   }
 
   rivals
@@ -73,22 +103,16 @@ fn Hub.mark_rivals(edit self, enabled: [u32]) {
 
 // Has each of these watch the next rival that it's held for, if there's one.
 fn Holds.hold_for_rivals(edit self, interactions: [u32]) {
-  var passed = Passed()
+  var search = RivalSearch {}
   for interaction in @youngest_first(interactions) {
-    for party, count in @interactions[interaction].passed {
-      passed[party] = max(passed.get(party) else 0, count)
-    }
-
-    rival = @find_rival(interaction, edit passed, each => @is_held_for(interaction, each)) else {
+    search.skip_to(@interactions[interaction].bookmark)
+    rival = @next_rival(interaction, edit search) else {
       @reconsider(interaction)
       continue
     }
 
     edit hold = @interactions[interaction]
-    for seat in hold.cast.required {
-      if passed.get(seat.party) is some(count) { hold.passed[seat.party] = count }
-    }
-
+    hold.bookmark.move_to(search, hold.cast.required)
     hold.rival = rival
     @interactions[rival].watchers.add(interaction)
   }

@@ -16,6 +16,8 @@
 // - `drop_stopped_for_last_chance` covers one that can't wait until it's due.
 //
 // And it could keep its own party busy for good. So that party's next call looks, in `catch_up`.
+//
+// Until the offer is dropped, `Hub.has_offer` ignores it, so the party already counts as away.
 
 part of hub
 
