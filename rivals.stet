@@ -92,6 +92,7 @@ fn Holds.rivals_where(self, interactions: [u32], matches: fn(u32, u32) -> Bool) 
 }
 
 fn Hub.mark_rivals(edit self, enabled: [u32]) {
+  if enabled.is_empty() { return }  // Most offers enable nothing.
   unmarked = @holds.rivals_where(enabled, (_, each) => @holds.interactions[each].marked_at is none)
   for rival in unmarked {
     if not @is_possible(rival) { continue }
@@ -103,6 +104,7 @@ fn Hub.mark_rivals(edit self, enabled: [u32]) {
 
 // Has each of these watch the next rival that it's held for, if there's one.
 fn Holds.hold_for_rivals(edit self, interactions: [u32]) {
+  if interactions.is_empty() { return }
   var search = RivalSearch {}
   for interaction in @youngest_first(interactions) {
     search.skip_to(@interactions[interaction].bookmark)

@@ -86,13 +86,13 @@ internal fn Hub.catch_up(edit self, party: Party) fails EarlierCommit<T> uses ta
 }
 
 // Withdraws the stopped controllers' offers from each of these that's still enabled in its turn.
-fn Hub.sweep(edit self, interactions: [u32]) {
+inline fn Hub.sweep(edit self, interactions: [u32]) {
   for interaction in interactions {
     if @is_enabled(interaction) { @withdraw_all(@stopped_parties_of(interaction)) }
   }
 }
 
-fn Hub.stopped_parties_of(self, interaction: u32) -> List<Party> {
+inline fn Hub.stopped_parties_of(self, interaction: u32) -> List<Party> {
   @engine.parties_where(interaction, party => @is_stopped(party))
 }
 
