@@ -1,21 +1,11 @@
 import cores
 import sim
 import ./rendezvous { Interaction }
+import ./test/support/networks { engine_of, engine_of_groups, ids }
 
 locked port Meeting = Hub<Int>
 
 const paces: List<Pace> = [:at_once, :on_commit, :patient(15ms)]
-
-// Each party has one step, which has the party's own number. Each group is an interaction.
-fn engine_of(party_count: Size, groups: List<List<u32>>) -> Engine<Int> {
-  var engine = Engine<Int>.new()
-  for _ in 0..party_count { _ = engine.add_step(engine.add_party()) }
-  for group in groups {
-    _ = engine.add_interaction(group.map(number => Step(number)))
-  }
-
-  engine
-}
 
 type Outcome =
   | met(Interaction, List<Int>)
@@ -52,35 +42,38 @@ fn after(delay: Duration, f: fn() -> Outcome) -> Outcome {
   f()
 }
 
-test "threads that meet all get everyone's readings" with Meeting = new(engine_of(3, [[0, 1, 2]])) {
+test "threads that meet all get everyone's readings"
+    with Meeting = new(engine_of_groups(3, [[0, 1, 2]])) {
   simulate(only: [], () => {
     outcomes = cores.map([0, 1, 2], party => attend(party, 10 + party))
     expect outcomes.all(outcome => outcome == :met(Interaction(0), [10, 11, 12]))
   })
 }
 
-test "an offer that timed out is gone" with Meeting = new(engine_of(2, [[0, 1]])) {
+test "an offer that timed out is gone" with Meeting = new(engine_of_groups(2, [[0, 1]])) {
   expect attend(0, 0, each(0s, 1s)) == :missed(:timed_out)
   expect tasks.limit_waits(1s, () => attend(1, 0)) == :missed(:timed_out)
   expect attend(0, 0, 1s) == :missed(:timed_out)
 }
 
 test "an offer with no time to wait lets no other task in"
-    with Meeting = new(engine_of(2, [[0, 1]])) {
+    with Meeting = new(engine_of_groups(2, [[0, 1]])) {
   expect tasks.map([0, 1], party => attend(party, 0, 0s)).all(each => each == :missed(:timed_out))
 }
 
-test "an offer that was canceled is gone" with Meeting = new(engine_of(2, [[0, 1]])) {
+test "an offer that was canceled is gone" with Meeting = new(engine_of_groups(2, [[0, 1]])) {
   outcome = tasks.cancel_when(() => attend(0, 0), () => { _ = tasks.sleep(1s) })
   expect outcome == :missed(:canceled) and attend(1, 0, 1s) == :missed(:timed_out)
 }
 
-test "a task that's past its deadline makes no offer" with Meeting = new(engine_of(1, [[0]])) {
+test "a task that's past its deadline makes no offer"
+    with Meeting = new(engine_of_groups(1, [[0]])) {
   expect tasks.limit_waits(0s, () => attend(0, 1)) == :missed(:timed_out)
   expect attend(0, 2, 0s) == :met(Interaction(0), [2])
 }
 
-test "a second caller can't disturb a waiting party" with Meeting = new(engine_of(2, [[0, 1]])) {
+test "a second caller can't disturb a waiting party"
+    with Meeting = new(engine_of_groups(2, [[0, 1]])) {
   (first, second, _) = tasks.all(
     () => attend(0, 1),
     () => after(1s, () => attend(0, 2)),
@@ -92,7 +85,7 @@ test "a second caller can't disturb a waiting party" with Meeting = new(engine_o
 }
 
 test "closing ends every wait, but a commit before it stands"
-    with Meeting = new(engine_of(3, [[0, 1]]), :on_commit) {
+    with Meeting = new(engine_of_groups(3, [[0, 1]]), :on_commit) {
   (_, outcomes) = tasks.all(
     () => {
       _ = tasks.sleep(1s)
@@ -108,7 +101,7 @@ test "closing ends every wait, but a commit before it stands"
 
 test "closing ends a wait at once, however long it has lasted" {
   delay = each(1ms, longest_nap - 1ms, longest_nap + 1ms, 1s)
-  with Meeting = new(engine_of(3, [[0, 1, 2]]), each(paces)) {
+  with Meeting = new(engine_of_groups(3, [[0, 1, 2]]), each(paces)) {
     sim.set_max_delay(0ms)
     start = Clock.monotonic()
     _ = tasks.all(
@@ -124,7 +117,7 @@ test "closing ends a wait at once, however long it has lasted" {
 }
 
 test "a busy party is reported ahead of a refusal, and a closed hub ahead of both" {
-  with Meeting = new(engine_of(2, [[0, 1]]), each(paces)) {
+  with Meeting = new(engine_of_groups(2, [[0, 1]]), each(paces)) {
     (outcome, _) = tasks.all(
       () => attend(fan, 1),
       () => {
@@ -147,7 +140,7 @@ test "the longest duration that there is works as a timeout, and as a patience" 
   pace = each(Pace.at_once, Pace.on_commit, Pace.patient(100ms), Pace.patient(longest))
   (met_at, fired) = if pace is :on_commit { (60ms, 1) } else { (50ms, 0) }
   last_chances = [each(false, true), each(false, true)]
-  with Meeting = new(engine_of(2, [[0, 1]]), pace) {
+  with Meeting = new(engine_of_groups(2, [[0, 1]]), pace) {
     start = Clock.monotonic()
     _ = tasks.all(
       () => tasks.each_index(2, party => {
@@ -166,7 +159,7 @@ test "the longest duration that there is works as a timeout, and as a patience" 
 }
 
 test "a hub only takes an engine that has no offers" {
-  var engine = engine_of(3, [[0, 1]])
+  var engine = engine_of_groups(3, [[0, 1]])
   number = u32(each(0..3))
   engine.offer(Party(number), List.filled(each(0, 1), Step(number)), 0)
   is_withdrawn = each(false, true)
@@ -185,7 +178,7 @@ test "each way to miss an interaction says what happened" {
 }
 
 test "a coordinator's commit picks the longest enabled"
-    with Meeting = new(engine_of(3, [[0, 1], [0, 2]]), :on_commit) {
+    with Meeting = new(engine_of_groups(3, [[0, 1], [0, 2]]), :on_commit) {
   (_, hub_party, _, _) = tasks.all(
     () => {
       _ = tasks.sleep(3s)
@@ -212,8 +205,8 @@ test "when timeouts race with commits, all the parties hear of an interaction or
   timeouts: [u8; 4],
   racing: Racing,
 ) {
-  groups: List<List<u32>> = [[0, 1], [1, 2, 3], [0, 3]]
-  with Meeting = new(engine_of(4, groups), racing.pace) {
+  groups: List<List<Int>> = [[0, 1], [1, 2, 3], [0, 3]]
+  with Meeting = new(engine_of_groups(4, groups), racing.pace) {
     simulate(only: [], () => {
       // Every offer's readings are its own serial number. The fifth thread is the coordinator.
       logs = cores.map([0, 1, 2, 3, 4], party => List.filled_by(rounds, round => {
@@ -230,7 +223,7 @@ test "when timeouts race with commits, all the parties hear of an interaction or
       for serial, outcome in outcomes {
         if outcome is :met(interaction, serials) {
           expect serials.has(serial) and serials.all(other => outcomes[other] == outcome)
-          expect serials.map(other => u32(other / rounds)) == groups[Int(interaction)]
+          expect serials.map(other => other / rounds) == groups[Int(interaction)]
         } else {
           expect outcome == :missed(:timed_out)
         }
@@ -251,19 +244,20 @@ fn crash_while_waiting(party: Int) {
   panic("the work should have been stopped")
 }
 
-test "nobody is matched with a controller that crashed" with Meeting = new(engine_of(2, [[0, 1]])) {
+test "nobody is matched with a controller that crashed"
+    with Meeting = new(engine_of_groups(2, [[0, 1]])) {
   crash_while_waiting(0)
   expect attend(1, 1, 1s) == :missed(:timed_out)
 }
 
-test "a controller that crashed can start again" with Meeting = new(engine_of(2, [[0, 1]])) {
+test "a controller that crashed can start again" with Meeting = new(engine_of_groups(2, [[0, 1]])) {
   crash_while_waiting(0)
   outcomes = tasks.map([0, 1], party => after(1s * party, () => attend(party, party, 5s)))
   expect outcomes.all(outcome => outcome == :met(Interaction(0), [0, 1]))
 }
 
 test "a listener that crashed is left out" {
-  var engine = engine_of(2, [])
+  var engine = engine_of(2)
   alone = engine.add_interaction([Step(0)], listeners: [Step(1)])
   with Meeting = new(engine) {
     crash_while_waiting(1)
@@ -273,7 +267,7 @@ test "a listener that crashed is left out" {
 
 test "a commit leaves out every controller that crashed, and nobody else" {
   are_tied = each(false, true)
-  var engine = engine_of(5, [])
+  var engine = engine_of(5)
   for partner in [1, 2] {
     priority = if are_tied { 0 } else { -partner }
     _ = engine.add_interaction([Step(0), Step(u32(partner))], [Step(3), Step(4)], priority)
@@ -302,7 +296,7 @@ test "a commit leaves out every controller that crashed, and nobody else" {
 }
 
 test "a timeout is kept, whether it ends before, with or after a nap"
-    with Meeting = new(engine_of(2, [[0, 1]])) {
+    with Meeting = new(engine_of_groups(2, [[0, 1]])) {
   sim.set_max_delay(0ms)
   timeout = each(1ms, longest_nap, longest_nap + 1ms, 1s)
   start = Clock.monotonic()
@@ -310,7 +304,7 @@ test "a timeout is kept, whether it ends before, with or after a nap"
 }
 
 test "a timeout is kept, though another task held the thread for most of it"
-    with Meeting = new(engine_of(2, [[0, 1]])) {
+    with Meeting = new(engine_of_groups(2, [[0, 1]])) {
   sim.set_max_delay(0ms)
   start = Clock.monotonic()
   _ = tasks.all(
@@ -355,7 +349,7 @@ test "a meet times out as soon as its time is up and its thread is free" (
   sim.set_max_delay(0ms)
   timeout = tick * ticks + tick / 2  // So that it never ties with a turn.
   nap = nap_ms.map(ms => 1ms * ms) else forever
-  var hub = new(engine_of(2, [[0, 1]]), each(paces), nap)
+  var hub = new(engine_of_groups(2, [[0, 1]]), each(paces), nap)
   wake = hub.mailboxes[0].wake
   while is_spinning and hub.mailboxes[0].budgets[Int(WaitKind.for_parties)].grant(4000) == 0 {}
 
@@ -381,7 +375,7 @@ test "a stray wake makes a timeout neither early nor late" {
   sim.set_max_delay(0ms)
   timeout = each(5ms, 10ms, 11ms, 1s)
   delay = each(1ms, 4ms, 9ms, 500ms)
-  hub = new(engine_of(2, [[0, 1]]))
+  hub = new(engine_of_groups(2, [[0, 1]]))
   wake = hub.mailboxes[0].wake
   with Meeting = take hub {
     start = Clock.monotonic()
@@ -401,7 +395,7 @@ test "a stray wake makes a timeout neither early nor late" {
 test "a commit reaches every party at once, however long each has waited" {
   pace = each(paces)
   delays = [each(0ms, 18ms), each(0ms, 18ms), 19ms]
-  with Meeting = new(engine_of(3, [[0, 1, 2]]), pace) {
+  with Meeting = new(engine_of_groups(3, [[0, 1, 2]]), pace) {
     sim.set_max_delay(0ms)
     start = Clock.monotonic()
     _ = tasks.all(
@@ -418,7 +412,7 @@ test "a commit reaches every party at once, however long each has waited" {
 }
 
 test "a coordinator's commits all arrive at once, however long their parties have waited"
-    with Meeting = new(engine_of(6, [[0, 1], [2, 3], [4, 5]]), :on_commit) {
+    with Meeting = new(engine_of_groups(6, [[0, 1], [2, 3], [4, 5]]), :on_commit) {
   sim.set_max_delay(0ms)
   delays = List.filled_by(6, _ => each(0ms, 19ms))
   for _ in 0..2 {
@@ -457,7 +451,7 @@ fn meet_herald_that_crashes() -> Outcome {
 }
 
 test "a herald that crashes holds the others up for no more than a nap"
-    with Meeting = new(engine_of(3, [[0, 1], [2]]), :on_commit) {
+    with Meeting = new(engine_of_groups(3, [[0, 1], [2]]), :on_commit) {
   sim.set_max_delay(0ms)
   sim.allow_panics(1)
   start = Clock.monotonic()
@@ -480,7 +474,7 @@ test "a hub's own nap is how long a wake that's lost goes unnoticed" {
   sim.set_max_delay(0ms)
   sim.allow_panics(1)
   nap = each(5ms, 20s)
-  with Meeting = new(engine_of(2, [[0, 1]]), :on_commit, nap) {
+  with Meeting = new(engine_of_groups(2, [[0, 1]]), :on_commit, nap) {
     start = Clock.monotonic()
     expect meet_herald_that_crashes() is :met(_, _) and Clock.monotonic() - start == nap
   }
@@ -488,7 +482,7 @@ test "a hub's own nap is how long a wake that's lost goes unnoticed" {
 
 test "parties that meet often enough to spin miss no commit, and still time out" {
   pace = each(paces)
-  with Meeting = new(engine_of(3, [[0, 1, 2]]), pace) {
+  with Meeting = new(engine_of_groups(3, [[0, 1, 2]]), pace) {
     tasks.cancel_when(
       () => tasks.each_index(3, party => {
         for round in 0..120 {
@@ -535,7 +529,7 @@ fn crash_damper_after_commit() {
 const missed_commit = Outcome.caught_up(Interaction(0), [35, 36])
 
 test "a controller that starts again is told of the commit that it missed"
-    with Meeting = new(engine_of(2, [[0, 1]])) {
+    with Meeting = new(engine_of_groups(2, [[0, 1]])) {
   crash_damper_after_commit()
   told = "{meet(Meeting, Party(damper), [Step(damper)], 40, 5s).participants.size} met" catch e {
     "{e}"
@@ -545,7 +539,7 @@ test "a controller that starts again is told of the commit that it missed"
 }
 
 test "a missed commit is given at once and only once, on any thread and however much later"
-    with Meeting = new(engine_of(2, [[0, 1]])) {
+    with Meeting = new(engine_of_groups(2, [[0, 1]])) {
   sim.set_max_delay(0ms)
   crash_damper_after_commit()
   _ = tasks.sleep(each(0s, 1000h))
@@ -558,14 +552,14 @@ test "a missed commit is given at once and only once, on any thread and however 
   expect first == :met(Interaction(0), [42, 41]) and second == first
 }
 
-test "catching up makes no offer" with Meeting = new(engine_of(2, [[0, 1]])) {
+test "catching up makes no offer" with Meeting = new(engine_of_groups(2, [[0, 1]])) {
   crash_damper_after_commit()
   outcomes = tasks.all(() => attend(fan, 50, 1s), () => after(500ms, () => attend(damper, 40, 5s)))
   expect outcomes == (:missed(:timed_out), missed_commit)
 }
 
 test "an offer that was unused when its controller stopped leaves nothing to hand over"
-    with Meeting = new(engine_of(2, [[0, 1]])) {
+    with Meeting = new(engine_of_groups(2, [[0, 1]])) {
   crash_while_waiting(damper)
   expect attend(fan, 35, 1s) == :missed(:timed_out)
   (first, second) = tasks.all(() => attend(damper, 40), () => after(1s, () => attend(fan, 42)))
@@ -605,7 +599,8 @@ test "a missed commit has the step that was offered then, even if everyone in it
   }
 }
 
-test "a missed commit outlasts the hub's closing" with Meeting = new(engine_of(2, [[0, 1]])) {
+test "a missed commit outlasts the hub's closing"
+    with Meeting = new(engine_of_groups(2, [[0, 1]])) {
   crash_damper_after_commit()
   Meeting.close()
   expect attend(damper, 40) == missed_commit and attend(damper, 40) == :missed(:closed)
@@ -623,7 +618,7 @@ fn Hindrance.attend(self) -> Outcome {
 }
 
 test "a missed commit comes before a cancel, a timeout or a refusal"
-    with Meeting = new(engine_of(2, [[0, 1]])) {
+    with Meeting = new(engine_of_groups(2, [[0, 1]])) {
   hindrance = each(Hindrance.all)
   crash_damper_after_commit()
   expect hindrance.attend() == missed_commit
@@ -636,7 +631,7 @@ test "a missed commit comes before a cancel, a timeout or a refusal"
 
 test "a listener is given the commit that it missed, and no later one" {
   panel = 1
-  var engine = engine_of(2, [])
+  var engine = engine_of(2)
   alone = engine.add_interaction([Step(fan)], listeners: [Step(u32(panel))])
   with Meeting = new(engine) {
     crash_after(panel, 0, () => { expect attend(fan, 5) == :met(alone, [5, 0]) })
@@ -647,7 +642,7 @@ test "a listener is given the commit that it missed, and no later one" {
 }
 
 test "a second caller can't take the commit of a controller that's alive"
-    with Meeting = new(engine_of(2, [[0, 1]])) {
+    with Meeting = new(engine_of_groups(2, [[0, 1]])) {
   sim.set_max_delay(0ms)
   (first, second) = tasks.all(
     () => attend(damper, 36),
@@ -664,7 +659,7 @@ test "a second caller can't take the commit of a controller that's alive"
 // Another thread can stop controllers between two of a coordinator's commits, under the one lock.
 test "a commit is kept for a controller that's stopped while its old tie is being broken" {
   // Party 3's offer enables a tie, from which the urgent interaction then takes party 1.
-  var engine = engine_of(4, [[3, 0], [3, 1], [3, 2]])
+  var engine = engine_of_groups(4, [[3, 0], [3, 1], [3, 2]])
   urgent = engine.add_interaction([Step(1)], priority: 1)
   var hub = new(engine, :on_commit)
   for party in 0..4 { _ = hub.post(Party(u32(party)), [Step(u32(party))], party) }
@@ -757,7 +752,7 @@ test "however controllers are stopped, each participant is given a commit once, 
 ) {
   sim.set_max_delay(0ms)
   sim.allow_panics(4 * turns_each)
-  var engine = engine_of(4, [[0, 1], [0, 2], [1, 2, 3]])
+  var engine = engine_of_groups(4, [[0, 1], [0, 2], [1, 2, 3]])
   _ = engine.add_interaction([Step(3)], listeners: [Step(0), Step(1)])
   with Meeting = new(engine, racing.pace), Told = Ledger {} {
     simulate(only: [], () => {
@@ -790,7 +785,7 @@ test "however controllers are stopped, each participant is given a commit once, 
 test "a herald that has few or many to wake is given its commit once" {
   count = most_quick_wakes + each(0..4)
   everyone = List.filled_by(count, party => party)
-  with Meeting = new(engine_of(count, [everyone.map(party => u32(party))]), each(paces)) {
+  with Meeting = new(engine_of_groups(count, [everyone]), each(paces)) {
     sim.set_max_delay(0ms)
     for _ in 0..2 {
       start = Clock.monotonic()
@@ -818,7 +813,7 @@ test "a hold ends neither early nor much late, though the thread that enabled it
   patience = each(3ms, 100ms)
 
   // The fan has an interaction of its own to time too. Parties 2 and 3 never come.
-  var engine = engine_of(4, [])
+  var engine = engine_of(4)
   joint = if is_heard {
     engine.add_interaction([Step(damper)], [Step(fan), Step(2)], 1)
   } else {
@@ -846,10 +841,10 @@ test "when last chances race, all the parties hear of an interaction or none doe
   timeouts: [u8; 4],
 ) {
   // Everything is held for party 4, which never comes, so only a last chance fires anything.
-  var engine = engine_of(5, [])
-  groups: List<List<u32>> = [[0, 1], [1, 2, 3], [0, 3], [2]]
+  var engine = engine_of(5)
+  groups: List<List<Int>> = [[0, 1], [1, 2, 3], [0, 3], [2]]
   for group in groups {
-    _ = engine.add_interaction(group.map(number => Step(number)), [Step(4)], group.size)
+    _ = engine.add_interaction(ids(group), [Step(4)], group.size)
   }
 
   with Meeting = new(engine, :patient(forever)) {
@@ -867,7 +862,7 @@ test "when last chances race, all the parties hear of an interaction or none doe
       for serial, (outcome, _, ended) in calls {
         if outcome is :met(interaction, serials) {
           expect serials.has(serial) and serials.all(other => calls[other].0 == outcome)
-          expect serials.map(other => u32(other / rounds)) == groups[Int(interaction)]
+          expect serials.map(other => other / rounds) == groups[Int(interaction)]
           expect serials.any(other => calls[other].1 <= ended)
         } else {
           expect outcome == :missed(:timed_out)
@@ -879,7 +874,7 @@ test "when last chances race, all the parties hear of an interaction or none doe
 
 test "a last chance comes when a busy thread lets go, unless its task is past a deadline by then" {
   sim.set_max_delay(0ms)
-  var engine = engine_of(2, [])
+  var engine = engine_of(2)
   alone = engine.add_interaction([Step(fan)], [Step(1)])
   (deadline, expected) = each((1s, Outcome.met(alone, [35])), (60ms, Outcome.missed(:timed_out)))
   with Meeting = new(engine, :patient(100ms)) {
@@ -901,8 +896,8 @@ test "a last chance reaches few or many at once, and each only once" {
   count = most_quick_wakes + each(0..4)
   timeout = each(1ms, longest_nap + 1ms)
   everyone = List.filled_by(count, party => party)
-  var engine = engine_of(count + 1, [])
-  joint = engine.add_interaction(everyone.map(party => Step(u32(party))), [Step(u32(count))])
+  var engine = engine_of(count + 1)
+  joint = engine.add_interaction(ids(everyone), ids([count]))
   with Meeting = new(engine, :patient(1s)) {
     for _ in 0..2 {
       start = Clock.monotonic()
@@ -920,7 +915,7 @@ test "a listener whose calls are shorter than the patience gets past a stopped c
   sim.set_max_delay(0ms)
   sim.allow_panics(1)
   panel = 1
-  var engine = engine_of(3, [])
+  var engine = engine_of(3)
   _ = engine.add_interaction([Step(fan)], [Step(1), Step(2)], 1)
   own_step = engine.add_step(Party(1))
   own = engine.add_interaction([own_step])
@@ -959,7 +954,7 @@ test "a hold ends on time, though the fan's thread was busy and the damper's sti
   sim.set_max_delay(0ms)
   (from, to) = each((1ms, 1ms), (90ms, 140ms), (40ms, 140ms), (90ms, 190ms))
   timeout = if to < 180ms { each(forever, 180ms) } else { forever }
-  var engine = engine_of(3, [])
+  var engine = engine_of(3)
   joint = engine.add_interaction([Step(fan), Step(damper)], [Step(2)])
   with Meeting = new(engine, :patient(100ms)) {
     start = Clock.monotonic()
@@ -974,7 +969,7 @@ const lateness = longest_nap + 2ms  // The most that NOTES.md allows.
 
 // The damper's step is held for party 2, which never comes. The fan is required, or only listens.
 fn held_with_fan(is_heard: Bool) -> Engine<Int> {
-  var engine = engine_of(3, [])
+  var engine = engine_of(3)
   steps = [Step(damper), Step(fan), Step(2)]
   required = if is_heard { 1 } else { 2 }
   _ = engine.add_interaction(steps[..required], steps[required..])

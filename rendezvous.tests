@@ -1,24 +1,16 @@
 import random
-
-// Returns an engine with this many parties. Each has one step, which has the party's own number.
-fn engine_of(party_count: Size) -> Engine<Int> {
-  var engine = Engine<Int>.new()
-  for _ in 0..party_count { _ = engine.add_step(engine.add_party()) }
-  engine
-}
-
-fn steps_of(numbers: [u32]) -> List<Step> { numbers.map(number => Step(number)) }
+import ./test/support/networks { engine_of, ids }
 
 // Each of these parties offers its one step.
-fn Engine.arrive<T: Owned + Copy>(edit self, numbers: [u32], readings: T) {
-  for number in numbers { @offer(Party(number), [Step(number)], readings) }
+fn Engine.arrive<T: Owned + Copy>(edit self, numbers: [Int], readings: T) {
+  for number in numbers { @offer(Party(u32(number)), ids([number]), readings) }
 }
 
 fn Engine.fired(edit self) -> List<Interaction> { @commit_all().map(commit => commit.interaction) }
 
 test "an interaction waits for its last party, and then exchanges everyone's readings" {
   var engine = engine_of(3)
-  all_three = engine.add_interaction(steps_of([2, 0, 1]))
+  all_three = engine.add_interaction(ids([2, 0, 1]))
   engine.arrive([0], 10)
   engine.arrive([1], 11)
   expect engine.commit_next() is none and not engine.is_enabled(all_three)
@@ -36,7 +28,7 @@ test "an interaction waits for its last party, and then exchanges everyone's rea
 test "an offer of several steps is used for only one of them" {
   var engine = engine_of(3)
   other_step = engine.add_step(Party(0))
-  first = engine.add_interaction(steps_of([0, 1]))
+  first = engine.add_interaction(ids([0, 1]))
   _ = engine.add_interaction([other_step, Step(2)])
   engine.offer(Party(0), [Step(0), other_step, other_step], 0)
   engine.arrive([1, 2], 0)
@@ -45,7 +37,7 @@ test "an offer of several steps is used for only one of them" {
 
 test "a withdrawn or replaced offer isn't used" {
   var engine = engine_of(2)
-  pair = engine.add_interaction(steps_of([0, 1]))
+  pair = engine.add_interaction(ids([0, 1]))
   engine.arrive([0, 1], 5)
   expect engine.withdraw(Party(0)) == 5 and engine.withdraw(Party(0)) is none
   expect engine.fired() == []
@@ -58,17 +50,17 @@ test "a withdrawn or replaced offer isn't used" {
 
 test "higher priority beats age, and what doesn't conflict with the winner still fires" {
   var engine = engine_of(4)
-  low = engine.add_interaction(steps_of([2, 3]), priority: Int.min_value())
-  _ = engine.add_interaction(steps_of([1, 2]))
-  high = engine.add_interaction(steps_of([0, 1]), priority: Int.max_value())
+  low = engine.add_interaction(ids([2, 3]), priority: Int.min_value())
+  _ = engine.add_interaction(ids([1, 2]))
+  high = engine.add_interaction(ids([0, 1]), priority: Int.max_value())
   engine.arrive([3, 2, 1, 0], 0)
   expect engine.fired() == [high, low]
 }
 
 test "equal priorities go to the longest enabled, and not to the oldest offer" {
   var engine = engine_of(4)
-  _ = engine.add_interaction(steps_of([0, 1, 2]))
-  longest = engine.add_interaction(steps_of([0, 3]))
+  _ = engine.add_interaction(ids([0, 1, 2]))
+  longest = engine.add_interaction(ids([0, 3]))
   engine.arrive([1, 0, 3, 2], 0)
   expect engine.fired() == [longest]
 }
@@ -76,8 +68,8 @@ test "equal priorities go to the longest enabled, and not to the oldest offer" {
 test "fresh readings keep an interaction's age, but a withdrawal loses it" {
   withdraws = each(false, true)
   var engine = engine_of(3)
-  older = engine.add_interaction(steps_of([0, 1]))
-  newer = engine.add_interaction(steps_of([0, 2]))
+  older = engine.add_interaction(ids([0, 1]))
+  newer = engine.add_interaction(ids([0, 2]))
   engine.arrive([0, 1, 2], 0)
   if withdraws { _ = engine.withdraw(Party(1)) }
   engine.arrive([1], 1)
@@ -86,7 +78,7 @@ test "fresh readings keep an interaction's age, but a withdrawal loses it" {
 
 test "equals that one offer enables take turns" {
   var engine = engine_of(4)
-  equals = [u32(1), 2, 3].map(other => engine.add_interaction(steps_of([0, other])))
+  equals = [1, 2, 3].map(other => engine.add_interaction(ids([0, other])))
   for round in 0..9 {
     engine.arrive([1, 2, 3, 0], 0)
     expect engine.fired() == [equals[round % 3]]
@@ -96,7 +88,7 @@ test "equals that one offer enables take turns" {
 test "an interaction that's declared late is matched against the waiting offers" {
   var engine = engine_of(2)
   engine.arrive([0, 1], 0)
-  pair = engine.add_interaction(steps_of([0, 1]))
+  pair = engine.add_interaction(ids([0, 1]))
   expect engine.fired() == [pair]
 }
 
@@ -106,11 +98,11 @@ test "bad declarations and offers are refused, and leave the earlier offer stand
   engine.arrive([0], 4)
   expect engine.add_step(Party(2)) fails :unknown_party(Party(2))
   expect engine.add_interaction([]) fails :no_required_party
-  expect engine.add_interaction(steps_of([0, 3])) fails :unknown_step(Step(3))
+  expect engine.add_interaction(ids([0, 3])) fails :unknown_step(Step(3))
   expect engine.add_interaction([Step(0), second_step]) fails :party_named_twice(Party(0))
   expect engine.offer(Party(2), [], 0) fails :unknown_party(Party(2))
-  expect engine.offer(Party(0), steps_of([0, 3]), 0) fails :unknown_step(Step(3))
-  expect engine.offer(Party(0), steps_of([0, 1]), 0) fails :step_of_another_party(Step(1))
+  expect engine.offer(Party(0), ids([0, 3]), 0) fails :unknown_step(Step(3))
+  expect engine.offer(Party(0), ids([0, 1]), 0) fails :step_of_another_party(Step(1))
   expect engine.withdraw(Party(2)) is none and not engine.is_enabled(Interaction(0))
   expect engine.withdraw(Party(0)) == 4
 }
@@ -130,7 +122,7 @@ fn are_all_above(readings: Readings<Int>, floor: Int) -> Bool { readings.all(eac
 
 test "a condition sees the readings in declared order, and is tested again on fresh ones" {
   var engine = engine_of(2)
-  pair = engine.add_interaction(steps_of([1, 0]), condition: is_rising)
+  pair = engine.add_interaction(ids([1, 0]), condition: is_rising)
   engine.arrive([0], 1)
   engine.arrive([1], 2)
   expect not engine.is_enabled(pair)
@@ -144,8 +136,8 @@ test "a condition sees the readings in declared order, and is tested again on fr
 
 test "a higher priority whose condition is false holds nothing up" {
   var engine = engine_of(2)
-  _ = engine.add_interaction(steps_of([0, 1]), priority: 9, condition: are_all_above(_, 60))
-  low = engine.add_interaction(steps_of([0]))
+  _ = engine.add_interaction(ids([0, 1]), priority: 9, condition: are_all_above(_, 60))
+  low = engine.add_interaction(ids([0]))
   engine.arrive([0], 61)
   engine.arrive([1], 60)
   expect engine.fired() == [low]
@@ -153,8 +145,8 @@ test "a higher priority whose condition is false holds nothing up" {
 
 test "age counts from when the condition last became true" {
   var engine = engine_of(3)
-  _ = engine.add_interaction(steps_of([0, 1]), condition: are_all_above(_, 0))
-  steady = engine.add_interaction(steps_of([0, 2]))
+  _ = engine.add_interaction(ids([0, 1]), condition: are_all_above(_, 0))
+  steady = engine.add_interaction(ids([0, 2]))
   engine.arrive([0, 1, 2], 1)
   engine.arrive([1], 0)
   engine.arrive([1], 1)
@@ -165,9 +157,9 @@ fn never_tested(_readings: Readings<Int>) -> Bool { panic("this interaction wasn
 
 test "an offer tests no condition of an interaction that it doesn't touch or complete" {
   var engine = engine_of(4)
-  untouched = engine.add_interaction(steps_of([0, 1]), condition: is_rising)
-  _ = engine.add_interaction(steps_of([2, 3]), condition: never_tested)
-  pair = engine.add_interaction(steps_of([2]))
+  untouched = engine.add_interaction(ids([0, 1]), condition: is_rising)
+  _ = engine.add_interaction(ids([2, 3]), condition: never_tested)
+  pair = engine.add_interaction(ids([2]))
   engine.arrive([0, 1], 0)
   engine.interactions[Int(untouched)].condition = never_tested
   engine.arrive([2], 0)
@@ -220,7 +212,7 @@ fn is_one_reading(readings: Readings<Int>) -> Bool { readings.count() == 1 }
 test "listeners join if they're offering their step, and aren't waited for or shown to the condition" {
   var engine = engine_of(4)
   other_step = engine.add_step(Party(2))
-  _ = engine.add_interaction(steps_of([0]), steps_of([1, 2, 3]), condition: is_one_reading)
+  _ = engine.add_interaction(ids([0]), ids([1, 2, 3]), condition: is_one_reading)
   engine.offer(Party(2), [other_step], 0)
   engine.arrive([0, 3], 0)
   expect engine.commit_all().map(commit => commit.parties()) == [[0, 3]]
@@ -228,29 +220,29 @@ test "listeners join if they're offering their step, and aren't waited for or sh
 }
 
 test "a listener that another interaction requires goes to the higher priority" {
-  rival_priority = each(-1, 1)
+  other_priority = each(-1, 1)
   var engine = engine_of(2)
-  _ = engine.add_interaction(steps_of([0]), listeners: steps_of([1]))
-  _ = engine.add_interaction(steps_of([1]), priority: rival_priority)
+  _ = engine.add_interaction(ids([0]), listeners: ids([1]))
+  _ = engine.add_interaction(ids([1]), priority: other_priority)
   engine.arrive([0, 1], 0)
   groups = engine.commit_all().map(commit => commit.parties())
-  if rival_priority > 0 { expect groups == [[1], [0]] } else { expect groups == [[0, 1]] }
+  if other_priority > 0 { expect groups == [[1], [0]] } else { expect groups == [[0, 1]] }
 }
 
 test "listeners alone aren't an interaction, and nobody is both required and listening" {
   var engine = engine_of(2)
-  expect engine.add_interaction([], steps_of([0])) fails :no_required_party
-  expect engine.add_interaction(steps_of([0]), steps_of([0])) fails :party_named_twice(Party(0))
-  expect engine.add_interaction(steps_of([0]), steps_of([2])) fails :unknown_step(Step(2))
+  expect engine.add_interaction([], ids([0])) fails :no_required_party
+  expect engine.add_interaction(ids([0]), ids([0])) fails :party_named_twice(Party(0))
+  expect engine.add_interaction(ids([0]), ids([2])) fails :unknown_step(Step(2))
 }
 
 test "an interaction needs every one of its parties, however many it has" {
   size = each(126, 127, 128, 129, 256, 300)
   var engine = engine_of(size)
-  everyone = List.filled_by(size, number => u32(number))
-  before = engine.add_interaction(steps_of([1, 2]), priority: -1)
-  barrier = engine.add_interaction(steps_of(everyone))
-  after = engine.add_interaction(steps_of([1, 2]), priority: -1)
+  everyone = List.filled_by(size, number => number)
+  before = engine.add_interaction(ids([1, 2]), priority: -1)
+  barrier = engine.add_interaction(ids(everyone))
+  after = engine.add_interaction(ids([1, 2]), priority: -1)
   for _ in 0..2 {
     for number in everyone {
       expect not engine.is_enabled(barrier)
@@ -265,8 +257,8 @@ test "an interaction needs every one of its parties, however many it has" {
 test "a large interaction's condition is only tested once all its parties have offered" {
   size = each(126, 127, 128, 129, 130, 131, 200, 255, 256, 257)
   var engine = engine_of(size)
-  everyone = List.filled_by(size, number => u32(number))
-  barrier = engine.add_interaction(steps_of(everyone), condition: are_all_above(_, 0))
+  everyone = List.filled_by(size, number => number)
+  barrier = engine.add_interaction(ids(everyone), condition: are_all_above(_, 0))
   engine.arrive(everyone, 0)
   expect engine.fired() == []
   for _ in 0..2 {
@@ -292,21 +284,21 @@ test "a stranger's step is refused wherever it's declared, and wherever it is in
 
 test "interactions of the same shape each take their own parties, even in falling order" {
   var engine = engine_of(9)
-  groups: List<List<u32>> = [[2, 0, 1], [5, 3, 4], [8, 6]]
-  for group in groups { _ = engine.add_interaction(steps_of(group)) }
-  for number in 0..9 { engine.arrive([u32(number)], number) }
-  readings = engine.commit_all().map(commit => commit.participants.map(each => u32(each.readings)))
+  groups: List<List<Int>> = [[2, 0, 1], [5, 3, 4], [8, 6]]
+  for group in groups { _ = engine.add_interaction(ids(group)) }
+  for number in 0..9 { engine.arrive([number], number) }
+  readings = engine.commit_all().map(commit => commit.participants.map(each => each.readings))
   expect readings == groups and engine.offsets.size == 3
 }
 
 test "a step that's added to a party with many interactions counts as the earlier ones do" {
   size = each(20, 80)
   var engine = engine_of(size)
-  last = u32(size - 1)
-  pairs = List.filled_by(size - 1, other => engine.add_interaction(steps_of([last, u32(other)])))
+  last = size - 1
+  pairs = List.filled_by(size - 1, other => engine.add_interaction(ids([last, other])))
   late = engine.add_step(Party(last))
   engine.arrive([0, last - 1], 0)
-  for steps in [steps_of([last]), [late], [Step(last), late], [late]] {
+  for steps in [ids([last]), [late], [Step(last), late], [late]] {
     engine.offer(Party(last), steps, 0)
     for pair in [pairs[0], pairs[size - 2]] {
       expect engine.is_enabled(pair) == steps.has(Step(last))
@@ -316,13 +308,13 @@ test "a step that's added to a party with many interactions counts as the earlie
 
 test "an offer can list what it enables, which leaves out a false condition" {
   var engine = engine_of(3)
-  alone = engine.add_interaction(steps_of([0]))
-  _ = engine.add_interaction(steps_of([0, 1]), condition: is_never_true)
-  pair = engine.add_interaction(steps_of([1, 0]))
-  _ = engine.add_interaction(steps_of([0, 2]))
-  _ = engine.add_interaction(steps_of([1]), listeners: steps_of([0]))
+  alone = engine.add_interaction(ids([0]))
+  _ = engine.add_interaction(ids([0, 1]), condition: is_never_true)
+  pair = engine.add_interaction(ids([1, 0]))
+  _ = engine.add_interaction(ids([0, 2]))
+  _ = engine.add_interaction(ids([1]), listeners: ids([0]))
   engine.arrive([1], 0)
-  expect engine.offer_and_list(Party(0), steps_of([0, 0]), 0).sorted() == [u32(alone), u32(pair)]
+  expect engine.offer_and_list(Party(0), ids([0, 0]), 0).sorted() == [u32(alone), u32(pair)]
   expect engine.offer_and_list(Party(2), [], 0) == []
   expect engine.offer_and_list(Party(3), [], 0) fails :unknown_party(Party(3))
 }
@@ -331,9 +323,9 @@ fn is_never_true(_readings: Readings<Int>) -> Bool { false }
 
 test "a chosen interaction fires ahead of a better one, and goes behind in the next tie" {
   var engine = engine_of(3)
-  first = u32(engine.add_interaction(steps_of([0]), listeners: steps_of([1])))
-  second = u32(engine.add_interaction(steps_of([0])))
-  urgent = engine.add_interaction(steps_of([2]), priority: 1)
+  first = u32(engine.add_interaction(ids([0]), listeners: ids([1])))
+  second = u32(engine.add_interaction(ids([0])))
+  urgent = engine.add_interaction(ids([2]), priority: 1)
   engine.arrive([0, 1, 2], 5)
   expect engine.rank_of(first).goes_before(engine.rank_of(second))
   expect engine.commit_chosen(first).participants.map(each => Int(each.party)) == [0, 1]
@@ -345,7 +337,7 @@ test "a chosen interaction fires ahead of a better one, and goes behind in the n
 
 test "a cast has an interaction's parties in the order that they were declared" {
   var engine = engine_of(3)
-  _ = engine.add_interaction(steps_of([2, 0]), listeners: steps_of([1]))
+  _ = engine.add_interaction(ids([2, 0]), listeners: ids([1]))
   seats = [0, 1, 2].map(number => Seat { party: Party(u32(number)), step: Step(u32(number)) })
   expect engine.casts() == [Cast { required: [seats[2], seats[0]], listeners: [seats[1]] }]
 }

@@ -3,15 +3,9 @@ import cores
 import random
 import rendezvous { Engine, Party, Readings, Step }
 import ../hub
+import ../test/support/networks { engine_of }
 
 locked port Meeting = hub.Hub<Int>
-
-// Each party has one step, which has the party's own number.
-fn engine_of(party_count: Size) -> Engine<Int> {
-  var engine = Engine<Int>.new()
-  for _ in 0..party_count { _ = engine.add_step(engine.add_party()) }
-  engine
-}
 
 fn step(number: Int) -> Step { Step(u32(number)) }
 

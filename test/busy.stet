@@ -1,9 +1,10 @@
 // A hold that has to end on time, on real threads that other tasks keep busy. The patience is 100
 // ms.
 import cores
-import rendezvous { Engine }
+import rendezvous { Engine, Party }
 import tasks
 import ../hub
+import ./support/networks { add_parties }
 
 locked port Meeting = hub.Hub<Int>
 
@@ -22,8 +23,7 @@ fn keep_busy(from: MonotonicTime, to: MonotonicTime) {
 // a panel that never comes. Returns whether the fan got the commit in time.
 fn is_on_time(from: Duration, to: Duration, timeout: Duration) -> Bool {
   var engine = Engine<Int>.new()
-  parties = List.filled_by(3, _ => engine.add_party())
-  steps = parties.map(party => engine.add_step(party))
+  steps = add_parties(edit engine, 3)
   _ = engine.add_interaction(steps[..2], steps[2..])
   start = Clock.monotonic()
   with Meeting = hub.new(engine, :patient(patience)) {
@@ -31,13 +31,7 @@ fn is_on_time(from: Duration, to: Duration, timeout: Duration) -> Bool {
       if thread == 1 {
         _ = tasks.sleep(start + 50ms - Clock.monotonic())
         _ = tasks.all(
-          () => hub.meet(
-            Meeting,
-            parties[1],
-            steps[1..2],
-            (Clock.monotonic() - start).micros(),
-            1s,
-          ),
+          () => hub.meet(Meeting, Party(1), steps[1..2], (Clock.monotonic() - start).micros(), 1s),
           () => keep_busy(start, start + 600ms),
         )
 
@@ -46,7 +40,7 @@ fn is_on_time(from: Duration, to: Duration, timeout: Duration) -> Bool {
 
       _ = tasks.all(
         () => {
-          commit = hub.meet(Meeting, parties[0], steps[..1], 0, timeout)
+          commit = hub.meet(Meeting, Party(0), steps[..1], 0, timeout)
           took = Clock.monotonic() - start
           due = 1us * commit.participants[1].readings + patience
           Console.print("busy from {from} to {to}: the commit came at {took}")

@@ -4,6 +4,7 @@ import random
 import rendezvous { Engine, Party, Step }
 import tasks
 import ../hub
+import ./support/networks { add_parties }
 
 locked port Meeting = hub.Hub<Int>
 
@@ -43,7 +44,7 @@ type Role = listeners | equal_partners | ranked_partners | one_group | mixed
 // Party 0 is in every interaction, and the first is the only one that needs nobody else.
 fn declare(role: Role) -> Engine<Int> {
   var engine = Engine<Int>.new(), rng = random.new(1)
-  steps = List.filled_by(crashed_count + 1, _ => engine.add_step(engine.add_party()))
+  steps = add_parties(edit engine, crashed_count + 1)
   others = steps[1..]
   _ = engine.add_interaction(steps[..1], if role is :listeners | :mixed { others } else { [] }, -1)
   match role {
@@ -66,7 +67,7 @@ fn declare(role: Role) -> Engine<Int> {
 // that never comes. The others are then stopped, which nobody notices until its last chance.
 fn check_last_chance() {
   var engine = Engine<Int>.new()
-  steps = List.filled_by(crashed_count + 2, _ => engine.add_step(engine.add_party()))
+  steps = add_parties(edit engine, crashed_count + 2)
   absent = steps[crashed_count + 1..]
   _ = engine.add_interaction(steps[..1], absent, -1)
   for other in steps[1..=crashed_count] { _ = engine.add_interaction([steps[0], other], absent) }
@@ -89,7 +90,7 @@ fn check_last_chance() {
 // Each of the others has a step of its own that's held for party 0, which only offers afterward.
 fn check_shared_listener() {
   var engine = Engine<Int>.new()
-  steps = List.filled_by(crashed_count + 1, _ => engine.add_step(engine.add_party()))
+  steps = add_parties(edit engine, crashed_count + 1)
   for other in steps[1..] { _ = engine.add_interaction([other], steps[..1]) }
   _ = engine.add_interaction(steps[..1], priority: -1)
   with Meeting = hub.new(engine, :patient(1h)) {

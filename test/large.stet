@@ -1,21 +1,16 @@
 // Networks of a million parties. Matching that looked at every interaction, or at every party of
 // one, on each offer would take hours here.
-import rendezvous { Engine, Interaction, Party, Step }
+import rendezvous { Interaction, Party, Step }
+import ./support/networks { engine_of }
 
 const party_count = 1_000_000
 
 fn step(number: Int) -> Step { Step(u32(number)) }
 
-fn engine_of_everyone() -> Engine<Int> {
-  var engine = Engine<Int>.new()
-  for _ in 0..party_count { _ = engine.add_step(engine.add_party()) }
-  engine
-}
-
 // Each party is paired with the one that's `distance` further on, so the pairs are counted: in one
 // window for each party if they're near, and in two if they're far apart.
 fn run_ring(distance: Size) {
-  var engine = engine_of_everyone()
+  var engine = engine_of(party_count)
   for party in 0..party_count {
     _ = engine.add_interaction([step(party), step((party + distance) % party_count)])
   }
@@ -30,7 +25,7 @@ fn run_ring(distance: Size) {
 
 // Nearly all of these interactions are watched.
 fn run_star() {
-  var engine = engine_of_everyone()
+  var engine = engine_of(party_count)
   for other in 1..party_count { _ = engine.add_interaction([step(0), step(other)]) }
 
   // Party 0 is in every interaction, and meets each of the others in turn.

@@ -3,6 +3,7 @@
 import rendezvous { Commit, Engine, Party, Step }
 import tasks
 import ../hub
+import ./support/networks { add_parties }
 
 locked port Meeting = hub.Hub<Int>
 
@@ -66,7 +67,7 @@ fn is_step_owed() -> Bool {
 // everything.
 fn stop_once(pace: hub.Pace, last_chance: Bool, limits: tasks.Limits, party_count: Size) {
   var engine = Engine<Int>.new()
-  steps = List.filled_by(party_count + Int(last_chance), _ => engine.add_step(engine.add_party()))
+  steps = add_parties(edit engine, party_count + Int(last_chance))
   _ = engine.add_interaction(steps[..party_count], steps[party_count..])
 
   // The naps are long, so that one participant has to wake all the others.

@@ -3,6 +3,7 @@ import cores
 import rendezvous { Engine, Party, Readings, Step }
 import tasks
 import ../hub
+import ./support/networks { add_parties }
 
 locked port Meeting = hub.Hub<Int>
 
@@ -105,7 +106,7 @@ fn check_waiting_is_idle(device: Device, patience: Duration) {
 // Its thread is then kept busy, so party 0 has to end the hold.
 fn check_busy_thread(patience: Duration) {
   var engine = Engine<Int>.new()
-  steps = List.filled_by(3, _ => engine.add_step(engine.add_party()))
+  steps = add_parties(edit engine, 3)
   _ = engine.add_interaction(steps[..2], steps[2..])
   start = Clock.monotonic()
   with Meeting = hub.new(engine, :patient(patience)) {

@@ -4,6 +4,7 @@ import cores
 import rendezvous { Engine, Party, Step }
 import tasks
 import ../hub
+import ./support/networks { add_parties }
 
 locked port Meeting = hub.Hub<Int>
 locked port Tally = Counts { count, steps, catch_ups, end, is_over }
@@ -79,9 +80,7 @@ fn coordinate() {
 
 fn run(pace: hub.Pace) {
   var engine = Engine<Int>.new()
-  _ = engine.add_interaction(
-    List.filled_by(controller_count, _ => engine.add_step(engine.add_party()))
-  )
+  _ = engine.add_interaction(add_parties(edit engine, controller_count))
   with Meeting = hub.new(engine, pace), Tally = Counts {} {
     cores.each(controller_count + Int(pace is :on_commit), party => {
       if party == 0 { return run_unlucky_controller() }

@@ -3,6 +3,7 @@ import cores
 import rendezvous { Engine, Party, Step }
 import tasks
 import ../hub
+import ./support/networks { add_parties }
 
 locked port Meeting = hub.Hub<Text>
 
@@ -12,7 +13,7 @@ const rounds = 5000
 // Every three neighbors on a ring share an interaction, and the next one listens.
 fn ring() -> Engine<Text> {
   var engine = Engine<Text>.new()
-  steps = List.filled_by(thread_count, _ => engine.add_step(engine.add_party()))
+  steps = add_parties(edit engine, thread_count)
   for first in 0..thread_count {
     group = [0, 1, 2, 3].map(offset => steps[(first + offset) % thread_count])
     _ = engine.add_interaction(group[..3], group[3..], priority: first % 2)

@@ -4,6 +4,7 @@ import cores
 import rendezvous { Engine, Party, Step }
 import tasks
 import ../hub
+import ./support/networks { add_parties }
 
 locked port Meeting = hub.Hub<Int>
 locked port Shift = Staff { clock_out, is_over }
@@ -24,7 +25,7 @@ const patience = 20s
 // Each group has an interaction of its own. The last party is in none, so only `close` wakes it.
 fn groups_of(size: Size, group_count: Size) -> Engine<Int> {
   var engine = Engine<Int>.new()
-  steps = List.filled_by(size * group_count + 1, _ => engine.add_step(engine.add_party()))
+  steps = add_parties(edit engine, size * group_count + 1)
   for group in 0..group_count { _ = engine.add_interaction(steps[group * size..][..size]) }
   engine
 }

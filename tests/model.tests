@@ -2,6 +2,7 @@
 // every interaction after every change.
 import random
 import rendezvous { Commit, Engine, Interaction, Party, Readings, Step }
+import ../test/support/networks { ids }
 
 // An interaction's condition is that its required readings add up to at least `threshold`.
 data Rule {
@@ -84,8 +85,6 @@ fn random_rule(edit rng: random.Rng, steps_by_party: [List<Int>]) -> Rule {
     threshold: rng.below(required_count + 2),
   }
 }
-
-fn ids(steps: [Int]) -> List<Step> { steps.map(step => Step(u32(step))) }
 
 // The engine and the model, which take each action together.
 data Pair {

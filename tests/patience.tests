@@ -2,22 +2,8 @@
 // given.
 import rendezvous { Engine, Party, Readings, Step }
 import ../hub
+import ../test/support/networks { Rule, engine_of, ids }
 import ./calls { Call, Ending, Script }
-
-data Rule { required: List<Int>, listeners: List<Int> = [], priority: Int = 0 }
-
-// Each party has one step, which has the party's own number.
-fn engine_of(party_count: Size, rules: [Rule]) -> Engine<Int> {
-  var engine = Engine<Int>.new()
-  for _ in 0..party_count { _ = engine.add_step(engine.add_party()) }
-  for rule in rules {
-    _ = engine.add_interaction(ids(rule.required), ids(rule.listeners), rule.priority)
-  }
-
-  engine
-}
-
-fn ids(steps: [Int]) -> List<Step> { steps.map(step => Step(u32(step))) }
 
 // The party offers its one step, and its number as the reading.
 fn offer(party: Int, at: Int) -> Call { Call { at, party, steps: [party], reading: party } }
@@ -111,7 +97,7 @@ const trim = 1
 fn is_smoky(readings: Readings<Int>) -> Bool { readings.at(damper) > 10 }
 
 fn zone() -> Engine<Int> {
-  var engine = engine_of(4, [])
+  var engine = engine_of(4)
   _ = engine.add_interaction(ids([fan, damper, door]), ids([panel]), 9, is_smoky)
   _ = engine.add_interaction([engine.add_step(Party(fan))])
   engine
@@ -434,7 +420,7 @@ fn has_smoke(readings: Readings<Int>) -> Bool { readings.at(1) > 10 }
 // The fan and two dampers each have a trim, and a second step that's 3 further on. With that, each
 // damper either has a purge with the fan, or listens to its trim.
 fn two_dampers(are_listeners: Bool) -> Engine<Int> {
-  var engine = engine_of(3, [])
+  var engine = engine_of(3)
   joint = [0, 1, 2].map(party => engine.add_step(Party(u32(party))))
   _ = engine.add_interaction(ids([fan]), if are_listeners { joint[1..] } else { [] })
   for party in [1, 2] { _ = engine.add_interaction(ids([party])) }

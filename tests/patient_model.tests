@@ -5,6 +5,7 @@ import rendezvous { Engine, Party, Readings, Step }
 import sim
 import tasks
 import ../hub
+import ../test/support/networks { add_parties, ids }
 import ./calls { Call, Ending, Script }
 
 const steps_each = 2
@@ -210,8 +211,6 @@ fn reaches(readings: Readings<Int>, threshold: Int) -> Bool {
   total >= threshold
 }
 
-fn ids(steps: [Int]) -> List<Step> { steps.map(step => Step(u32(step))) }
-
 data Trial { engine: Engine<Int>, model: Model, script: Script, fired: Int? }
 
 // Something happens every 4 ms, and the patience always runs out between two of those, so that
@@ -408,7 +407,7 @@ test "a stopped controller blocks nobody for over a patience and a nap, however 
   seed: u32,
 ) {
   var rng = random.new(seed), engine = Engine<Int>.new(), calls = List<Call>()
-  steps = List.filled_by(7, _ => engine.add_step(engine.add_party()))
+  steps = add_parties(edit engine, 7)
   for party in 0..3 {
     required = [steps[party]] + steps[..party].filter(_ => rng.below(3) == 0)
     listeners = steps[3..6].filter(_ => rng.below(3) > 0) + [steps[6]]
