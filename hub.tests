@@ -2,6 +2,7 @@ import cores
 import sim
 import ./rendezvous { Interaction }
 import ./test/support/networks { engine_of, engine_of_groups, ids }
+import ./test/support/rigs { coordinate, crash_during }
 
 locked port Meeting = Hub<Int>
 
@@ -232,16 +233,17 @@ test "when timeouts race with commits, all the parties hear of an interaction or
   }
 }
 
-// The party waits in a unit of work that another task's panic then stops.
-fn crash_while_waiting(party: Int) {
+// Stops `work` by a panic after a delay, as soon as `meanwhile` returns.
+fn crash_after(delay: Duration, work: concurrent fn(), meanwhile: concurrent fn()) {
   sim.allow_panics(1)
-  _ = tasks.isolated(
-    () => tasks.all(() => attend(party, -1), () => after(1s, () => panic("bug")))
-  ) catch tasks.StopReport(_) {
-    return
-  }
+  crash_during(work, until: () => {
+    _ = tasks.sleep(delay)
+    meanwhile()
+  })
+}
 
-  panic("the work should have been stopped")
+fn crash_while_waiting(party: Int, delay: Duration = 1s) {
+  crash_after(delay, () => { _ = attend(party, -1) }, () => {})
 }
 
 test "nobody is matched with a controller that crashed"
@@ -435,15 +437,7 @@ fn meet_herald_that_crashes() -> Outcome {
     () => attend(1, 1),
     () => {
       _ = tasks.sleep(1ms)  // The last to arrive is the herald.
-      _ = tasks.isolated(
-        () => tasks.all(
-          () => attend(0, 0),
-          () => after(1ms, () => {
-            expect Meeting.commit() == 1
-            panic("bug")
-          }),
-        )
-      ) catch tasks.StopReport(_) {}
+      crash_after(1ms, () => { _ = attend(0, 0) }, () => { expect Meeting.commit() == 1 })
     },
   )
 
@@ -453,7 +447,6 @@ fn meet_herald_that_crashes() -> Outcome {
 test "a herald that crashes holds the others up for no more than a nap"
     with Meeting = new(engine_of_groups(3, [[0, 1], [2]]), :on_commit) {
   sim.set_max_delay(0ms)
-  sim.allow_panics(1)
   start = Clock.monotonic()
   outcome = meet_herald_that_crashes()
   expect outcome == :met(Interaction(0), [0, 1]) and Clock.monotonic() - start == longest_nap
@@ -472,7 +465,6 @@ test "a herald that crashes holds the others up for no more than a nap"
 
 test "a hub's own nap is how long a wake that's lost goes unnoticed" {
   sim.set_max_delay(0ms)
-  sim.allow_panics(1)
   nap = each(5ms, 20s)
   with Meeting = new(engine_of_groups(2, [[0, 1]]), :on_commit, nap) {
     start = Clock.monotonic()
@@ -489,9 +481,7 @@ test "parties that meet often enough to spin miss no commit, and still time out"
           expect attend(party, round, 1s) == :met(Interaction(0), [round, round, round])
         }
       }),
-      () => {
-        while tasks.sleep(1ms) is :woke { _ = Meeting.commit() }
-      },
+      () => coordinate(Meeting, 1ms),
     )
 
     expect tasks.map([0, 1], party => attend(party, 0, 1s)).all(each => each == :missed(:timed_out))
@@ -500,30 +490,15 @@ test "parties that meet often enough to spin miss no commit, and still time out"
   }
 }
 
-// The party waits in a unit of work, which is stopped as soon as `meanwhile` returns. Nothing else
-// runs between the two, so the party can't fetch a commit that `meanwhile` made.
-fn crash_after(party: Int, readings: Int, meanwhile: concurrent fn()) {
-  sim.allow_panics(1)
-  _ = tasks.isolated(
-    () => tasks.all(
-      () => attend(party, readings),
-      () => after(1s, () => {
-        meanwhile()
-        panic("bug")
-      }),
-    )
-  ) catch tasks.StopReport(_) {
-    return
-  }
-
-  panic("the work should have been stopped")
-}
-
 const fan = 0
 const damper = 1
 
 fn crash_damper_after_commit() {
-  crash_after(damper, 36, () => { expect attend(fan, 35) == :met(Interaction(0), [35, 36]) })
+  crash_after(
+    1s,
+    () => { _ = attend(damper, 36) },
+    () => { expect attend(fan, 35) == :met(Interaction(0), [35, 36]) },
+  )
 }
 
 const missed_commit = Outcome.caught_up(Interaction(0), [35, 36])
@@ -574,16 +549,11 @@ test "a missed commit has the step that was offered then, even if everyone in it
   opening = engine.add_interaction(open)
   _ = engine.add_interaction(shut)
   with Meeting = new(engine, :on_commit) {
-    sim.allow_panics(1)
-    _ = tasks.isolated(
-      () => tasks.all(
-        () => tasks.map([fan, damper], party => attend_with(party, [open[party]], party + 1)),
-        () => after(1s, () => {
-          expect Meeting.commit() == 1
-          panic("bug")
-        }),
-      )
-    ) catch tasks.StopReport(_) {}
+    crash_after(
+      1s,
+      () => tasks.each_index(2, party => { _ = attend_with(party, [open[party]], party + 1) }),
+      () => { expect Meeting.commit() == 1 },
+    )
 
     for number, party in parties {
       commit = meet(Meeting, party, [shut[number]], 0, 1s) catch EarlierCommit(earlier) {
@@ -634,7 +604,11 @@ test "a listener is given the commit that it missed, and no later one" {
   var engine = engine_of(2)
   alone = engine.add_interaction([Step(fan)], listeners: [Step(u32(panel))])
   with Meeting = new(engine) {
-    crash_after(panel, 0, () => { expect attend(fan, 5) == :met(alone, [5, 0]) })
+    crash_after(
+      1s,
+      () => { _ = attend(panel, 0) },
+      () => { expect attend(fan, 5) == :met(alone, [5, 0]) },
+    )
     expect attend(fan, 6) == :met(alone, [6])
     expect attend(panel, 0, 1s) == :caught_up(alone, [5, 0])
     expect attend(panel, 0, 1s) == :missed(:timed_out)
@@ -913,17 +887,13 @@ test "a last chance reaches few or many at once, and each only once" {
 
 test "a listener whose calls are shorter than the patience gets past a stopped controller" {
   sim.set_max_delay(0ms)
-  sim.allow_panics(1)
   panel = 1
   var engine = engine_of(3)
   _ = engine.add_interaction([Step(fan)], [Step(1), Step(2)], 1)
   own_step = engine.add_step(Party(1))
   own = engine.add_interaction([own_step])
   with Meeting = new(engine, :patient(100ms)) {
-    _ = tasks.isolated(
-      () => tasks.all(() => attend(fan, 35), () => after(20ms, () => panic("bug")))
-    ) catch tasks.StopReport(_) {}
-
+    crash_while_waiting(fan, 20ms)
     _ = tasks.sleep(10ms)
     outcomes = List.filled_by(100, _ => attend_with(panel, [Step(1), own_step], 0, 50ms))
     timeouts = outcomes.count(each => each == :missed(:timed_out))

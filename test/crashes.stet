@@ -5,37 +5,30 @@ import rendezvous { Engine, Party, Step }
 import tasks
 import ../hub
 import ./support/networks { add_parties }
+import ./support/rigs { coordinate, crash_during, wait_for_offer }
 
 locked port Meeting = hub.Hub<Int>
 
 const crashed_count = 200_000
 
-// It takes some milliseconds, so this leaves room for a busy machine.
-const patience = 3s
+// The most that the crash may hold anyone up. It takes some milliseconds, so this leaves room for a
+// busy machine.
+const longest_delay = 3s
 
 // Returns how many took part in the party's commit.
 fn attend(party: Int) -> Int {
   hub.meet(Meeting, Party(u32(party)), [Step(u32(party))], 0).participants.size
 }
 
-fn wait_for_offer(party: Int) {
-  while not Meeting.has_offer(Party(u32(party))) and tasks.sleep(1ms) is :woke {}
-}
-
 // Every party but the first waits in one unit of work, which is then stopped.
 fn crash_the_others(is_first_awaited: Bool = false) {
-  _ = tasks.isolated(
-    () => tasks.all(
-      () => tasks.each_index(crashed_count, other => { _ = attend(other + 1) }),
-      () => {
-        for other in 1..=crashed_count { wait_for_offer(other) }
-        if is_first_awaited { wait_for_offer(0) }
-        panic("a crash on purpose")
-      },
-    )
-  ) catch tasks.StopReport(_) {
-    return
-  }
+  crash_during(
+    () => tasks.each_index(crashed_count, other => { _ = attend(other + 1) }),
+    until: () => {
+      for other in 1..=crashed_count { wait_for_offer(Meeting, other) }
+      if is_first_awaited { wait_for_offer(Meeting, 0) }
+    },
+  )
 }
 
 // What the parties that crash are to the one that's left.
@@ -74,10 +67,13 @@ fn check_last_chance() {
   with Meeting = hub.new(engine, :patient(1h)) {
     (commit, _) = tasks.all(
       () => {
-        for other in 1..=crashed_count { wait_for_offer(other) }
+        for other in 1..=crashed_count { wait_for_offer(Meeting, other) }
         start = Clock.monotonic()
         commit = hub.meet(Meeting, Party(0), steps[..1], 0, 2s, last_chance: true)
-        if Clock.monotonic() - start > 2s + patience { panic("the crash held up a last chance") }
+        if Clock.monotonic() - start > 2s + longest_delay {
+          panic("the crash held up a last chance")
+        }
+
         commit
       },
       () => crash_the_others(is_first_awaited: true),
@@ -97,7 +93,7 @@ fn check_shared_listener() {
     crash_the_others()
     start = Clock.monotonic()
     if attend(0) != 1 { panic("the listener should fire alone") }
-    if Clock.monotonic() - start > patience { panic("the crash held up the listener") }
+    if Clock.monotonic() - start > longest_delay { panic("the crash held up the listener") }
   }
 }
 
@@ -110,16 +106,12 @@ fn main() {
       with Meeting = hub.new(declare(role), pace) {
         crash_the_others()
         start = Clock.monotonic()
-        met = tasks.cancel_when(
-          () => attend(0),
-          () => {
-            while pace is not :patient(_) and tasks.sleep(1ms) is :woke { _ = Meeting.commit() }
-            _ = tasks.sleep(forever)
-          },
-        )
-
+        pause = if pace is :patient(_) { forever } else { 1ms }
+        met = tasks.cancel_when(() => attend(0), () => coordinate(Meeting, pause))
         if met != 1 { panic("the one party that's left should fire alone") }
-        if Clock.monotonic() - start > patience { panic("the crash held up the party that's left") }
+        if Clock.monotonic() - start > longest_delay {
+          panic("the crash held up the party that's left")
+        }
       }
     }
   }

@@ -4,6 +4,7 @@ import rendezvous { Commit, Engine, Party, Step }
 import tasks
 import ../hub
 import ./support/networks { add_parties }
+import ./support/rigs { coordinate, wait_for_offer }
 
 locked port Meeting = hub.Hub<Int>
 
@@ -74,10 +75,7 @@ fn stop_once(pace: hub.Pace, last_chance: Bool, limits: tasks.Limits, party_coun
   with Meeting = hub.new(engine, pace, nap: 1m) {
     (is_kept, is_owed, _, _) = tasks.race(
       () => {
-        for other in 1..party_count {
-          while not Meeting.has_offer(Party(u32(other))) and tasks.sleep(0s) is :woke {}
-        }
-
+        for other in 1..party_count { wait_for_offer(Meeting, other, pause: 0s) }
         run_until_stopped(limits, last_chance)
         has_earlier_commit()
       },
@@ -89,11 +87,7 @@ fn stop_once(pace: hub.Pace, last_chance: Bool, limits: tasks.Limits, party_coun
 
         _ = tasks.sleep(forever)
       }),
-      () => {
-        while tasks.sleep(if pace is :on_commit { 0s } else { forever }) is :woke {
-          _ = Meeting.commit()
-        }
-      },
+      () => coordinate(Meeting, if pace is :on_commit { 0s } else { forever }),
     )
 
     if is_owed and not is_kept { panic("a commit was lost") }

@@ -4,6 +4,7 @@ import rendezvous { Engine, Party, Readings, Step }
 import tasks
 import ../hub
 import ./support/networks { add_parties }
+import ./support/rigs { wait_for_offer }
 
 locked port Meeting = hub.Hub<Int>
 
@@ -54,10 +55,7 @@ fn time_among(others: Size, patience: Duration, has_threads: Bool) -> Duration {
   with Meeting = hub.new(district(1 + others), :patient(patience)) {
     (took, _) = tasks.all(
       () => {
-        for zone in 1..=others {
-          while not Meeting.has_offer(Device.fan.party(zone)) and tasks.sleep(1ms) is :woke {}
-        }
-
+        for zone in 1..=others { wait_for_offer(Meeting, Int(Device.fan.party(zone))) }
         start = Clock.monotonic()
         if has_threads {
           cores.each(Device.all.size, thread => Device.all[thread].purge())
@@ -118,7 +116,7 @@ fn check_busy_thread(patience: Duration) {
         return
       }
 
-      while not Meeting.has_offer(Party(0)) and tasks.sleep(0s) is :woke {}
+      wait_for_offer(Meeting, 0, pause: 0s)
       _ = tasks.all(
         () => hub.meet(Meeting, Party(1), steps[1..2], (Clock.monotonic() - start).micros()),
         () => while Meeting.has_offer(Party(0)) {

@@ -5,6 +5,7 @@ import rendezvous { Engine, Party, Step }
 import tasks
 import ../hub
 import ./support/networks { add_parties }
+import ./support/rigs { coordinate_until, crash_during }
 
 locked port Meeting = hub.Hub<Int>
 locked port Tally = Counts { count, steps, catch_ups, end, is_over }
@@ -51,20 +52,15 @@ fn take_step(party: Int) -> Bool {
 // comes some pauses after a partner has taken a step, so that every life has a commit.
 fn run_until_stopped(pauses: Int) {
   before = Tally.steps()[1]
-  _ = tasks.isolated(
-    () => tasks.all(
-      () => {
-        while take_step(0) {}
-      },
-      () => {
-        while Tally.steps()[1] == before and tasks.sleep(0s) is :woke {}
-        for _ in 0..pauses { _ = tasks.sleep(0s) }
-        panic("a crash on purpose")
-      },
-    )
-  ) catch tasks.StopReport(_) {
-    return
-  }
+  crash_during(
+    () => {
+      while take_step(0) {}
+    },
+    until: () => {
+      while Tally.steps()[1] == before and tasks.sleep(0s) is :woke {}
+      for _ in 0..pauses { _ = tasks.sleep(0s) }
+    },
+  )
 }
 
 fn run_unlucky_controller() {
@@ -74,17 +70,13 @@ fn run_unlucky_controller() {
   _ = take_step(0)
 }
 
-fn coordinate() {
-  while not Tally.is_over() and tasks.sleep(0s) is :woke { _ = Meeting.commit() }
-}
-
 fn run(pace: hub.Pace) {
   var engine = Engine<Int>.new()
   _ = engine.add_interaction(add_parties(edit engine, controller_count))
   with Meeting = hub.new(engine, pace), Tally = Counts {} {
     cores.each(controller_count + Int(pace is :on_commit), party => {
       if party == 0 { return run_unlucky_controller() }
-      if party == controller_count { return coordinate() }
+      if party == controller_count { return coordinate_until(Meeting, 0s, () => Tally.is_over()) }
       while take_step(party) {}
     })
 

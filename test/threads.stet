@@ -1,9 +1,9 @@
 // Real threads race short timeouts against commits, and then compare what each was told.
 import cores
 import rendezvous { Engine, Party, Step }
-import tasks
 import ../hub
 import ./support/networks { add_parties }
+import ./support/rigs { coordinate_until }
 
 locked port Meeting = hub.Hub<Text>
 
@@ -50,14 +50,13 @@ fn Logs.all(self) -> List<List<Int>> { @by_party.flatten() }
 
 fn Logs.are_all_in(self) -> Bool { @by_party.all(log => not log.is_empty()) }
 
-fn coordinate() {
-  while not Reports.are_all_in() and tasks.sleep(0s) is :woke { _ = Meeting.commit() }
-}
-
 fn race_at(pace: hub.Pace, last_chance: Bool = false) {
   told = with Meeting = hub.new(ring(), pace), Reports = Logs {} {
     cores.each(thread_count + Int(pace is :on_commit), party => {
-      if party == thread_count { return coordinate() }
+      if party == thread_count {
+        return coordinate_until(Meeting, 0s, () => Reports.are_all_in())
+      }
+
       Reports.add(party, List.filled_by(rounds, round => attend(party, round, last_chance)))
     })
 

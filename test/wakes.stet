@@ -2,9 +2,9 @@
 // They also meet with no naps and with tiny ones, so that commits race with falling asleep.
 import cores
 import rendezvous { Engine, Party, Step }
-import tasks
 import ../hub
 import ./support/networks { add_parties }
+import ./support/rigs { coordinate_until, wait_for_offer }
 
 locked port Meeting = hub.Hub<Int>
 locked port Shift = Staff { clock_out, is_over }
@@ -20,7 +20,9 @@ fn Staff.clock_out(edit self) -> Bool {
 fn Staff.is_over(self) -> Bool { @at_work == 0 }
 
 const rounds = 10_000
-const patience = 20s
+
+// No wait that ends as it should comes near this, as a timeout, a nap or a patience.
+const long_wait = 20s
 
 // Each group has an interaction of its own. The last party is in none, so only `close` wakes it.
 fn groups_of(size: Size, group_count: Size) -> Engine<Int> {
@@ -34,12 +36,12 @@ fn groups_of(size: Size, group_count: Size) -> Engine<Int> {
 fn attend(party: Int, round: Int) -> List<Int>? {
   start = Clock.monotonic()
   commit = some(
-    hub.meet(Meeting, Party(u32(party)), [Step(u32(party))], round, patience)
+    hub.meet(Meeting, Party(u32(party)), [Step(u32(party))], round, long_wait)
   ) catch hub.Missed.closed {
     none
   }
 
-  if Clock.monotonic() - start >= patience { panic("party {party} wasn't woken in round {round}") }
+  if Clock.monotonic() - start >= long_wait { panic("party {party} wasn't woken in round {round}") }
   (try commit).participants.map(each => each.readings)
 }
 
@@ -51,25 +53,20 @@ fn work(party: Int, group_size: Size) {
   _ = Shift.clock_out()
 }
 
-fn coordinate() {
-  while not Shift.is_over() {
-    if Meeting.commit() == 0 and tasks.sleep(0s) is not :woke { return }
-  }
-}
-
 fn run(pace: hub.Pace, nap: Duration, group_size: Size, group_count: Size) {
   workers = group_size * group_count
   engine = groups_of(group_size, group_count)
   with Meeting = hub.new(engine, pace, nap), Shift = Staff { at_work: workers } {
     cores.each(workers + Int(pace is :on_commit), party => {
-      if party == workers { coordinate() } else { work(party, group_size) }
+      if party < workers { return work(party, group_size) }
+      coordinate_until(Meeting, 0s, () => Shift.is_over())
     })
 
     cores.each(2, thread => {
       if thread == 0 {
         if attend(workers, 0) is not none { panic("the last party is in no interaction") }
       } else {
-        while not Meeting.has_offer(Party(u32(workers))) and tasks.sleep(1ms) is :woke {}
+        wait_for_offer(Meeting, workers)
         Meeting.close()
       }
     })
@@ -77,8 +74,8 @@ fn run(pace: hub.Pace, nap: Duration, group_size: Size, group_count: Size) {
 }
 
 fn main() {
-  for pace in [hub.Pace.at_once, :on_commit, :patient(patience)] {
-    for nap in [patience, 20us, 0s] {
+  for pace in [hub.Pace.at_once, :on_commit, :patient(long_wait)] {
+    for nap in [long_wait, 20us, 0s] {
       // A pair has the CPUs to spin, and several groups have heralds that wake each other.
       for (group_size, group_count) in [(2, 1), (3, 3)] {
         Console.print("{pace}, naps of {nap}, groups of {group_size}")
