@@ -1,10 +1,10 @@
-// A hold that has to end on time, on real threads that other tasks keep busy. The patience is 100
-// ms.
+// Holds that have to end on time, on real threads that other tasks keep busy.
 import cores
 import rendezvous { Engine, Party }
 import tasks
 import ../hub
 import ./support/networks { add_parties }
+import ./support/rigs { wait_for_offer }
 
 locked port Meeting = hub.Hub<Int>
 
@@ -58,7 +58,7 @@ fn is_on_time(from: Duration, to: Duration, timeout: Duration) -> Bool {
 }
 
 // A busy machine can make any one try late, but never early.
-fn check(from: Duration, to: Duration, timeout: Duration = forever) {
+fn check_on_time(from: Duration, to: Duration, timeout: Duration = forever) {
   for _ in 0..10 {
     if is_on_time(from, to, timeout) { return }
   }
@@ -66,10 +66,38 @@ fn check(from: Duration, to: Duration, timeout: Duration = forever) {
   panic("the hold outlasted its patience in every try")
 }
 
+// Party 1's offer, whose reading is its time, enables an interaction that's held for a listener.
+// Its thread is then kept busy, so party 0 has to end the hold.
+fn check_never_early(short_patience: Duration) {
+  var engine = Engine<Int>.new()
+  steps = add_parties(edit engine, 3)
+  _ = engine.add_interaction(steps[..2], steps[2..])
+  start = Clock.monotonic()
+  with Meeting = hub.new(engine, :patient(short_patience)) {
+    cores.each(2, thread => {
+      if thread == 0 {
+        commit = hub.meet(Meeting, Party(0), steps[..1], 0, 20s)
+        enabled_at = start + 1us * commit.participants[1].readings
+        if Clock.monotonic() - enabled_at < short_patience { panic("a hold ended early") }
+        return
+      }
+
+      wait_for_offer(Meeting, 0, pause: 0s)
+      _ = tasks.all(
+        () => hub.meet(Meeting, Party(1), steps[1..2], (Clock.monotonic() - start).micros()),
+        () => while Meeting.has_offer(Party(0)) {
+          if not Meeting.has_offer(Party(1)) and tasks.sleep(0s) is not :woke { return }
+        },
+      )
+    })
+  }
+}
+
 fn main() {
   for (from, to) in [(0ms, 0ms), (90ms, 140ms), (40ms, 140ms)] {
-    for timeout in [forever, 180ms] { check(from, to, timeout) }
+    for timeout in [forever, 180ms] { check_on_time(from, to, timeout) }
   }
 
-  check(90ms, 190ms)
+  check_on_time(90ms, 190ms)
+  for round in 0..50 { check_never_early(1ms + 370us * round) }
 }

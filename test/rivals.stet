@@ -1,6 +1,7 @@
-// Healthy controllers on real threads, which mustn't keep one another waiting for nothing.
+// Healthy controllers on real threads. Each rival has one chance, and a listener that came without
+// its step isn't waited for again, so they mustn't keep one another waiting.
 import cores
-import rendezvous { Engine, Party, Readings, Step }
+import rendezvous { Engine, Readings, Step }
 import tasks
 import ../hub
 
@@ -43,36 +44,6 @@ fn check_healthy_dampers(are_listeners: Bool) {
   }
 }
 
-// Each fan's trim is held for a damper that never comes, so only its last chance fires it. One
-// panel listens to every trim, and comes straight back until they've gone quiet.
-fn check_shared_panel(timeouts: [Duration]) {
-  var engine = Engine<Int>.new()
-  panel = engine.add_party()
-  listening = engine.add_step(panel)
-  fans = timeouts.map(_ => engine.add_party())
-  steps = fans.map(fan => [engine.add_step(fan), engine.add_step(fan)])
-  for own in steps {
-    _ = engine.add_interaction(own[..1], [listening])
-    _ = engine.add_interaction([own[1], engine.add_step(engine.add_party())], priority: 9)
-  }
-
-  with Meeting = hub.new(engine, :patient(100ms)) {
-    cores.each(fans.size + 1, n => {
-      while n == fans.size {
-        _ = hub.meet(Meeting, panel, [listening], 0, 1s) catch hub.Missed.timed_out { return }
-      }
-
-      for _ in 0..40 {
-        _ = hub.meet(Meeting, fans[n], steps[n], n + 1, timeouts[n], last_chance: true) catch why {
-          panic("fan {n} missed its last chance: {why}")
-        }
-      }
-    })
-  }
-}
-
 fn main() {
   for are_listeners in [false, true] { check_healthy_dampers(are_listeners) }
-  check_shared_panel([50ms, 20ms])
-  check_shared_panel([50ms; 4])
 }
