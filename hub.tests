@@ -1,53 +1,19 @@
 import cores
 import sim
-import ./rendezvous { Interaction }
 import ./test/support/networks { engine_of, engine_of_groups, ids }
-import ./test/support/rigs { coordinate, crash_during }
-
-locked port Meeting = Hub<Int>
+import ./test/support/rigs { coordinate }
+import ./tests/calls {
+  Ending, Meeting, after, attend, attend_with, call_unless, crash_after, crash_while_waiting,
+  exchanged,
+}
 
 const paces: List<Pace> = [:at_once, :on_commit, :patient(15ms)]
-
-type Outcome =
-  | met(Interaction, List<Int>)
-  | caught_up(Interaction, List<Int>)
-  | missed(Missed)
-  | refused(Refusal)
-
-fn attend(party: Int, readings: Int, timeout: Duration = forever) -> Outcome {
-  attend_with(party, [Step(u32(party))], readings, timeout)
-}
-
-fn attend_with(
-  party: Int,
-  steps: [Step],
-  readings: Int,
-  timeout: Duration = forever,
-  last_chance: Bool = false,
-) -> Outcome {
-  commit = meet(Meeting, Party(u32(party)), steps, readings, timeout, last_chance) catch e {
-    return match e {
-      EarlierCommit(earlier) => :caught_up(earlier.commit.interaction, exchanged(earlier.commit))
-      Missed(why) => :missed(why)
-      Refusal(why) => :refused(why)
-    }
-  }
-
-  :met(commit.interaction, exchanged(commit))
-}
-
-fn exchanged(commit: Commit<Int>) -> List<Int> { commit.participants.map(each => each.readings) }
-
-fn after(delay: Duration, f: fn() -> Outcome) -> Outcome {
-  _ = tasks.sleep(delay)
-  f()
-}
 
 test "threads that meet all get everyone's readings"
     with Meeting = new(engine_of_groups(3, [[0, 1, 2]])) {
   simulate(only: [], () => {
-    outcomes = cores.map([0, 1, 2], party => attend(party, 10 + party))
-    expect outcomes.all(outcome => outcome == :met(Interaction(0), [10, 11, 12]))
+    endings = cores.map([0, 1, 2], party => attend(party, 10 + party))
+    expect endings.all(ending => ending == :got(0, [10, 11, 12]))
   })
 }
 
@@ -63,14 +29,14 @@ test "an offer with no time to wait lets no other task in"
 }
 
 test "an offer that was canceled is gone" with Meeting = new(engine_of_groups(2, [[0, 1]])) {
-  outcome = tasks.cancel_when(() => attend(0, 0), () => { _ = tasks.sleep(1s) })
-  expect outcome == :missed(:canceled) and attend(1, 0, 1s) == :missed(:timed_out)
+  ending = tasks.cancel_when(() => attend(0, 0), () => { _ = tasks.sleep(1s) })
+  expect ending == :missed(:canceled) and attend(1, 0, 1s) == :missed(:timed_out)
 }
 
 test "a task that's past its deadline makes no offer"
     with Meeting = new(engine_of_groups(1, [[0]])) {
   expect tasks.limit_waits(0s, () => attend(0, 1)) == :missed(:timed_out)
-  expect attend(0, 2, 0s) == :met(Interaction(0), [2])
+  expect attend(0, 2, 0s) == :got(0, [2])
 }
 
 test "a second caller can't disturb a waiting party"
@@ -81,13 +47,13 @@ test "a second caller can't disturb a waiting party"
     () => after(2s, () => attend(1, 3)),
   )
 
-  expect first == :met(Interaction(0), [1, 3]) and second == :missed(:party_is_busy)
+  expect first == :got(0, [1, 3]) and second == :missed(:party_is_busy)
   expect attend(2, 0) == :refused(:unknown_party(Party(2)))
 }
 
 test "closing ends every wait, but a commit before it stands"
     with Meeting = new(engine_of_groups(3, [[0, 1]]), :on_commit) {
-  (_, outcomes) = tasks.all(
+  (_, endings) = tasks.all(
     () => {
       _ = tasks.sleep(1s)
       expect Meeting.commit() == 1
@@ -96,7 +62,7 @@ test "closing ends every wait, but a commit before it stands"
     () => tasks.map([0, 1, 2], party => attend(party, party)),
   )
 
-  expect outcomes == [:met(Interaction(0), [0, 1]), :met(Interaction(0), [0, 1]), :missed(:closed)]
+  expect endings == [:got(0, [0, 1]), :got(0, [0, 1]), :missed(:closed)]
   expect attend(0, 0) == :missed(:closed)
 }
 
@@ -119,7 +85,7 @@ test "closing ends a wait at once, however long it has lasted" {
 
 test "a busy party is reported ahead of a refusal, and a closed hub ahead of both" {
   with Meeting = new(engine_of_groups(2, [[0, 1]]), each(paces)) {
-    (outcome, _) = tasks.all(
+    (ending, _) = tasks.all(
       () => attend(fan, 1),
       () => {
         _ = tasks.sleep(1s)
@@ -130,7 +96,7 @@ test "a busy party is reported ahead of a refusal, and a closed hub ahead of bot
       },
     )
 
-    expect outcome == :missed(:closed) and attend(2, 0) == :missed(:closed)
+    expect ending == :missed(:closed) and attend(2, 0) == :missed(:closed)
     expect attend_with(fan, [Step(damper)], 0) == :missed(:closed) and Meeting.commit() == 0
   }
 }
@@ -145,11 +111,11 @@ test "the longest duration that there is works as a timeout, and as a patience" 
     start = Clock.monotonic()
     _ = tasks.all(
       () => tasks.each_index(2, party => {
-        outcome = after(50ms * party, () => {
+        ending = after(50ms * party, () => {
           attend_with(party, [Step(u32(party))], party + 1, longest, last_chances[party])
         })
 
-        expect outcome == :met(Interaction(0), [1, 2]) and Clock.monotonic() - start == met_at
+        expect ending == :got(0, [1, 2]) and Clock.monotonic() - start == met_at
       }),
       () => {
         _ = tasks.sleep(60ms)
@@ -190,7 +156,7 @@ test "a coordinator's commit picks the longest enabled"
     () => after(2s, () => attend(1, 1, 9s)),
   )
 
-  expect hub_party == :met(Interaction(1), [0, 2])
+  expect hub_party == :got(1, [0, 2])
 }
 
 const rounds = 3
@@ -217,33 +183,20 @@ test "when timeouts race with commits, all the parties hear of an interaction or
 
         _ = tasks.sleep(2ms)
         _ = Meeting.commit()
-        Outcome.missed(:timed_out)
+        Ending.missed(:timed_out)
       }))
 
-      outcomes = logs.flatten()
-      for serial, outcome in outcomes {
-        if outcome is :met(interaction, serials) {
-          expect serials.has(serial) and serials.all(other => outcomes[other] == outcome)
-          expect serials.map(other => other / rounds) == groups[Int(interaction)]
+      endings = logs.flatten()
+      for serial, ending in endings {
+        if ending is :got(interaction, serials) {
+          expect serials.has(serial) and serials.all(other => endings[other] == ending)
+          expect serials.map(other => other / rounds) == groups[interaction]
         } else {
-          expect outcome == :missed(:timed_out)
+          expect ending == :missed(:timed_out)
         }
       }
     })
   }
-}
-
-// Stops `work` by a panic after a delay, as soon as `meanwhile` returns.
-fn crash_after(delay: Duration, work: concurrent fn(), meanwhile: concurrent fn()) {
-  sim.allow_panics(1)
-  crash_during(work, until: () => {
-    _ = tasks.sleep(delay)
-    meanwhile()
-  })
-}
-
-fn crash_while_waiting(party: Int, delay: Duration = 1s) {
-  crash_after(delay, () => { _ = attend(party, -1) }, () => {})
 }
 
 test "nobody is matched with a controller that crashed"
@@ -254,8 +207,8 @@ test "nobody is matched with a controller that crashed"
 
 test "a controller that crashed can start again" with Meeting = new(engine_of_groups(2, [[0, 1]])) {
   crash_while_waiting(0)
-  outcomes = tasks.map([0, 1], party => after(1s * party, () => attend(party, party, 5s)))
-  expect outcomes.all(outcome => outcome == :met(Interaction(0), [0, 1]))
+  endings = tasks.map([0, 1], party => after(1s * party, () => attend(party, party, 5s)))
+  expect endings.all(ending => ending == :got(0, [0, 1]))
 }
 
 test "a listener that crashed is left out" {
@@ -263,7 +216,7 @@ test "a listener that crashed is left out" {
   alone = engine.add_interaction([Step(0)], listeners: [Step(1)])
   with Meeting = new(engine) {
     crash_while_waiting(1)
-    expect not Meeting.has_offer(Party(1)) and attend(0, 5) == :met(alone, [5])
+    expect not Meeting.has_offer(Party(1)) and attend(0, 5) == :got(Int(alone), [5])
   }
 }
 
@@ -284,7 +237,7 @@ test "a commit leaves out every controller that crashed, and nobody else" {
       if not living.has(party) { crash_while_waiting(party) }
     }
 
-    (_, outcome, _) = tasks.all(
+    (_, ending, _) = tasks.all(
       () => tasks.map(living[1..], party => attend(party, party, 5s)),
       () => after(1s, () => attend(0, 0, 5s)),
       () => {
@@ -293,7 +246,7 @@ test "a commit leaves out every controller that crashed, and nobody else" {
       },
     )
 
-    expect outcome == :met(Interaction(u32(partner - 1)), expected)
+    expect ending == :got(partner - 1, expected)
   }
 }
 
@@ -406,7 +359,7 @@ test "a commit reaches every party at once, however long each has waited" {
         Meeting.commit()
       },
       () => tasks.each_index(3, party => {
-        expect after(delays[party], () => attend(party, party)) == :met(Interaction(0), [0, 1, 2])
+        expect after(delays[party], () => attend(party, party)) == :got(0, [0, 1, 2])
         expect Clock.monotonic() - start == if pace is :on_commit { 20ms } else { 19ms }
       }),
     )
@@ -425,15 +378,15 @@ test "a coordinator's commits all arrive at once, however long their parties hav
         expect Meeting.commit() == 3
       },
       () => tasks.each_index(6, party => {
-        expect after(delays[party], () => attend(party, party)) is :met(_, _)
+        expect after(delays[party], () => attend(party, party)) is :got(_, _)
         expect Clock.monotonic() - start == 20ms
       }),
     )
   }
 }
 
-fn meet_herald_that_crashes() -> Outcome {
-  (outcome, _) = tasks.all(
+fn meet_herald_that_crashes() -> Ending {
+  (ending, _) = tasks.all(
     () => attend(1, 1),
     () => {
       _ = tasks.sleep(1ms)  // The last to arrive is the herald.
@@ -441,15 +394,15 @@ fn meet_herald_that_crashes() -> Outcome {
     },
   )
 
-  outcome
+  ending
 }
 
 test "a herald that crashes holds the others up for no more than a nap"
     with Meeting = new(engine_of_groups(3, [[0, 1], [2]]), :on_commit) {
   sim.set_max_delay(0ms)
   start = Clock.monotonic()
-  outcome = meet_herald_that_crashes()
-  expect outcome == :met(Interaction(0), [0, 1]) and Clock.monotonic() - start == longest_nap
+  ending = meet_herald_that_crashes()
+  expect ending == :got(0, [0, 1]) and Clock.monotonic() - start == longest_nap
 
   // Nobody goes on relying on it.
   _ = tasks.all(
@@ -468,7 +421,7 @@ test "a hub's own nap is how long a wake that's lost goes unnoticed" {
   nap = each(5ms, 20s)
   with Meeting = new(engine_of_groups(2, [[0, 1]]), :on_commit, nap) {
     start = Clock.monotonic()
-    expect meet_herald_that_crashes() is :met(_, _) and Clock.monotonic() - start == nap
+    expect meet_herald_that_crashes() is :got(_, _) and Clock.monotonic() - start == nap
   }
 }
 
@@ -478,15 +431,15 @@ test "parties that meet often enough to spin miss no commit, and still time out"
     tasks.cancel_when(
       () => tasks.each_index(3, party => {
         for round in 0..120 {
-          expect attend(party, round, 1s) == :met(Interaction(0), [round, round, round])
+          expect attend(party, round, 1s) == :got(0, [round, round, round])
         }
       }),
       () => coordinate(Meeting, 1ms),
     )
 
     expect tasks.map([0, 1], party => attend(party, 0, 1s)).all(each => each == :missed(:timed_out))
-    outcome = tasks.cancel_when(() => attend(2, 0), () => { _ = tasks.sleep(0s) })
-    expect outcome == :missed(:canceled) and not Meeting.has_offer(Party(2))
+    ending = tasks.cancel_when(() => attend(2, 0), () => { _ = tasks.sleep(0s) })
+    expect ending == :missed(:canceled) and not Meeting.has_offer(Party(2))
   }
 }
 
@@ -497,11 +450,11 @@ fn crash_damper_after_commit() {
   crash_after(
     1s,
     () => { _ = attend(damper, 36) },
-    () => { expect attend(fan, 35) == :met(Interaction(0), [35, 36]) },
+    () => { expect attend(fan, 35) == :got(0, [35, 36]) },
   )
 }
 
-const missed_commit = Outcome.caught_up(Interaction(0), [35, 36])
+const missed_commit = Ending.caught_up(0, [35, 36])
 
 test "a controller that starts again is told of the commit that it missed"
     with Meeting = new(engine_of_groups(2, [[0, 1]])) {
@@ -524,13 +477,13 @@ test "a missed commit is given at once and only once, on any thread and however 
   expect Clock.monotonic() == start and not Meeting.has_offer(Party(damper))
 
   (first, second) = tasks.all(() => attend(damper, 41), () => after(1s, () => attend(fan, 42)))
-  expect first == :met(Interaction(0), [42, 41]) and second == first
+  expect first == :got(0, [42, 41]) and second == first
 }
 
 test "catching up makes no offer" with Meeting = new(engine_of_groups(2, [[0, 1]])) {
   crash_damper_after_commit()
-  outcomes = tasks.all(() => attend(fan, 50, 1s), () => after(500ms, () => attend(damper, 40, 5s)))
-  expect outcomes == (:missed(:timed_out), missed_commit)
+  endings = tasks.all(() => attend(fan, 50, 1s), () => after(500ms, () => attend(damper, 40, 5s)))
+  expect endings == (:missed(:timed_out), missed_commit)
 }
 
 test "an offer that was unused when its controller stopped leaves nothing to hand over"
@@ -538,7 +491,7 @@ test "an offer that was unused when its controller stopped leaves nothing to han
   crash_while_waiting(damper)
   expect attend(fan, 35, 1s) == :missed(:timed_out)
   (first, second) = tasks.all(() => attend(damper, 40), () => after(1s, () => attend(fan, 42)))
-  expect first == :met(Interaction(0), [42, 40]) and second == first
+  expect first == :got(0, [42, 40]) and second == first
 }
 
 test "a missed commit has the step that was offered then, even if everyone in it was stopped" {
@@ -578,7 +531,7 @@ test "a missed commit outlasts the hub's closing"
 
 type Hindrance = canceled | past_deadline | no_time | wrong_step
 
-fn Hindrance.attend(self) -> Outcome {
+fn Hindrance.attend(self) -> Ending {
   match self {
     :canceled => once_canceled_if(true, () => attend(damper, 40))
     :past_deadline => tasks.limit_waits(0s, () => attend(damper, 40))
@@ -593,7 +546,7 @@ test "a missed commit comes before a cancel, a timeout or a refusal"
   crash_damper_after_commit()
   expect hindrance.attend() == missed_commit
   expect hindrance.attend() == match hindrance {
-    :canceled => Outcome.missed(:canceled)
+    :canceled => Ending.missed(:canceled)
     :past_deadline | :no_time => :missed(:timed_out)
     :wrong_step => :refused(:step_of_another_party(Step(fan)))
   }
@@ -607,10 +560,10 @@ test "a listener is given the commit that it missed, and no later one" {
     crash_after(
       1s,
       () => { _ = attend(panel, 0) },
-      () => { expect attend(fan, 5) == :met(alone, [5, 0]) },
+      () => { expect attend(fan, 5) == :got(Int(alone), [5, 0]) },
     )
-    expect attend(fan, 6) == :met(alone, [6])
-    expect attend(panel, 0, 1s) == :caught_up(alone, [5, 0])
+    expect attend(fan, 6) == :got(Int(alone), [6])
+    expect attend(panel, 0, 1s) == :caught_up(Int(alone), [5, 0])
     expect attend(panel, 0, 1s) == :missed(:timed_out)
   }
 }
@@ -621,13 +574,13 @@ test "a second caller can't take the commit of a controller that's alive"
   (first, second) = tasks.all(
     () => attend(damper, 36),
     () => after(1s, () => {
-      expect attend(fan, 35) == :met(Interaction(0), [35, 36])
+      expect attend(fan, 35) == :got(0, [35, 36])
       expect tasks.limit_waits(0s, () => attend(damper, 40)) == :missed(:timed_out)
       attend(damper, 40)
     }),
   )
 
-  expect first == :met(Interaction(0), [35, 36]) and second == :missed(:party_is_busy)
+  expect first == :got(0, [35, 36]) and second == :missed(:party_is_busy)
 }
 
 // Another thread can stop controllers between two of a coordinator's commits, under the one lock.
@@ -644,11 +597,12 @@ test "a commit is kept for a controller that's stopped while its old tie is bein
   for party in [0, 1] { hub.mailboxes[party].waiter = ended }
   expect hub.commit() == 1
   with Meeting = take hub {
-    expect attend(1, 9, 0s) == :caught_up(urgent, [1]) and attend(0, 9, 0s) == :missed(:timed_out)
+    expect attend(1, 9, 0s) == :caught_up(Int(urgent), [1])
+      and attend(0, 9, 0s) == :missed(:timed_out)
   }
 }
 
-fn once_canceled_if(is_canceled: Bool, f: fn() -> Outcome) -> Outcome {
+fn once_canceled_if(is_canceled: Bool, f: fn() -> Ending) -> Ending {
   if is_canceled {
     tasks.cancel_when(() => after(forever, f), () => {})
   } else {
@@ -656,59 +610,56 @@ fn once_canceled_if(is_canceled: Bool, f: fn() -> Outcome) -> Outcome {
   }
 }
 
-// One call of `meet` by a controller, and when a panic stops it if it hasn't returned. Times are in
-// milliseconds, and are few, so that stops often fall just after commits.
-data Call { pause: Instant, timeout: Instant, stop: Instant?, manner: Manner, last_chance: Bool }
+// A generated call of `meet`, some time after the controller's last, and when a panic stops it if
+// it hasn't returned. Times are in milliseconds, and are few, so that stops often fall just after
+// commits.
+data Attempt { pause: Instant, timeout: Instant, stop: Instant?, manner: Manner, last_chance: Bool }
 
 type Instant = u8 where it < 4
 type Manner = ordinary | canceled | invalid
 
 // What each call was told, or none if it was stopped inside `meet`. A panic that comes just after
 // `meet` has returned would lose the unit's own result.
-shared port Told = Ledger { record, outcomes }
+shared port Told = Ledger { record, endings }
 
-type Ledger { by_serial: List<Outcome?> = List.filled(4 * turns_each, none) }
+type Ledger { by_serial: List<Ending?> = List.filled(4 * turns_each, none) }
 
-fn Ledger.record(edit self, serial: Int, take outcome: Outcome) { @by_serial[serial] = outcome }
+fn Ledger.record(edit self, serial: Int, take ending: Ending) { @by_serial[serial] = ending }
 
-fn Ledger.outcomes(self) -> List<Outcome?> { @by_serial }
+fn Ledger.endings(self) -> List<Ending?> { @by_serial }
 
-fn Call.make(self, party: Int, serial: Int) {
+fn Attempt.make(self, party: Int, serial: Int) {
   _ = tasks.sleep(1ms * @pause)
   steps = [Step(u32(if @manner is :invalid { party + 1 } else { party }))]
-  _ = tasks.isolated(
-    () => tasks.cancel_when(
-      () => once_canceled_if(@manner is :canceled, () => {
-        outcome = attend_with(party, steps, serial, 1ms * @timeout, @last_chance)
-        Told.record(serial, outcome)
-        outcome
-      }),
-      () => if tasks.sleep(@stop.map(ms => 1ms * ms) else forever) is :woke { panic("bug") },
-    )
-  ) catch tasks.StopReport(_) {
-    return
-  }
+  _ = call_unless(
+    () => once_canceled_if(@manner is :canceled, () => {
+      ending = attend_with(party, steps, serial, 1ms * @timeout, @last_chance)
+      Told.record(serial, ending)
+      ending
+    }),
+    should_stop: () => tasks.sleep(@stop.map(ms => 1ms * ms) else forever) is :woke,
+  )
 }
 
 // Each party makes some calls, and then one that nothing stops.
 const turns_each = 5
 
-// Every call's readings are its position in `outcomes`, where each party's calls are in a row.
+// Every call's readings are its position in `endings`, where each party's calls are in a row.
 // Returns how many commits there were.
-fn expect_each_commit_given_once(outcomes: [Outcome?]) -> Int {
+fn expect_each_commit_given_once(endings: [Ending?]) -> Int {
   var commits = Set<List<Int>>()
-  for serial, outcome in outcomes {
-    some(:met(interaction, serials) | :caught_up(interaction, serials)) = outcome else continue
+  for serial, ending in endings {
+    some(:got(interaction, serials) | :caught_up(interaction, serials)) = ending else continue
     given_to = serials.map(offer => {
-      if outcomes[offer] is not none {
-        expect outcomes[offer] == Outcome.met(interaction, serials)
+      if endings[offer] is not none {
+        expect endings[offer] == Ending.got(interaction, serials)
         return offer
       }
 
       // Calls that were stopped before they reached the hub don't count.
       next =
-        offer + (outcomes[offer..].find_where(each => each is not none) else panic("no last call"))
-      expect outcomes[next] == Outcome.caught_up(interaction, serials)
+        offer + (endings[offer..].find_where(each => each is not none) else panic("no last call"))
+      expect endings[next] == Ending.caught_up(interaction, serials)
       next
     })
 
@@ -720,7 +671,7 @@ fn expect_each_commit_given_once(outcomes: [Outcome?]) -> Int {
 }
 
 test "however controllers are stopped, each participant is given a commit once, and nobody else is" (
-  calls: [[Call; turns_each - 1]; 4],
+  calls: [[Attempt; turns_each - 1]; 4],
   racing: Racing,
   closes_after: u8,
 ) {
@@ -744,13 +695,20 @@ test "however controllers are stopped, each participant is given a commit once, 
         () => tasks.each_index(
           4,
           party => for turn in 0..turns_each {
-            last = Call { pause: 0, timeout: 0, stop: none, manner: :ordinary, last_chance: false }
+            last = Attempt {
+              pause: 0,
+              timeout: 0,
+              stop: none,
+              manner: :ordinary,
+              last_chance: false,
+            }
+
             (calls[party].get(turn) else last).make(party, party * turns_each + turn)
           },
         ),
       )
 
-      given = expect_each_commit_given_once(Told.outcomes())
+      given = expect_each_commit_given_once(Told.endings())
       if racing is :on_commit { expect given == fired }
     })
   }
@@ -763,7 +721,7 @@ test "a herald that has few or many to wake is given its commit once" {
     sim.set_max_delay(0ms)
     for _ in 0..2 {
       start = Clock.monotonic()
-      (outcomes, _) = tasks.all(
+      (endings, _) = tasks.all(
         () => tasks.map(everyone, party => tasks.isolated(() => attend(party, party))),
         () => {
           _ = tasks.sleep(1ms)
@@ -771,7 +729,7 @@ test "a herald that has few or many to wake is given its commit once" {
         },
       )
 
-      expect outcomes.all(outcome => outcome == :met(Interaction(0), everyone))
+      expect endings.all(ending => ending == :got(0, everyone))
       expect Clock.monotonic() - start == 1ms
     }
   }
@@ -798,7 +756,7 @@ test "a hold ends neither early nor much late, though the thread that enabled it
   enabled_at = 1ms * fan_ms + min(1ms * damper_ms, patience - 1ms)
   with Meeting = new(engine, :patient(patience)) {
     start = Clock.monotonic()
-    (outcome, _) = tasks.all(
+    (ending, _) = tasks.all(
       () => after(1ms * fan_ms, () => attend(fan, 35)),
       () => {
         _ = tasks.sleep(enabled_at)
@@ -806,7 +764,7 @@ test "a hold ends neither early nor much late, though the thread that enabled it
       },
     )
 
-    expect outcome == :met(joint, [36, 35])
+    expect ending == :got(Int(joint), [36, 35])
     expect patience <= Clock.monotonic() - start - enabled_at <= patience + longest_nap + 1ms
   }
 }
@@ -827,19 +785,19 @@ test "when last chances race, all the parties hear of an interaction or none doe
       logs = cores.map([0, 1, 2, 3], party => List.filled_by(rounds, round => {
         timeout = 1ms * (timeouts[party] % 8)
         due = Clock.monotonic() - start + timeout
-        outcome = attend_with(party, [Step(u32(party))], party * rounds + round, timeout, true)
-        (outcome, due, Clock.monotonic() - start)
+        ending = attend_with(party, [Step(u32(party))], party * rounds + round, timeout, true)
+        (ending, due, Clock.monotonic() - start)
       }))
 
       calls = logs.flatten()
-      expect calls.any(call => call.0 is :met(_, _))
-      for serial, (outcome, _, ended) in calls {
-        if outcome is :met(interaction, serials) {
-          expect serials.has(serial) and serials.all(other => calls[other].0 == outcome)
-          expect serials.map(other => other / rounds) == groups[Int(interaction)]
+      expect calls.any(call => call.0 is :got(_, _))
+      for serial, (ending, _, ended) in calls {
+        if ending is :got(interaction, serials) {
+          expect serials.has(serial) and serials.all(other => calls[other].0 == ending)
+          expect serials.map(other => other / rounds) == groups[interaction]
           expect serials.any(other => calls[other].1 <= ended)
         } else {
-          expect outcome == :missed(:timed_out)
+          expect ending == :missed(:timed_out)
         }
       }
     })
@@ -850,10 +808,10 @@ test "a last chance comes when a busy thread lets go, unless its task is past a 
   sim.set_max_delay(0ms)
   var engine = engine_of(2)
   alone = engine.add_interaction([Step(fan)], [Step(1)])
-  (deadline, expected) = each((1s, Outcome.met(alone, [35])), (60ms, Outcome.missed(:timed_out)))
+  (deadline, expected) = each((1s, Ending.got(Int(alone), [35])), (60ms, Ending.missed(:timed_out)))
   with Meeting = new(engine, :patient(100ms)) {
     start = Clock.monotonic()
-    (outcome, _) = tasks.all(
+    (ending, _) = tasks.all(
       () => tasks.limit_waits(deadline, () => attend_with(fan, [Step(fan)], 35, 50ms, true)),
       () => {
         _ = tasks.sleep(1ms)
@@ -861,7 +819,7 @@ test "a last chance comes when a busy thread lets go, unless its task is past a 
       },
     )
 
-    expect outcome == expected and Clock.monotonic() - start == 70ms
+    expect ending == expected and Clock.monotonic() - start == 70ms
   }
 }
 
@@ -875,11 +833,11 @@ test "a last chance reaches few or many at once, and each only once" {
   with Meeting = new(engine, :patient(1s)) {
     for _ in 0..2 {
       start = Clock.monotonic()
-      outcomes = tasks.map(everyone, party => tasks.isolated(() => {
+      endings = tasks.map(everyone, party => tasks.isolated(() => {
         attend_with(party, [Step(u32(party))], party, if party == 0 { timeout } else { 1h }, true)
       }))
 
-      expect outcomes.all(outcome => outcome == :met(joint, everyone))
+      expect endings.all(ending => ending == :got(Int(joint), everyone))
       expect Clock.monotonic() - start == timeout
     }
   }
@@ -895,9 +853,9 @@ test "a listener whose calls are shorter than the patience gets past a stopped c
   with Meeting = new(engine, :patient(100ms)) {
     crash_while_waiting(fan, 20ms)
     _ = tasks.sleep(10ms)
-    outcomes = List.filled_by(100, _ => attend_with(panel, [Step(1), own_step], 0, 50ms))
-    timeouts = outcomes.count(each => each == :missed(:timed_out))
-    expect timeouts <= 2 and outcomes[timeouts..].all(each => each == :met(own, [0]))
+    endings = List.filled_by(100, _ => attend_with(panel, [Step(1), own_step], 0, 50ms))
+    timeouts = endings.count(each => each == :missed(:timed_out))
+    expect timeouts <= 2 and endings[timeouts..].all(each => each == :got(Int(own), [0]))
     expect attend(fan, 35, 0s) == :missed(:timed_out)
   }
 }
@@ -928,9 +886,9 @@ test "a hold ends on time, though the fan's thread was busy and the damper's sti
   joint = engine.add_interaction([Step(fan), Step(damper)], [Step(2)])
   with Meeting = new(engine, :patient(100ms)) {
     start = Clock.monotonic()
-    (outcome, _) =
+    (ending, _) =
       tasks.all(() => attend(fan, 35, timeout), () => keep_busy_around_offer(from, to, 50ms))
-    expect outcome == :met(joint, [35, 36])
+    expect ending == :got(Int(joint), [35, 36])
     expect max(150ms, to) <= Clock.monotonic() - start <= max(162ms, to)
   }
 }
@@ -961,7 +919,7 @@ test "a hold ends neither early nor much late, whenever a waiting party's thread
     start = Clock.monotonic()
     (took, _) = tasks.all(
       () => {
-        expect attend(fan, 35) == :met(Interaction(0), [36, 35])
+        expect attend(fan, 35) == :got(0, [36, 35])
         Clock.monotonic() - start
       },
       () => keep_busy_around_offer(from, to, offer_at),
@@ -982,11 +940,11 @@ test "a listener ends a hold on time for a busy thread, however it comes and goe
       _ = tasks.sleep(1ms * (pause % 32))
       latest = max(Clock.monotonic() - start, 100ms + lateness)
       limit = 1ms + 1ms * (length % 64)
-      outcome =
+      ending =
         tasks.limit_waits(if has_deadline { limit } else { forever }, () => attend(fan, 35, limit))
       expect Clock.monotonic() - start <= latest
-      if outcome != :missed(:timed_out) {
-        expect outcome == :met(Interaction(0), [36, 35]) and Clock.monotonic() - start >= 100ms
+      if ending != :missed(:timed_out) {
+        expect ending == :got(0, [36, 35]) and Clock.monotonic() - start >= 100ms
         return
       }
 

@@ -40,8 +40,13 @@ test "a listener that's offering only other steps isn't waited for" {
 test "a listener that never came is late until its next offer, which a refused call isn't" {
   refused = Call { ..offer(1, 105), steps: [0] }
   glance = Call { ..offer(1, 120), timeout: 0 }
-  expect play(overheard(), [offer(0, 0), refused, offer(0, 110), glance, offer(0, 130)])
-    == [got(100, 0, [0]), (105, :refused), got(110, 0, [0]), timed_out(120), got(230, 0, [0])]
+  expect play(overheard(), [offer(0, 0), refused, offer(0, 110), glance, offer(0, 130)]) == [
+    got(100, 0, [0]),
+    (105, :refused(:step_of_another_party(Step(0)))),
+    got(110, 0, [0]),
+    timed_out(120),
+    got(230, 0, [0]),
+  ]
 }
 
 test "the patience may be none, less, shorter than a nap or forever" {

@@ -6,7 +6,7 @@ import sim
 import tasks
 import ../hub
 import ../test/support/networks { add_parties, ids }
-import ./calls { Call, Ending, Script }
+import ./calls { Call, Ending, Meeting, Script }
 
 const steps_each = 2
 
@@ -147,7 +147,7 @@ fn Model.tick(edit self) {
 fn Model.offer(edit self, party: Int, take steps: List<Int>, level: Int) {
   @offers[party] = @calls.size
   @calls.push(Call { at: @now, party, steps, reading: @calls.size * levels + level })
-  @endings.push((0, :refused))
+  @endings.push((0, :stopped))  // Until the call ends.
   @late.swap_remove(party)
   @settle()
 }
@@ -362,8 +362,6 @@ test "a stopped controller's offer is never used, and leaves nobody waiting for 
 
   expect not left.rules.any(rule => left.is_enabled(rule))
 }
-
-locked port Meeting = hub.Hub<Int>
 
 // Every party has a step that it can take alone, and any others are in pairs. Nobody offers the
 // step that it listens with. So no hold needs two other parties to be there at once.
