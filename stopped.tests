@@ -1,10 +1,14 @@
 // Controllers that are stopped inside `meet`: their offers, and the commits that they missed.
 import cores
 import sim
-import ./test/support/networks { engine_of, engine_of_groups }
+import ./test/support/networks { Rule, engine_of, engine_of_groups }
 import ./tests/calls {
-  Ending, Meeting, after, attend, attend_with, call_unless, crash_after, crash_while_waiting,
-  exchanged,
+  Call, Ending, Meeting, Script, after, attend, attend_with, call_unless, crash_after,
+  crash_while_waiting, exchanged,
+}
+import ./tests/examples {
+  damper, damper_at, door, door_at, fan, fan_at, got, left_waiting, offer, overheard, play,
+  three_offers, timed_out, trimmed, zone,
 }
 
 test "nobody is matched with a controller that crashed"
@@ -56,6 +60,94 @@ test "a commit leaves out every controller that crashed, and nobody else" {
 
     expect ending == :got(partner - 1, expected)
   }
+}
+
+test "a controller that's stopped is left out of the purge, and its next call is an ordinary one" {
+  unlucky = each(damper, door)
+  var calls = three_offers()
+  calls.push(Call { ..calls[unlucky], at: 200, timeout: 5 })
+  calls[unlucky].stopped_at = 80
+  endings = play(zone(), calls)
+  expect endings[fan] == trimmed(100) and endings[unlucky] == (80, Ending.stopped)
+  expect endings[damper + door - unlucky] == left_waiting and endings[3] == timed_out(205)
+}
+
+test "a listener notices within a patience that the only required party was stopped" {
+  engine =
+    engine_of(3, [Rule { required: [0], listeners: [1, 2], priority: 1 }, Rule { required: [1] }])
+
+  expect play(engine, [Call { ..offer(0, 0), stopped_at: 20 }, offer(1, 10)])[1] == got(100, 1, [1])
+}
+
+test "so does a party that had long been asleep, with nothing enabled" {
+  engine = engine_of(4, [
+    Rule { required: [0], listeners: [1, 2], priority: 1 },
+    Rule { required: [3], listeners: [1] },
+  ])
+
+  calls = [offer(1, 0), Call { ..offer(0, 500), stopped_at: 520 }, offer(3, 510)]
+  expect play(engine, calls) == [got(600, 1, [3, 1]), (520, :stopped), got(600, 1, [3, 1])]
+}
+
+test "with a patience of forever, a listener that's waiting only notices at its next call" {
+  engine =
+    engine_of(3, [Rule { required: [0], listeners: [1, 2], priority: 1 }, Rule { required: [1] }])
+
+  calls = [
+    Call { ..offer(0, 0), stopped_at: 20 },
+    Call { ..offer(1, 10), timeout: 500 },
+    offer(1, 600),
+  ]
+  expect Script { calls, patience: forever }.play(engine).endings[1..]
+    == [timed_out(510), got(600, 1, [1])]
+}
+
+test "with a patience of forever, a coordinator or another listener's call notices a stop" {
+  var engine = engine_of(3, [Rule { required: [0], listeners: [1, 2], priority: 1 }])
+  _ = engine.add_interaction([engine.add_step(Party(1))])
+  calls = [
+    Call { ..offer(0, 0), stopped_at: 20 },
+    Call { at: 10, party: 1, steps: [1, 3], reading: 0 },
+  ]
+  record = Script { calls, patience: forever, commit_at: 50 }.play(engine)
+  expect record.fired == 1 and record.endings == [(20, :stopped), got(50, 1, [0])]
+
+  logger = Call { ..offer(2, 50), steps: [], timeout: 10 }
+  expect Script { calls: calls + [logger], patience: forever }.play(engine).endings
+    == [(20, :stopped), got(50, 1, [0]), timed_out(60)]
+}
+
+test "a listener whose calls are shorter than the patience gets past a stopped controller" {
+  sim.set_max_delay(0ms)
+  listener = 1
+  var engine = engine_of(3)
+  _ = engine.add_interaction([Step(fan)], [Step(1), Step(2)], 1)
+  own_step = engine.add_step(Party(1))
+  own = engine.add_interaction([own_step])
+  with Meeting = new(engine, :patient(100ms)) {
+    crash_while_waiting(fan, 20ms)
+    _ = tasks.sleep(10ms)
+    endings = List.filled_by(100, _ => attend_with(listener, [Step(1), own_step], 0, 50ms))
+    timeouts = endings.count(each => each == :missed(:timed_out))
+    expect timeouts <= 2 and endings[timeouts..].all(each => each == :got(Int(own), [0]))
+    expect attend(fan, 35, 0s) == :missed(:timed_out)
+  }
+}
+
+test "a stopped controller's offer enables nothing, so the trim is held for it only once" {
+  calls = [Call { ..damper_at(0), stopped_at: 5 }, fan_at(10), door_at(100), fan_at(120)]
+  expect play(zone(), calls) == [(5, :stopped), trimmed(110), left_waiting, trimmed(120)]
+}
+
+test "a controller that starts again frees what its old offer held up, before it offers" {
+  var calls = three_offers() + [damper_at(90)]
+  calls[damper].stopped_at = 80
+  expect play(zone(), calls) == [trimmed(90), (80, :stopped), left_waiting, left_waiting]
+}
+
+test "a listener that was stopped is waited for like any that's away, and then is late" {
+  calls = [Call { ..offer(1, 0), stopped_at: 5 }, offer(0, 10), offer(0, 120)]
+  expect play(overheard(), calls) == [(5, :stopped), got(110, 0, [0]), got(120, 0, [0])]
 }
 
 fn crash_damper_after_commit() {
@@ -165,18 +257,18 @@ test "a missed commit comes before a cancel, a timeout or a refusal"
 }
 
 test "a listener is given the commit that it missed, and no later one" {
-  panel = 1
+  listener = 1
   var engine = engine_of(2)
-  alone = engine.add_interaction([Step(fan)], listeners: [Step(u32(panel))])
+  alone = engine.add_interaction([Step(fan)], listeners: [Step(u32(listener))])
   with Meeting = new(engine) {
     crash_after(
       1s,
-      () => { _ = attend(panel, 0) },
+      () => { _ = attend(listener, 0) },
       () => { expect attend(fan, 5) == :got(Int(alone), [5, 0]) },
     )
     expect attend(fan, 6) == :got(Int(alone), [6])
-    expect attend(panel, 0, 1s) == :caught_up(Int(alone), [5, 0])
-    expect attend(panel, 0, 1s) == :missed(:timed_out)
+    expect attend(listener, 0, 1s) == :caught_up(Int(alone), [5, 0])
+    expect attend(listener, 0, 1s) == :missed(:timed_out)
   }
 }
 

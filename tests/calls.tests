@@ -96,6 +96,10 @@ pub data Script {
   close_at: Int = 1000,
 }
 
+pub fn Call.last_chance_after(self, timeout: Int) -> Call {
+  Call { ..self, timeout, last_chance: true }
+}
+
 // `fired` is what the coordinator was told.
 pub data Record { endings: List<(Int, Ending)>, fired: Int? }
 
