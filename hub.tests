@@ -4,7 +4,7 @@ import cores
 import sim
 import ./test/support/networks { engine_of_groups }
 import ./tests/calls { Ending, Meeting, after, attend, attend_with }
-import ./tests/examples { damper, fan, offer }
+import ./tests/examples { damper, fan }
 
 const paces: List<Pace> = [:at_once, :on_commit, :patient(15ms)]
 

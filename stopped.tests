@@ -62,6 +62,7 @@ test "a commit leaves out every controller that crashed, and nobody else" {
   }
 }
 
+// These are at the patient pace, where the others have to notice a stop for themselves.
 test "a controller that's stopped is left out of the purge, and its next call is an ordinary one" {
   unlucky = each(damper, door)
   var calls = three_offers()
@@ -150,6 +151,7 @@ test "a listener that was stopped is waited for like any that's away, and then i
   expect play(overheard(), calls) == [(5, :stopped), got(110, 0, [0]), got(120, 0, [0])]
 }
 
+// The rest are about commits that a controller was stopped too soon to fetch.
 fn crash_damper_after_commit() {
   crash_after(
     1s,

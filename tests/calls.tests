@@ -68,9 +68,9 @@ pub fn call_unless(
   call: concurrent fn() -> Ending,
   should_stop: concurrent fn() -> Bool,
 ) -> Ending {
-  tasks.isolated(() => tasks.cancel_when(call, () => if should_stop() {
-    panic("bug")
-  })) catch tasks.StopReport(_) {
+  tasks.isolated(() => {
+    tasks.cancel_when(call, () => if should_stop() { panic("bug") })
+  }) catch tasks.StopReport(_) {
     :stopped
   }
 }

@@ -1,9 +1,10 @@
-// Shorthand for examples of the patient pace, and the networks that they share. Times are
-// in milliseconds, and the patience is 100 unless it's given.
+// Shorthand for examples of the patient pace, and the networks that they share. Times are in
+// milliseconds, and the patience is 100 unless it's given.
 import rendezvous { Engine, Party, Readings }
 import ../test/support/networks { Rule, engine_of, ids }
 import ./calls { Call, Ending, Script }
 
+// The parties of `zone`, each with a step of its own number, and the fan's second step.
 pub const fan = 0
 pub const damper = 1
 pub const door = 2
@@ -28,6 +29,7 @@ pub fn play(take engine: Engine<Int>, calls: List<Call>) -> List<(Int, Ending)> 
 // Party 0 acts alone, and party 1 listens.
 pub fn overheard() -> Engine<Int> { engine_of(2, [Rule { required: [0], listeners: [1] }]) }
 
+// The interactions of `zone`.
 pub const purge = 0
 pub const trim = 1
 

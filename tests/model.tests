@@ -1,7 +1,7 @@
 // Compares the engine with a plain version that's written from the spec's words, and that looks at
 // every interaction after every change.
 import random
-import rendezvous { Commit, Engine, Interaction, Party, Readings, Step }
+import rendezvous { Commit, Engine, Interaction, Party, Readings }
 import ../test/support/networks { ids }
 
 // An interaction's condition is that its required readings add up to at least `threshold`.

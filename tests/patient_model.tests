@@ -1,7 +1,7 @@
 // Compares a patient hub with a plain version that's written from the rules' words, and that looks
 // at every interaction after every change. Times are in milliseconds.
 import random
-import rendezvous { Engine, Party, Readings, Step }
+import rendezvous { Engine, Readings }
 import sim
 import tasks
 import ../hub
