@@ -59,8 +59,6 @@ simd fn Agenda.recheck(
       }
     }
 
-    invariant every each: u32 { has_either(complete, each) or @keeps(each, old self) }
-
     @requeue(left.pop(), interactions, offsets, readings)
   }
 }

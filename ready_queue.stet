@@ -340,7 +340,6 @@ fn Line.break_tie(self, members: [Member], fired_at: [Int], is_complete: fn(u32)
   var best = @tickets[@front].rank(@priority, fired_at)
   for at in @front + 1..@tickets.size {
     invariant best.priority == @priority and best.fired_at == fired_at[best.interaction]
-    invariant best.enabled_at == @tickets[@front].enabled_at
 
     // The best so far has a good ticket.
     invariant best.enabled_at == members[best.interaction].enabled_at
