@@ -302,7 +302,7 @@ Tests and scripts check these things, and no proof covers them.
 That a hub's engine starts with no offers is checked at run time.
 
 ## Working on the package
-A change has to pass `stet prove --thorough`, and then `stet test --thorough --scripts`. slow/release.sh takes minutes, so run it by hand.
+A change has to pass `stet prove --thorough`, and then `stet test --thorough --scripts`. Those leave out slow/release.sh, so run that by hand.
 
 | To find | Look in |
 |-|-|
